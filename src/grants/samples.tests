@@ -1,0 +1,30 @@
+// Helpers that the library's tests share.
+import time { Date }
+import ./book { Book }
+import ./entry { Entry, Event }
+import ./terms { Installment, Period, Terms }
+
+pub fn day(text: Str) -> Date { Date.parse(text) else panic("a test's dates are valid") }
+
+// Terms that pay for books and tutoring throughout 2026.
+pub fn terms_of(installments: [Installment]) -> Terms {
+  Terms {
+    purposes: ["books", "tutoring"],
+    period: Period { first: day("2026-01-01"), last: day("2026-12-31") },
+    installments: copy installments,
+  }
+}
+
+pub fn record(edit book: Book, date: Str, event: Event) {
+  book.record(Entry { date: day(date), event })
+}
+
+// A book in which the grants "reading" and "library" were both awarded on these terms.
+pub fn book_of(terms: Terms) -> Book {
+  var book = Book.new()
+  for name in ["reading", "library"] { record(edit book, "2025-12-01", :award(name, terms)) }
+  book
+}
+
+// The same, where each grant is for 1,000 with no conditions.
+pub fn plain_book() -> Book { book_of(terms_of([Installment { amount: 1000 }])) }
