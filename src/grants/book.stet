@@ -1,14 +1,33 @@
 // A charity's book of grants. Record entries in order of date, and then ask for a standing.
 import time { Date }
 import ./entry { Entry, Event, Refusal }
+import ./expense { Expense }
 import ./grant { Grant }
-import ./terms { Money, Terms }
+import ./terms { Amount, Money, Terms }
 
 pub type Book {
   latest: Date = Date { year: 0, month: 1, day: 1 },  // The date of the last entry.
   // All the amounts that were ever recorded. Since this fits in a Money, so does any other total.
   volume: Money = 0,
   pub readonly grants: Map<Text, Grant> = Map(),
+  pub readonly expenses: Map<Text, Expense> = Map(),
+}
+  // What a grant has spent is just what's charged to it.
+  claim every name, grant in @grants {
+    grant.spent.units == @expenses.values().sum(expense => cents_charged(expense, name))
+  }
+  // Every charge is to a grant whose purpose and dates cover its expense.
+  claim every _, expense in @expenses {
+    every name, _ in expense.charges { @grants.get(name) is some(grant) and covers(grant, expense) }
+  }
+
+spec fn cents_charged(expense: Expense, grant: Text) -> Int {
+  if expense.charges.get(grant) is some(amount) { amount.units } else { 0 }
+}
+
+spec fn covers(grant: Grant, expense: Expense) -> Bool {
+  grant.terms.purposes.has(expense.purpose)
+    and grant.terms.period.first <= expense.date <= grant.terms.period.last
 }
 
 pub fn Book.new() -> Book { Book {} }
@@ -23,6 +42,10 @@ pub fn Book.record(edit self, entry: Entry) {
     :award(grant, terms) => @award(grant, terms)
     :receipt(grant, amount) => @grant(grant).receive(amount)
     :refund(grant, amount) => @grant(grant).refund(amount)
+    :expense(name, amount, purpose) => @add_expense(name, entry.date, amount, purpose)
+    :charge(expense, grant, amount) => @charge(expense, grant, amount)
+    :uncharge(expense, grant, amount) => @uncharge(expense, grant, amount)
+    :disallow(expense, grant, amount) => @disallow(expense, grant, amount)
   }
 
   @latest = entry.date
@@ -39,7 +62,36 @@ fn Book.grant(self, name: Str) -> edit Grant fails Refusal {
   @grants.get(name) else fail Refusal.unknown_grant(name)
 }
 
+fn Book.expense(self, name: Str) -> edit Expense fails Refusal {
+  @expenses.get(name) else fail Refusal.unknown_expense(name)
+}
+
 fn Book.award(edit self, name: Str, terms: Terms) {
   if @grants.has(name) { fail Refusal.duplicate_grant(name) }
   @grants[name] = Grant.new(terms)
+}
+
+fn Book.add_expense(edit self, name: Str, date: Date, amount: Amount, purpose: Str) {
+  if @expenses.has(name) { fail Refusal.duplicate_expense(name) }
+  @expenses[name] = Expense.new(date, amount, purpose)
+}
+
+fn Book.charge(edit self, expense_name: Str, grant_name: Str, part: Amount?) {
+  edit expense = @expenses.get(expense_name) else fail Refusal.unknown_expense(expense_name)
+  edit grant = @grants.get(grant_name) else fail Refusal.unknown_grant(grant_name)
+  amount = part else Amount.of(expense.uncharged) else fail Refusal.fully_charged
+  grant.check_cost(expense.date, expense.purpose, amount)
+  expense.charge(grant_name, amount)
+  grant.add_spending(amount)
+}
+
+fn Book.uncharge(edit self, expense_name: Str, grant_name: Str, part: Amount?) {
+  edit expense = @expenses.get(expense_name) else fail Refusal.unknown_expense(expense_name)
+  edit grant = @grants.get(grant_name) else fail Refusal.unknown_grant(grant_name)
+  grant.add_spending(-expense.uncharge(grant_name, part))
+}
+
+fn Book.disallow(edit self, expense: Str, grant: Str, part: Amount?) {
+  @uncharge(expense, grant, part)
+  @expense(expense).bar(grant)
 }

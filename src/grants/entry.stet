@@ -1,6 +1,6 @@
 // What a treasurer records, and why a book may refuse it.
 import time { Date }
-import ./terms { Amount, Flaw, Money, Terms }
+import ./terms { Amount, Flaw, Money, Period, Terms }
 
 pub data Entry { date: Date, event: Event }
 
@@ -8,6 +8,13 @@ pub type Event =
   | award(grant: Text, terms: Terms)
   | receipt(grant: Text, amount: Amount)  // The funder paid the charity.
   | refund(grant: Text, amount: Amount)   // The charity paid the funder back.
+  | expense(expense: Text, amount: Amount, purpose: Text)
+  // With no amount, a charge takes all of the expense that isn't charged yet.
+  | charge(expense: Text, grant: Text, amount: Amount?)
+  // The treasurer takes a charge back. With no amount, that's all of it.
+  | uncharge(expense: Text, grant: Text, amount: Amount?)
+  // The funder does so, and then no more of that expense can be charged to its grant.
+  | disallow(expense: Text, grant: Text, amount: Amount?)
 
 pub type Refusal =
   | out_of_order(latest: Date)
@@ -16,6 +23,16 @@ pub type Refusal =
   | duplicate_grant(Text)
   | unknown_grant(Text)
   | refund_exceeds_received(received: Money)
+  | duplicate_expense(Text)
+  | unknown_expense(Text)
+  | outside_purpose(purpose: Text, allowed: List<Text>)
+  | outside_dates(date: Date, allowed: Period)
+  | fully_charged
+  | exceeds_uncharged(uncharged: Money)
+  | exceeds_grant(room: Money)
+  | disallowed(grant: Text)
+  | not_charged(grant: Text)
+  | exceeds_charge(charged: Money)
 
 pub Refusal is Shown {
   fn text(self) -> Text {
@@ -26,6 +43,17 @@ pub Refusal is Shown {
       :duplicate_grant(grant) => "there's already a grant named {grant}"
       :unknown_grant(grant) => "no grant named {grant} has been awarded by this date"
       :refund_exceeds_received(received) => "only {received} has been received and not refunded"
+      :duplicate_expense(expense) => "there's already an expense named {expense}"
+      :unknown_expense(expense) => "no expense named {expense} has occurred by this date"
+      :outside_purpose(purpose, allowed) =>
+        "the grant is for {allowed.join(", ")}, and not {purpose}"
+      :outside_dates(date, allowed) => "the grant covers costs from {allowed}, and not on {date}"
+      :fully_charged => "all of the expense is already charged"
+      :exceeds_uncharged(uncharged) => "only {uncharged} of the expense isn't charged yet"
+      :exceeds_grant(room) => "the grant has room for only {room} more in costs"
+      :disallowed(grant) => "the funder of {grant} has disallowed this expense"
+      :not_charged(grant) => "none of the expense is charged to {grant}"
+      :exceeds_charge(charged) => "only {charged} of the expense is charged to that grant"
     }
   }
 }
@@ -34,7 +62,8 @@ pub Refusal is Shown {
 pub fn Event.amounts(self) -> List<Money> {
   match self {
     :award(_, terms) => terms.installments.map(installment => Money(installment.amount))
-    :receipt(_, amount) => [amount]
-    :refund(_, _) => []
+    :receipt(_, amount) | :expense(_, amount, _) => [amount]
+    // These only move money that the book already knows of.
+    else => []
   }
 }

@@ -1,10 +1,12 @@
 // One grant's terms, and what has happened to it since it was awarded.
+import time { Date }
 import ./entry { Refusal }
 import ./terms { Amount, Money, Terms }
 
 pub type Grant {
   pub readonly terms: Terms,
   pub readonly received: Money = 0,  // Receipts less refunds.
+  pub readonly spent: Money = 0,     // The costs that are charged to it.
 }
   claim @received >= 0
 
@@ -22,3 +24,15 @@ pub fn Grant.refund(edit self, amount: Amount) {
   if amount > @received { fail Refusal.refund_exceeds_received(@received) }
   @received -= amount
 }
+
+// Fails unless the grant may pay this much of a cost. The money needn't be earned or received yet.
+pub fn Grant.check_cost(self, date: Date, purpose: Str, amount: Amount) {
+  if not @terms.purposes.has(purpose) { fail Refusal.outside_purpose(purpose, @terms.purposes) }
+  if not @terms.period.has(date) { fail Refusal.outside_dates(date, @terms.period) }
+
+  // A charge beyond the award could never release anything, and another grant might have used it.
+  room = @promised() - @spent
+  if amount > room { fail Refusal.exceeds_grant(room) }
+}
+
+pub fn Grant.add_spending(edit self, change: Money) { @spent += change }

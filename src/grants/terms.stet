@@ -10,6 +10,10 @@ pub type Amount = Money where it > 0
 // A span of days that includes both of its ends.
 pub data Period { first: Date, last: Date }
 
+pub Period is Shown {
+  fn text(self) -> Text { "{@first} to {@last}" }
+}
+
 pub fn Period.has(self, day: Date) -> Bool { @first <= day and day <= @last }
 
 // A portion of a grant, which is earned when all of its conditions are met.

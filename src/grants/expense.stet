@@ -1,0 +1,49 @@
+// A cost that the charity incurred, and the grants that it's charged to.
+import time { Date }
+import ./entry { Refusal }
+import ./terms { Amount, Money }
+
+pub type Expense {
+  pub readonly date: Date,
+  pub readonly amount: Amount,
+  pub readonly purpose: Text,
+  pub readonly charges: Map<Text, Amount> = Map(),  // By grant.
+  pub readonly uncharged: Money,
+  pub readonly disallowed_by: Set<Text> = Set(),
+}
+  // No cent is charged to two grants: each is in one charge, or is still uncharged.
+  claim @uncharged >= 0
+    and @charges.values().sum(part => part.units) + @uncharged.units == @amount.units
+
+pub fn Expense.new(date: Date, amount: Amount, purpose: Str) -> Expense {
+  Expense { date, amount, purpose, uncharged: amount }
+}
+
+pub fn Expense.charged_to(self, grant: Str) -> Money { @charges.get(grant) else 0 }
+
+pub fn Expense.charge(edit self, grant: Str, amount: Amount) {
+  claim fails == (amount > old @uncharged or (old @disallowed_by).has(grant))
+
+  if @disallowed_by.has(grant) { fail Refusal.disallowed(grant) }
+  if amount > @uncharged { fail Refusal.exceeds_uncharged(@uncharged) }
+  @charges[grant] = @charged_to(grant) + amount
+  @uncharged -= amount
+}
+
+// Takes back part of a charge, or all of it if there's no amount. Returns how much that was.
+pub fn Expense.uncharge(edit self, grant: Str, part: Amount?) -> Amount {
+  charged = @charges.get(grant) else fail Refusal.not_charged(grant)
+  amount = part else charged
+  if amount > charged { fail Refusal.exceeds_charge(charged) }
+
+  if amount == charged {
+    _ = @charges.swap_remove(grant)
+  } else {
+    @charges[grant] = charged - amount
+  }
+
+  @uncharged += amount
+  amount
+}
+
+pub fn Expense.bar(edit self, grant: Str) { @disallowed_by.add(grant) }
