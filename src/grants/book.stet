@@ -3,6 +3,7 @@ import time { Date }
 import ./entry { Entry, Event, Refusal }
 import ./expense { Expense }
 import ./grant { Grant }
+import ./standing { Standing }
 import ./terms { Amount, Money, Terms }
 
 pub type Book {
@@ -50,6 +51,15 @@ pub fn Book.record(edit self, entry: Entry) {
 
   @latest = entry.date
   @volume = volume
+}
+
+// Returns where a grant stands at the end of a day, which can't be before the last entry.
+pub fn Book.standing(self, name: Str, today: Date) -> Standing {
+  claim fails == (today < @latest or not @grants.has(name))
+  claim if succeeds { result == Standing.of(@grants[name], today) }
+
+  if today < @latest { fail Refusal.out_of_order(@latest) }
+  Standing.of(@grant(name), today)
 }
 
 fn Book.volume_with(self, event: Event) -> Money? {

@@ -8,7 +8,7 @@ pub type Grant {
   pub readonly received: Money = 0,  // Receipts less refunds.
   pub readonly spent: Money = 0,     // The costs that are charged to it.
 }
-  claim @received >= 0
+  claim @received >= 0 and @spent >= 0
 
 pub fn Grant.new(take terms: Terms) -> Grant {
   if terms.flaw() is some(flaw) { fail Refusal.flawed_terms(flaw) }
@@ -35,4 +35,8 @@ pub fn Grant.check_cost(self, date: Date, purpose: Str, amount: Amount) {
   if amount > room { fail Refusal.exceeds_grant(room) }
 }
 
-pub fn Grant.add_spending(edit self, change: Money) { @spent += change }
+pub fn Grant.add_spending(edit self, change: Money) {
+  require @spent + change >= 0
+
+  @spent += change
+}

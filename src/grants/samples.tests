@@ -2,7 +2,8 @@
 import time { Date }
 import ./book { Book }
 import ./entry { Entry, Event }
-import ./terms { Installment, Period, Terms }
+import ./standing { Standing }
+import ./terms { Amount, Installment, Period, Terms }
 
 pub fn day(text: Str) -> Date { Date.parse(text) else panic("a test's dates are valid") }
 
@@ -28,3 +29,12 @@ pub fn book_of(terms: Terms) -> Book {
 
 // The same, where each grant is for 1,000 with no conditions.
 pub fn plain_book() -> Book { book_of(terms_of([Installment { amount: 1000 }])) }
+
+// Records an expense for books, and charges all of it to "reading".
+pub fn spend(edit book: Book, date: Str, amount: Amount) {
+  name = "invoice-{book.expenses.size}"
+  record(edit book, date, :expense(name, amount, "books"))
+  record(edit book, date, :charge(name, "reading", none))
+}
+
+pub fn standing_on(book: Book, date: Str) -> Standing { book.standing("reading", day(date)) }

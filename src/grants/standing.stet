@@ -1,0 +1,90 @@
+// Where a grant stands on one day.
+import time { Date }
+import ./grant { Grant }
+import ./installments { Progress }
+import ./terms { Money, Period }
+
+pub type Phase = not_started | open | ended
+
+pub data Standing {
+  phase: Phase,
+  period: Period,
+  promised: Money,    // The whole award.
+  earned: Money,      // The part of it whose conditions are met.
+  received: Money,    // Receipts less refunds.
+  spent: Money,       // The eligible costs that are charged to the grant.
+  released: Money,    // The earned money whose restriction those costs have lifted.
+  spendable: Money,   // What is received, earned and unspent, while the grant is open.
+  returnable: Money,  // What would go back if the grant ended today. Once it has, this is due.
+  receivable: Money,  // What the funder owes.
+  installments: List<Progress>,
+}
+
+pub fn Standing.of(grant: Grant, today: Date) -> Standing {
+  claim result.received == grant.received and result.spent == grant.spent
+  claim result.earned.units == result.installments.sum(each => each.earned.units)
+
+  // Only costs release money, and only money that's earned.
+  claim result.released == min(result.earned, result.spent) and result.released >= 0
+
+  // Spending all that's spendable today would use only money that's both received and earned.
+  claim result.spendable >= 0
+  claim if result.spendable > 0 {
+    grant.terms.period.first <= today <= grant.terms.period.last
+      and result.spent + result.spendable == min(result.received, result.earned)
+  }
+
+  // No such money is withheld while the grant is open.
+  claim if grant.terms.period.first <= today <= grant.terms.period.last {
+    result.spent + result.spendable >= min(result.received, result.earned)
+  }
+
+  // Each cent that was received is either released or would go back, and never both.
+  claim result.returnable + min(result.released, result.received) == result.received
+
+  // The funder and the charity never both owe once the grant has ended.
+  claim if result.phase is :ended { result.returnable == 0 or result.receivable == 0 }
+
+  phase = phase_on(grant.terms.period, today)
+  progress = installments.progress(grant, today)
+  earned = progress.sum(each => each.earned)
+  released = min(earned, grant.spent)
+
+  // When a grant ends, the charity loses its right to what it earned but didn't spend.
+  entitlement = if phase is :ended { released } else { earned }
+  Standing {
+    phase,
+    period: grant.terms.period,
+    promised: grant.promised(),
+    earned,
+    received: grant.received,
+    spent: grant.spent,
+    released,
+    spendable: if phase is :open { excess(min(grant.received, earned), grant.spent) } else { 0 },
+    returnable: excess(grant.received, released),
+    receivable: excess(entitlement, grant.received),
+    installments: progress,
+  }
+}
+
+// Money in hand that may not be spent today.
+pub fn Standing.held_back(self) -> Money { @returnable - @spendable }
+
+// Costs that have run ahead of what's earned. The charity bears them unless more is unlocked.
+pub fn Standing.spent_ahead(self) -> Money { @spent - @released }
+
+// Money that has to go back now.
+pub fn Standing.due_back(self) -> Money {
+  if @phase is :ended { @returnable } else { 0 }
+}
+
+// The position of the first installment that's still blocked.
+pub fn Standing.next_installment(self) -> Size? {
+  @installments.find_where(each => not each.blockers.is_empty())
+}
+
+fn phase_on(period: Period, today: Date) -> Phase {
+  if today > period.last { :ended } else if today < period.first { :not_started } else { :open }
+}
+
+fn excess(amount: Money, over: Money) -> Money { max(amount - over, 0) }
