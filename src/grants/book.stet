@@ -47,6 +47,7 @@ pub fn Book.record(edit self, entry: Entry) {
     :charge(expense, grant, amount) => @charge(expense, grant, amount)
     :uncharge(expense, grant, amount) => @uncharge(expense, grant, amount)
     :disallow(expense, grant, amount) => @disallow(expense, grant, amount)
+    :report(grant, report, step) => @grant(grant).advance_report(report, step)
   }
 
   @latest = entry.date

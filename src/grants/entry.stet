@@ -1,5 +1,6 @@
 // What a treasurer records, and why a book may refuse it.
 import time { Date }
+import ./reports
 import ./terms { Amount, Flaw, Money, Period, Terms }
 
 pub data Entry { date: Date, event: Event }
@@ -15,6 +16,7 @@ pub type Event =
   | uncharge(expense: Text, grant: Text, amount: Amount?)
   // The funder does so, and then no more of that expense can be charged to its grant.
   | disallow(expense: Text, grant: Text, amount: Amount?)
+  | report(grant: Text, report: Text, step: reports.Step)
 
 pub type Refusal =
   | out_of_order(latest: Date)
@@ -33,6 +35,8 @@ pub type Refusal =
   | disallowed(grant: Text)
   | not_charged(grant: Text)
   | exceeds_charge(charged: Money)
+  | unknown_report(Text)
+  | report_is(reports.Status)
 
 pub Refusal is Shown {
   fn text(self) -> Text {
@@ -54,6 +58,9 @@ pub Refusal is Shown {
       :disallowed(grant) => "the funder of {grant} has disallowed this expense"
       :not_charged(grant) => "none of the expense is charged to {grant}"
       :exceeds_charge(charged) => "only {charged} of the expense is charged to that grant"
+      :unknown_report(report) => "the grant has no report named {report}"
+      :report_is(:unsent) => "the report hasn't been submitted"
+      :report_is(status) => "the report has already been {status.name}"
     }
   }
 }

@@ -1,12 +1,14 @@
 // One grant's terms, and what has happened to it since it was awarded.
 import time { Date }
 import ./entry { Refusal }
+import ./reports { Outstanding, Status, Step }
 import ./terms { Amount, Money, Terms }
 
 pub type Grant {
   pub readonly terms: Terms,
-  pub readonly received: Money = 0,  // Receipts less refunds.
-  pub readonly spent: Money = 0,     // The costs that are charged to it.
+  pub readonly received: Money = 0,                         // Receipts less refunds.
+  pub readonly spent: Money = 0,                            // The costs that are charged to it.
+  pub readonly report_statuses: Map<Text, Status> = Map(),  // An unsent report isn't here.
 }
   claim @received >= 0 and @spent >= 0
 
@@ -39,4 +41,20 @@ pub fn Grant.add_spending(edit self, change: Money) {
   require @spent + change >= 0
 
   @spent += change
+}
+
+pub fn Grant.report_status(self, name: Str) -> Status { @report_statuses.get(name) else :unsent }
+
+pub fn Grant.advance_report(edit self, name: Str, step: Step) {
+  if not @terms.reports.has(name) { fail Refusal.unknown_report(name) }
+  status = @report_status(name)
+  @report_statuses[name] = reports.status_after(status, step) else fail Refusal.report_is(status)
+}
+
+// Returns one of the grant's reports, unless the funder has accepted or waived it.
+pub fn Grant.outstanding(self, name: Str) -> Outstanding? {
+  status = @report_status(name)
+  if status.is_settled() { return none }
+  due = @terms.reports.get(name) else panic("sound terms list every report")
+  Outstanding { name, due, status }
 }

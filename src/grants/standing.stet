@@ -2,6 +2,7 @@
 import time { Date }
 import ./grant { Grant }
 import ./installments { Progress }
+import ./reports { Outstanding }
 import ./terms { Money, Period }
 
 pub type Phase = not_started | open | ended
@@ -18,6 +19,7 @@ pub data Standing {
   returnable: Money,  // What would go back if the grant ended today. Once it has, this is due.
   receivable: Money,  // What the funder owes.
   installments: List<Progress>,
+  reports: List<Outstanding>,
 }
 
 pub fn Standing.of(grant: Grant, today: Date) -> Standing {
@@ -64,6 +66,7 @@ pub fn Standing.of(grant: Grant, today: Date) -> Standing {
     returnable: excess(grant.received, released),
     receivable: excess(entitlement, grant.received),
     installments: progress,
+    reports: grant.terms.reports.filter_map((name, _) => grant.outstanding(name)),
   }
 }
 

@@ -19,16 +19,18 @@ pub fn Period.has(self, day: Date) -> Bool { @first <= day and day <= @last }
 // A portion of a grant, which is earned when all of its conditions are met.
 pub data Installment {
   amount: Amount,
-  opens: Date? = none,  // It isn't earned before this day.
+  opens: Date? = none,       // It isn't earned before this day.
+  reports: List<Text> = [],  // The funder has to accept or waive each of these.
 }
 
 pub data Terms {
   purposes: List<Text>,  // The kinds of cost that the grant may pay for.
   period: Period,        // The days on which those costs may occur.
   installments: List<Installment>,
+  reports: Map<Text, Date> = Map(),  // When each report is due, by its name.
 }
 
-pub type Flaw = no_purpose | no_installment | ends_before_start
+pub type Flaw = no_purpose | no_installment | ends_before_start | unlisted_report(Text)
 
 Flaw is Shown {
   fn text(self) -> Text {
@@ -36,6 +38,7 @@ Flaw is Shown {
       :no_purpose => "a grant needs a purpose"
       :no_installment => "a grant needs an installment"
       :ends_before_start => "the grant ends before it starts"
+      :unlisted_report(name) => "an installment waits for the report {name}, which has no due date"
     }
   }
 }
@@ -45,5 +48,11 @@ pub fn Terms.flaw(self) -> Flaw? {
   if @purposes.is_empty() { return :no_purpose }
   if @installments.is_empty() { return :no_installment }
   if @period.last < @period.first { return :ends_before_start }
+  for installment in @installments {
+    for name in installment.reports {
+      if not @reports.has(name) { return :unlisted_report(name) }
+    }
+  }
+
   none
 }
