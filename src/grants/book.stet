@@ -1,5 +1,6 @@
 // A charity's book of grants. Record entries in order of date, and then ask for a standing.
 import time { Date }
+import ./donation { Donation }
 import ./entry { Entry, Event, Refusal }
 import ./expense { Expense }
 import ./grant { Grant }
@@ -12,6 +13,7 @@ pub type Book {
   volume: Money = 0,
   pub readonly grants: Map<Text, Grant> = Map(),
   pub readonly expenses: Map<Text, Expense> = Map(),
+  pub readonly donations: Map<Text, Donation> = Map(),
 }
   // What a grant has spent is just what's charged to it.
   claim every name, grant in @grants {
@@ -20,6 +22,16 @@ pub type Book {
   // Every charge is to a grant whose purpose and dates cover its expense.
   claim every _, expense in @expenses {
     every name, _ in expense.charges { @grants.get(name) is some(grant) and covers(grant, expense) }
+  }
+  // A grant's match is credited with just the donations that name it, and each names one at most.
+  claim every name, grant in @grants {
+    grant.matched.units == @donations.values().sum(donation => cents_matched(donation, name))
+  }
+  // Those donations were given in its period for gifts.
+  claim every _, donation in @donations {
+    if donation.use is :matched(name) {
+      @grants.get(name) is some(grant) and counts(grant, donation)
+    }
   }
 
 spec fn cents_charged(expense: Expense, grant: Text) -> Int {
@@ -31,11 +43,26 @@ spec fn covers(grant: Grant, expense: Expense) -> Bool {
     and grant.terms.period.first <= expense.date <= grant.terms.period.last
 }
 
+spec fn cents_matched(donation: Donation, grant: Text) -> Int {
+  if donation.use is :matched(name) and name == grant { donation.amount.units } else { 0 }
+}
+
+spec fn counts(grant: Grant, donation: Donation) -> Bool {
+  period = grant.terms.gift_period else grant.terms.period
+  period.first <= donation.date <= period.last
+}
+
 pub fn Book.new() -> Book { Book {} }
 
 // Adds an entry to the book, or fails with a Refusal.
 pub fn Book.record(edit self, entry: Entry) {
   claim if fails { identical(self, old self) }
+
+  // A donation that has been used never goes on to another grant.
+  claim every name, before in old @donations {
+    @donations.get(name) is some(after)
+      and (before.use is :unmatched or after.use == before.use or after.use is :reversed)
+  }
 
   if entry.date < @latest { fail Refusal.out_of_order(@latest) }
   volume = @volume_with(entry.event) else fail Refusal.too_large
@@ -48,6 +75,10 @@ pub fn Book.record(edit self, entry: Entry) {
     :uncharge(expense, grant, amount) => @uncharge(expense, grant, amount)
     :disallow(expense, grant, amount) => @disallow(expense, grant, amount)
     :report(grant, report, step) => @grant(grant).advance_report(report, step)
+    :donation(name, amount) => @add_donation(name, entry.date, amount)
+    :match_gift(donation, grant) => @match_gift(donation, grant)
+    :reverse_gift(donation) => @reverse_gift(donation)
+    :waive_match(grant) => @grant(grant).waive_match()
   }
 
   @latest = entry.date
@@ -105,4 +136,22 @@ fn Book.uncharge(edit self, expense_name: Str, grant_name: Str, part: Amount?) {
 fn Book.disallow(edit self, expense: Str, grant: Str, part: Amount?) {
   @uncharge(expense, grant, part)
   @expense(expense).bar(grant)
+}
+
+fn Book.add_donation(edit self, name: Str, date: Date, amount: Amount) {
+  if @donations.has(name) { fail Refusal.duplicate_donation(name) }
+  @donations[name] = Donation.new(date, amount)
+}
+
+fn Book.match_gift(edit self, donation_name: Str, grant_name: Str) {
+  edit donation = @donations.get(donation_name) else fail Refusal.unknown_donation(donation_name)
+  edit grant = @grants.get(grant_name) else fail Refusal.unknown_grant(grant_name)
+  grant.check_gift(donation.date)
+  donation.match_to(grant_name)
+  grant.add_matched(donation.amount)
+}
+
+fn Book.reverse_gift(edit self, name: Str) {
+  edit donation = @donations.get(name) else fail Refusal.unknown_donation(name)
+  if donation.reverse() is :matched(grant) { @grants[grant].add_matched(-donation.amount) }
 }

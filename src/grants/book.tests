@@ -1,4 +1,4 @@
-import ./samples { day, plain_book, record, terms_of }
+import ./samples { book_of, day, plain_book, record, terms_of }
 import ./terms { Installment, Period }
 
 test "receipts add up, and refunds come off them" {
@@ -142,4 +142,10 @@ test "a disallowed cost can go to another grant, but not back to the same one" {
   )
   record(edit book, "2026-03-01", :charge("invoice", "library", none))
   expect book.grants["reading"].spent == 250 and book.grants["library"].spent == 50
+}
+
+test "a period for gifts can't end before it starts" {
+  backwards = Period { first: day("2026-01-02"), last: day("2026-01-01") }
+  terms = Terms { ..terms_of([Installment { amount: 5 }]), gift_period: backwards }
+  expect book_of(terms) fails :flawed_terms(:gifts_end_before_start)
 }

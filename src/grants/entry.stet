@@ -17,6 +17,10 @@ pub type Event =
   // The funder does so, and then no more of that expense can be charged to its grant.
   | disallow(expense: Text, grant: Text, amount: Amount?)
   | report(grant: Text, report: Text, step: reports.Step)
+  | donation(donation: Text, amount: Amount)
+  | match_gift(donation: Text, grant: Text)  // The whole donation counts toward this grant's match.
+  | reverse_gift(donation: Text)             // It bounced, or was given back.
+  | waive_match(grant: Text)
 
 pub type Refusal =
   | out_of_order(latest: Date)
@@ -37,6 +41,12 @@ pub type Refusal =
   | exceeds_charge(charged: Money)
   | unknown_report(Text)
   | report_is(reports.Status)
+  | duplicate_donation(Text)
+  | unknown_donation(Text)
+  | already_matched(grant: Text)
+  | donation_reversed
+  | no_match_required
+  | outside_gift_dates(date: Date, allowed: Period)
 
 pub Refusal is Shown {
   fn text(self) -> Text {
@@ -61,6 +71,13 @@ pub Refusal is Shown {
       :unknown_report(report) => "the grant has no report named {report}"
       :report_is(:unsent) => "the report hasn't been submitted"
       :report_is(status) => "the report has already been {status.name}"
+      :duplicate_donation(donation) => "there's already a donation named {donation}"
+      :unknown_donation(donation) => "no donation named {donation} has been given by this date"
+      :already_matched(grant) => "the donation already counts toward the match for {grant}"
+      :donation_reversed => "the donation has been reversed"
+      :no_match_required => "the grant has no matching requirement, or it has been waived"
+      :outside_gift_dates(date, allowed) =>
+        "the match counts gifts from {allowed}, and not on {date}"
     }
   }
 }
@@ -68,8 +85,9 @@ pub Refusal is Shown {
 // The new money that an event tells a book about.
 pub fn Event.amounts(self) -> List<Money> {
   match self {
-    :award(_, terms) => terms.installments.map(installment => Money(installment.amount))
-    :receipt(_, amount) | :expense(_, amount, _) => [amount]
+    :award(_, terms) =>
+      terms.installments.flat_map(each => [Money(each.amount), each.match_target()])
+    :receipt(_, amount) | :expense(_, amount, _) | :donation(_, amount) => [amount]
     // These only move money that the book already knows of.
     else => []
   }

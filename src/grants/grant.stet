@@ -2,15 +2,17 @@
 import time { Date }
 import ./entry { Refusal }
 import ./reports { Outstanding, Status, Step }
-import ./terms { Amount, Money, Terms }
+import ./terms { Amount, Money, Period, Terms }
 
 pub type Grant {
   pub readonly terms: Terms,
-  pub readonly received: Money = 0,                         // Receipts less refunds.
-  pub readonly spent: Money = 0,                            // The costs that are charged to it.
+  pub readonly received: Money = 0,  // Receipts less refunds.
+  pub readonly spent: Money = 0,  // The costs that are charged to it.
   pub readonly report_statuses: Map<Text, Status> = Map(),  // An unsent report isn't here.
+  pub readonly matched: Money = 0,  // The donations that count toward its match.
+  pub readonly is_match_waived: Bool = false,
 }
-  claim @received >= 0 and @spent >= 0
+  claim @received >= 0 and @spent >= 0 and @matched >= 0
 
 pub fn Grant.new(take terms: Terms) -> Grant {
   if terms.flaw() is some(flaw) { fail Refusal.flawed_terms(flaw) }
@@ -57,4 +59,27 @@ pub fn Grant.outstanding(self, name: Str) -> Outstanding? {
   if status.is_settled() { return none }
   due = @terms.reports.get(name) else panic("sound terms list every report")
   Outstanding { name, due, status }
+}
+
+pub fn Grant.gift_period(self) -> Period { @terms.gift_period else @terms.period }
+
+pub fn Grant.needs_match(self) -> Bool {
+  not @is_match_waived and @terms.installments.any(installment => installment.matching is not none)
+}
+
+// Fails unless a gift that was given on this date may count toward the match.
+pub fn Grant.check_gift(self, date: Date) {
+  if not @needs_match() { fail Refusal.no_match_required }
+  if not @gift_period().has(date) { fail Refusal.outside_gift_dates(date, @gift_period()) }
+}
+
+pub fn Grant.add_matched(edit self, change: Money) {
+  require @matched + change >= 0
+
+  @matched += change
+}
+
+pub fn Grant.waive_match(edit self) {
+  if not @needs_match() { fail Refusal.no_match_required }
+  @is_match_waived = true
 }

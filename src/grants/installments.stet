@@ -4,38 +4,122 @@ import ./grant { Grant }
 import ./reports { Outstanding }
 import ./terms { Amount, Installment, Money }
 
-pub type Blocker = not_open(opens: Date) | report(Outstanding)
+pub type Blocker =
+  | not_open(opens: Date)
+  | report(Outstanding)
+  // The amount is what's left to raise, including what earlier installments still need.
+  | match_short(amount: Money, deadline: Date)
+  | match_missed(amount: Money, deadline: Date)
 
 pub data Progress { amount: Amount, earned: Money, blockers: List<Blocker> }
   where 0 <= earned <= amount
 
-// Whether all the conditions of an installment are met, as the grant's agreement would put it.
-pub spec fn is_unlocked(grant: Grant, index: Int, today: Date) -> Bool {
-  installment = grant.terms.installments[index]
+// Whether the time for meeting the installment's conditions has passed.
+pub fn Progress.has_lapsed(self) -> Bool { @blockers.any(each => each is :match_missed(_, _)) }
+
+// Whether an installment's conditions are met, leaving aside its match.
+spec fn is_cleared(grant: Grant, installment: Installment, today: Date) -> Bool {
   (installment.opens is not some(opens) or opens <= today) and every name in installment.reports {
     grant.report_statuses.get(name) is some(:accepted | :waived)
   }
 }
 
-// Returns the progress of each of a grant's installments, in order.
-pub fn progress(grant: Grant, today: Date) -> List<Progress> {
-  claim result.size == grant.terms.installments.size
-  claim every index, each in result {
-    each.amount == grant.terms.installments[index].amount
-      and (each.earned == each.amount) == is_unlocked(grant, index, today)
-      and each.blockers.is_empty() == is_unlocked(grant, index, today)
-  }
-
-  grant.terms.installments.map(installment => progress_of(grant, installment, today))
+spec fn target_cents(installment: Installment) -> Int {
+  if installment.matching is some(matching) { matching.target.units } else { 0 }
 }
 
-fn progress_of(grant: Grant, installment: Installment, today: Date) -> Progress {
+// Whether `progress` is right for an installment, when earlier ones take `taken` cents of gifts.
+spec fn is_right(
+  progress: Progress,
+  grant: Grant,
+  installment: Installment,
+  taken: Int,
+  today: Date,
+) -> Bool {
+  cleared = is_cleared(grant, installment, today)
+  target = target_cents(installment)
+  raised = max(grant.matched.units - taken, 0)
+  matched = grant.is_match_waived or raised >= target
+  earned = progress.earned.units
+  amount = installment.amount.units
+  progress.amount == installment.amount
+    and (earned == amount) == (cleared and matched)
+    and progress.blockers.is_empty() == (cleared and matched)
+    and if cleared
+        and not matched
+        and installment.matching is some(matching)
+        and matching.is_pro_rata {
+          earned * target <= amount * raised < (earned + 1) * target
+        } else {
+          earned == amount or earned == 0
+        }
+}
+
+// Whether a list has the right progress for each of a grant's installments.
+pub spec fn are_right(list: [Progress], grant: Grant, today: Date) -> Bool {
+  all = grant.terms.installments
+  list.size == all.size and every index, each in list {
+    is_right(each, grant, all[index], all[..index].sum(target_cents), today)
+  }
+}
+
+// Returns the progress of each of a grant's installments, in order.
+pub fn progress(grant: Grant, today: Date) -> List<Progress> {
+  claim are_right(result, grant, today)
+
+  all = grant.terms.installments
+  var list = List<Progress>(), taken: Money = 0
+  for index, installment in all {
+    invariant list.size == index and taken.units == all[..index].sum(target_cents)
+    invariant every at, each in list {
+      is_right(each, grant, all[at], all[..at].sum(target_cents), today)
+    }
+
+    list.push(progress_of(grant, installment, taken, today))
+    taken += installment.match_target()
+  }
+
+  list
+}
+
+// `taken` is how much of the grant's donations goes to the installments before this one.
+fn progress_of(grant: Grant, installment: Installment, taken: Money, today: Date) -> Progress {
+  claim is_right(result, grant, installment, taken.units, today)
+
+  amount = installment.amount
+  var blockers = blockers_besides_match(grant, installment, today)
+  var earned: Money = if blockers.is_empty() { amount } else { 0 }
+  shortfall = taken + installment.match_target() - grant.matched
+  if installment.matching is some(matching) and shortfall > 0 and not grant.is_match_waived {
+    raised = max(grant.matched - taken, 0)
+    earned = if matching.is_pro_rata { share(earned, raised, matching.target) } else { 0 }
+    blockers.push(match_blocker(shortfall, grant.gift_period().last, today))
+  }
+
+  Progress { amount, earned, blockers }
+}
+
+fn blockers_besides_match(grant: Grant, installment: Installment, today: Date) -> List<Blocker> {
+  claim result.is_empty() == is_cleared(grant, installment, today)
+
   var blockers = List<Blocker>()
   if installment.opens is some(opens) and today < opens { blockers.push(:not_open(opens)) }
   for name in installment.reports {
     if grant.outstanding(name) is some(report) { blockers.push(:report(report)) }
   }
 
-  earned: Money = if blockers.is_empty() { installment.amount } else { 0 }
-  Progress { amount: installment.amount, earned, blockers }
+  blockers
+}
+
+fn match_blocker(shortfall: Money, deadline: Date, today: Date) -> Blocker {
+  if today > deadline {
+    :match_missed(shortfall, deadline)
+  } else {
+    :match_short(shortfall, deadline)
+  }
+}
+
+// This rounds down, so that the charity never counts on a cent that it hasn't earned.
+fn share(amount: Money, raised: Money, target: Amount) -> Money {
+  amount.mul_div(raised.units, target.units, :floor) else panic("a share is less than the whole")
 }

@@ -38,3 +38,10 @@ pub fn spend(edit book: Book, date: Str, amount: Amount) {
 }
 
 pub fn standing_on(book: Book, date: Str) -> Standing { book.standing("reading", day(date)) }
+
+// Records a donation, and matches it to "reading".
+pub fn raise(edit book: Book, date: Str, amount: Amount) {
+  name = "gift-{book.donations.size}"
+  record(edit book, date, :donation(name, amount))
+  record(edit book, date, :match_gift(name, "reading"))
+}

@@ -18,12 +18,14 @@ pub data Standing {
   spendable: Money,   // What is received, earned and unspent, while the grant is open.
   returnable: Money,  // What would go back if the grant ended today. Once it has, this is due.
   receivable: Money,  // What the funder owes.
+  matched: Money,     // The donations that count toward the match.
   installments: List<Progress>,
   reports: List<Outstanding>,
 }
 
 pub fn Standing.of(grant: Grant, today: Date) -> Standing {
   claim result.received == grant.received and result.spent == grant.spent
+  claim installments.are_right(result.installments, grant, today)
   claim result.earned.units == result.installments.sum(each => each.earned.units)
 
   // Only costs release money, and only money that's earned.
@@ -65,6 +67,7 @@ pub fn Standing.of(grant: Grant, today: Date) -> Standing {
     spendable: if phase is :open { excess(min(grant.received, earned), grant.spent) } else { 0 },
     returnable: excess(grant.received, released),
     receivable: excess(entitlement, grant.received),
+    matched: grant.matched,
     installments: progress,
     reports: grant.terms.reports.filter_map((name, _) => grant.outstanding(name)),
   }
@@ -81,9 +84,9 @@ pub fn Standing.due_back(self) -> Money {
   if @phase is :ended { @returnable } else { 0 }
 }
 
-// The position of the first installment that's still blocked.
+// The position of the first installment that's still blocked, and hasn't lapsed.
 pub fn Standing.next_installment(self) -> Size? {
-  @installments.find_where(each => not each.blockers.is_empty())
+  @installments.find_where(each => not each.blockers.is_empty() and not each.has_lapsed())
 }
 
 fn phase_on(period: Period, today: Date) -> Phase {

@@ -16,21 +16,36 @@ pub Period is Shown {
 
 pub fn Period.has(self, day: Date) -> Bool { @first <= day and day <= @last }
 
+// An installment's share of its grant's matching requirement. Donations fill these in order.
+pub data Match {
+  target: Amount,  // What has to be raised, on top of the targets of earlier installments.
+  is_pro_rata: Bool = false,  // Whether part of the target earns that part of the installment.
+}
+
 // A portion of a grant, which is earned when all of its conditions are met.
 pub data Installment {
   amount: Amount,
   opens: Date? = none,       // It isn't earned before this day.
   reports: List<Text> = [],  // The funder has to accept or waive each of these.
+  matching: Match? = none,
 }
+
+pub fn Installment.match_target(self) -> Money { @matching?.target else 0 }
 
 pub data Terms {
   purposes: List<Text>,  // The kinds of cost that the grant may pay for.
   period: Period,        // The days on which those costs may occur.
   installments: List<Installment>,
   reports: Map<Text, Date> = Map(),  // When each report is due, by its name.
+  gift_period: Period? = none,       // When matching gifts may be given, if that isn't `period`.
 }
 
-pub type Flaw = no_purpose | no_installment | ends_before_start | unlisted_report(Text)
+pub type Flaw =
+  | no_purpose
+  | no_installment
+  | ends_before_start
+  | gifts_end_before_start
+  | unlisted_report(Text)
 
 Flaw is Shown {
   fn text(self) -> Text {
@@ -38,6 +53,7 @@ Flaw is Shown {
       :no_purpose => "a grant needs a purpose"
       :no_installment => "a grant needs an installment"
       :ends_before_start => "the grant ends before it starts"
+      :gifts_end_before_start => "the period for gifts ends before it starts"
       :unlisted_report(name) => "an installment waits for the report {name}, which has no due date"
     }
   }
@@ -48,6 +64,7 @@ pub fn Terms.flaw(self) -> Flaw? {
   if @purposes.is_empty() { return :no_purpose }
   if @installments.is_empty() { return :no_installment }
   if @period.last < @period.first { return :ends_before_start }
+  if @gift_period is some(gifts) and gifts.last < gifts.first { return :gifts_end_before_start }
   for installment in @installments {
     for name in installment.reports {
       if not @reports.has(name) { return :unlisted_report(name) }
