@@ -5,7 +5,7 @@ import ./entry { Entry, Event, Refusal }
 import ./expense { Expense }
 import ./grant { Grant }
 import ./standing { Standing }
-import ./terms { Amount, Money, Terms }
+import ./terms { Amount, Deadline, Money, Terms }
 
 pub type Book {
   latest: Date = Date { year: 0, month: 1, day: 1 },  // The date of the last entry.
@@ -14,6 +14,8 @@ pub type Book {
   pub readonly grants: Map<Text, Grant> = Map(),
   pub readonly expenses: Map<Text, Expense> = Map(),
   pub readonly donations: Map<Text, Donation> = Map(),
+  // Extensions that wait for a decision. They're kept out of Grant so that no figure can read them.
+  pub readonly requests: Map<(Text, Deadline), Date> = Map(),
 }
   // What a grant has spent is just what's charged to it.
   claim every name, grant in @grants {
@@ -40,7 +42,7 @@ spec fn cents_charged(expense: Expense, grant: Text) -> Int {
 
 spec fn covers(grant: Grant, expense: Expense) -> Bool {
   grant.terms.purposes.has(expense.purpose)
-    and grant.terms.period.first <= expense.date <= grant.terms.period.last
+    and grant.period.first <= expense.date <= grant.period.last
 }
 
 spec fn cents_matched(donation: Donation, grant: Text) -> Int {
@@ -48,8 +50,23 @@ spec fn cents_matched(donation: Donation, grant: Text) -> Int {
 }
 
 spec fn counts(grant: Grant, donation: Donation) -> Bool {
-  period = grant.terms.gift_period else grant.terms.period
+  period = grant.own_gift_period else grant.period
   period.first <= donation.date <= period.last
+}
+
+spec fn is_no_wider(after: Grant, before: Grant) -> Bool {
+  gifts_after = after.own_gift_period else after.period
+  gifts_before = before.own_gift_period else before.period
+  after.period.first == before.period.first
+    and after.period.last <= before.period.last
+    and gifts_after.first == gifts_before.first
+    and gifts_after.last <= gifts_before.last
+}
+
+spec fn approves_request(event: Event, grant: Text, requests: Map<(Text, Deadline), Date>) -> Bool {
+  event is :approve_extension(name, deadline, _)
+    and name == grant
+    and requests.has((name, deadline))
 }
 
 pub fn Book.new() -> Book { Book {} }
@@ -62,6 +79,25 @@ pub fn Book.record(edit self, entry: Entry) {
   claim every name, before in old @donations {
     @donations.get(name) is some(after)
       and (before.use is :unmatched or after.use == before.use or after.use is :reversed)
+  }
+
+  // Asking for an extension, or being denied one, leaves every grant as it was.
+  claim if entry.event is :request_extension(_, _, _) | :deny_extension(_, _) {
+    identical(@grants, old @grants)
+  }
+
+  // A grant starts on the terms of its award, and only the approval of a request widens them.
+  claim if succeeds and entry.event is :award(name, terms) {
+    @grants.get(name) is some(grant)
+      and identical(grant.terms, terms)
+      and grant.period == terms.period
+      and grant.own_gift_period == terms.gift_period
+  }
+
+  claim every name, before in old @grants {
+    @grants.get(name) is some(after)
+      and identical(after.terms, before.terms)
+      and (is_no_wider(after, before) or approves_request(entry.event, name, old @requests))
   }
 
   if entry.date < @latest { fail Refusal.out_of_order(@latest) }
@@ -79,6 +115,9 @@ pub fn Book.record(edit self, entry: Entry) {
     :match_gift(donation, grant) => @match_gift(donation, grant)
     :reverse_gift(donation) => @reverse_gift(donation)
     :waive_match(grant) => @grant(grant).waive_match()
+    :request_extension(grant, deadline, until) => @request_extension(grant, deadline, until)
+    :approve_extension(grant, deadline, until) => @approve_extension(grant, deadline, until)
+    :deny_extension(grant, deadline) => @deny_extension(grant, deadline)
   }
 
   @latest = entry.date
@@ -92,6 +131,11 @@ pub fn Book.standing(self, name: Str, today: Date) -> Standing {
 
   if today < @latest { fail Refusal.out_of_order(@latest) }
   Standing.of(@grant(name), today)
+}
+
+// The extensions that a grant's funder has yet to decide on.
+pub fn Book.pending_extensions(self, grant: Text) -> List<(Deadline, Date)> {
+  Deadline.all.filter_map(deadline => (deadline, try @requests.get((grant, deadline))))
 }
 
 fn Book.volume_with(self, event: Event) -> Money? {
@@ -154,4 +198,21 @@ fn Book.match_gift(edit self, donation_name: Str, grant_name: Str) {
 fn Book.reverse_gift(edit self, name: Str) {
   edit donation = @donations.get(name) else fail Refusal.unknown_donation(name)
   if donation.reverse() is :matched(grant) { @grants[grant].add_matched(-donation.amount) }
+}
+
+fn Book.request_extension(edit self, grant: Text, deadline: Deadline, until: Date) {
+  @grant(grant).check_extension(deadline, until)
+  @requests[(grant, deadline)] = until
+}
+
+fn Book.approve_extension(edit self, name: Text, deadline: Deadline, until: Date?) {
+  edit grant = @grants.get(name) else fail Refusal.unknown_grant(name)
+  requested = @requests.get((name, deadline)) else fail Refusal.not_requested
+  grant.extend(deadline, until else requested)
+  _ = @requests.swap_remove((name, deadline))
+}
+
+fn Book.deny_extension(edit self, grant: Text, deadline: Deadline) {
+  if not @grants.has(grant) { fail Refusal.unknown_grant(grant) }
+  if @requests.swap_remove((grant, deadline)) is none { fail Refusal.not_requested }
 }

@@ -1,7 +1,7 @@
 // What a treasurer records, and why a book may refuse it.
 import time { Date }
 import ./reports
-import ./terms { Amount, Flaw, Money, Period, Terms }
+import ./terms { Amount, Deadline, Flaw, Money, Period, Terms }
 
 pub data Entry { date: Date, event: Event }
 
@@ -21,6 +21,10 @@ pub type Event =
   | match_gift(donation: Text, grant: Text)  // The whole donation counts toward this grant's match.
   | reverse_gift(donation: Text)             // It bounced, or was given back.
   | waive_match(grant: Text)
+  | request_extension(grant: Text, deadline: Deadline, until: Date)
+  // With no date, the funder grants the one that was requested.
+  | approve_extension(grant: Text, deadline: Deadline, until: Date?)
+  | deny_extension(grant: Text, deadline: Deadline)
 
 pub type Refusal =
   | out_of_order(latest: Date)
@@ -47,6 +51,8 @@ pub type Refusal =
   | donation_reversed
   | no_match_required
   | outside_gift_dates(date: Date, allowed: Period)
+  | not_later(deadline: Date)
+  | not_requested
 
 pub Refusal is Shown {
   fn text(self) -> Text {
@@ -78,6 +84,8 @@ pub Refusal is Shown {
       :no_match_required => "the grant has no matching requirement, or it has been waived"
       :outside_gift_dates(date, allowed) =>
         "the match counts gifts from {allowed}, and not on {date}"
+      :not_later(deadline) => "an extension has to go beyond {deadline}"
+      :not_requested => "no such extension is waiting for a decision"
     }
   }
 }

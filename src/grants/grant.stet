@@ -2,10 +2,13 @@
 import time { Date }
 import ./entry { Refusal }
 import ./reports { Outstanding, Status, Step }
-import ./terms { Amount, Money, Period, Terms }
+import ./terms { Amount, Deadline, Money, Period, Terms }
 
 pub type Grant {
-  pub readonly terms: Terms,
+  pub readonly terms: Terms,  // As they were awarded.
+  // The dates that are in force. Gifts follow `period` unless they have dates of their own.
+  pub readonly period: Period,
+  pub readonly own_gift_period: Period?,
   pub readonly received: Money = 0,  // Receipts less refunds.
   pub readonly spent: Money = 0,  // The costs that are charged to it.
   pub readonly report_statuses: Map<Text, Status> = Map(),  // An unsent report isn't here.
@@ -16,7 +19,7 @@ pub type Grant {
 
 pub fn Grant.new(take terms: Terms) -> Grant {
   if terms.flaw() is some(flaw) { fail Refusal.flawed_terms(flaw) }
-  Grant { terms }
+  Grant { period: terms.period, own_gift_period: terms.gift_period, terms }
 }
 
 pub fn Grant.promised(self) -> Money { @terms.installments.sum(installment => installment.amount) }
@@ -32,7 +35,7 @@ pub fn Grant.refund(edit self, amount: Amount) {
 // Fails unless the grant may pay this much of a cost. The money needn't be earned or received yet.
 pub fn Grant.check_cost(self, date: Date, purpose: Str, amount: Amount) {
   if not @terms.purposes.has(purpose) { fail Refusal.outside_purpose(purpose, @terms.purposes) }
-  if not @terms.period.has(date) { fail Refusal.outside_dates(date, @terms.period) }
+  if not @period.has(date) { fail Refusal.outside_dates(date, @period) }
 
   // A charge beyond the award could never release anything, and another grant might have used it.
   room = @promised() - @spent
@@ -61,7 +64,7 @@ pub fn Grant.outstanding(self, name: Str) -> Outstanding? {
   Outstanding { name, due, status }
 }
 
-pub fn Grant.gift_period(self) -> Period { @terms.gift_period else @terms.period }
+pub fn Grant.gift_period(self) -> Period { @own_gift_period else @period }
 
 pub fn Grant.needs_match(self) -> Bool {
   not @is_match_waived and @terms.installments.any(installment => installment.matching is not none)
@@ -82,4 +85,23 @@ pub fn Grant.add_matched(edit self, change: Money) {
 pub fn Grant.waive_match(edit self) {
   if not @needs_match() { fail Refusal.no_match_required }
   @is_match_waived = true
+}
+
+// Fails unless the funder could move a deadline to this date.
+pub fn Grant.check_extension(self, deadline: Deadline, until: Date) {
+  if deadline is :gifts and not @needs_match() { fail Refusal.no_match_required }
+  current = match deadline {
+    :spending => @period.last
+    :gifts => @gift_period().last
+  }
+
+  if until <= current { fail Refusal.not_later(current) }
+}
+
+pub fn Grant.extend(edit self, deadline: Deadline, until: Date) {
+  @check_extension(deadline, until)
+  match deadline {
+    :spending => @period.last = until
+    :gifts => @own_gift_period = Period { first: @gift_period().first, last: until }
+  }
 }

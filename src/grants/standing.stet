@@ -34,12 +34,12 @@ pub fn Standing.of(grant: Grant, today: Date) -> Standing {
   // Spending all that's spendable today would use only money that's both received and earned.
   claim result.spendable >= 0
   claim if result.spendable > 0 {
-    grant.terms.period.first <= today <= grant.terms.period.last
+    grant.period.first <= today <= grant.period.last
       and result.spent + result.spendable == min(result.received, result.earned)
   }
 
   // No such money is withheld while the grant is open.
-  claim if grant.terms.period.first <= today <= grant.terms.period.last {
+  claim if grant.period.first <= today <= grant.period.last {
     result.spent + result.spendable >= min(result.received, result.earned)
   }
 
@@ -49,7 +49,7 @@ pub fn Standing.of(grant: Grant, today: Date) -> Standing {
   // The funder and the charity never both owe once the grant has ended.
   claim if result.phase is :ended { result.returnable == 0 or result.receivable == 0 }
 
-  phase = phase_on(grant.terms.period, today)
+  phase = phase_on(grant.period, today)
   progress = installments.progress(grant, today)
   earned = progress.sum(each => each.earned)
   released = min(earned, grant.spent)
@@ -58,7 +58,7 @@ pub fn Standing.of(grant: Grant, today: Date) -> Standing {
   entitlement = if phase is :ended { released } else { earned }
   Standing {
     phase,
-    period: grant.terms.period,
+    period: grant.period,
     promised: grant.promised(),
     earned,
     received: grant.received,

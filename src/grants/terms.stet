@@ -40,6 +40,9 @@ pub data Terms {
   gift_period: Period? = none,       // When matching gifts may be given, if that isn't `period`.
 }
 
+// What an extension moves: the last day for costs, or the last day for matching gifts.
+pub type Deadline = spending | gifts
+
 pub type Flaw =
   | no_purpose
   | no_installment

@@ -1,0 +1,85 @@
+import ./book { Book }
+import ./samples { book_of, day, plain_book, raise, record, spend, standing_on, terms_of }
+import ./terms { Installment, Match, Period, Terms }
+
+fn request(edit book: Book, deadline: Deadline, until: Str) {
+  record(edit book, "2026-12-01", :request_extension("reading", deadline, day(until)))
+}
+
+// The grant has been paid, and the charity has asked to go on spending until the end of March.
+fn waiting_book() -> Book {
+  var book = plain_book()
+  record(edit book, "2026-01-01", :receipt("reading", 1000))
+  request(edit book, :spending, "2027-03-31")
+  book
+}
+
+test "a requested extension changes nothing until it's approved" {
+  var book = waiting_book()
+  expect book.pending_extensions("reading") == [(:spending, day("2027-03-31"))]
+  expect standing_on(book, "2027-01-10").due_back() == 1000
+  record(edit book, "2027-01-10", :expense("january", 100, "books"))
+  expect record(edit book, "2027-01-10", :charge("january", "reading", none)) fails :outside_dates(
+    _, _,
+  )
+
+  record(edit book, "2027-01-20", :approve_extension("reading", :spending, none))
+  record(edit book, "2027-01-20", :charge("january", "reading", none))
+  expect standing_on(book, "2027-03-31").spendable == 900
+  expect standing_on(book, "2027-04-01").due_back() == 900
+  expect book.pending_extensions("reading").is_empty()
+}
+
+test "a denied extension can't be approved without a new request" {
+  var book = waiting_book()
+  record(edit book, "2026-12-10", :deny_extension("reading", :spending))
+  expect standing_on(book, "2027-01-01").due_back() == 1000
+  expect record(
+    edit book,
+    "2026-12-11",
+    :approve_extension("reading", :spending, none),
+  ) fails :not_requested
+  expect record(edit book, "2026-12-11", :deny_extension("reading", :spending)) fails :not_requested
+}
+
+test "the funder may approve another date than the one requested" {
+  var book = waiting_book()
+  expect record(
+    edit book,
+    "2026-12-10",
+    :approve_extension("reading", :spending, day("2026-12-31")),
+  ) fails :not_later(_)
+  record(edit book, "2026-12-10", :approve_extension("reading", :spending, day("2027-01-31")))
+  expect standing_on(book, "2026-12-10").period.last == day("2027-01-31")
+}
+
+test "a request has to be for a later date, and replaces the one before" {
+  var book = waiting_book()
+  expect request(edit book, :spending, "2026-12-31") fails :not_later(_)
+  expect request(edit book, :gifts, "2027-06-30") fails :no_match_required
+  request(edit book, :spending, "2027-02-28")
+  expect book.pending_extensions("reading") == [(:spending, day("2027-02-28"))]
+}
+
+fn match_terms() -> Terms {
+  terms_of([Installment { amount: 500, matching: Match { target: 500 } }])
+}
+
+test "more time to spend is more time to raise the match, unless that has its own dates" {
+  has_own_dates = each(false, true)
+  gift_period: Period? = if has_own_dates { match_terms().period } else { none }
+  var book = book_of(Terms { ..match_terms(), gift_period })
+  request(edit book, :spending, "2027-03-31")
+  record(edit book, "2026-12-10", :approve_extension("reading", :spending, none))
+  expect standing_on(book, "2027-01-01").installments[0].has_lapsed() == has_own_dates
+}
+
+test "more time to raise the match isn't more time to spend" {
+  var book = book_of(match_terms())
+  request(edit book, :gifts, "2027-03-31")
+  expect raise(edit book, "2027-01-05", 500) fails :outside_gift_dates(_, _)
+  record(edit book, "2027-01-10", :approve_extension("reading", :gifts, none))
+  raise(edit book, "2027-01-10", 500)
+  expect standing_on(book, "2027-01-10").earned == 500
+  expect spend(edit book, "2027-01-10", 1) fails :outside_dates(_, _)
+}
