@@ -35,6 +35,9 @@ pub type Book {
       @grants.get(name) is some(grant) and counts(grant, donation)
     }
   }
+  // Nothing is dated after the last entry, so a termination can't leave a cost or a gift uncovered.
+  claim every _, expense in @expenses { expense.date <= @latest }
+  claim every _, donation in @donations { donation.date <= @latest }
 
 spec fn cents_charged(expense: Expense, grant: Text) -> Int {
   if expense.charges.get(grant) is some(amount) { amount.units } else { 0 }
@@ -118,6 +121,7 @@ pub fn Book.record(edit self, entry: Entry) {
     :request_extension(grant, deadline, until) => @request_extension(grant, deadline, until)
     :approve_extension(grant, deadline, until) => @approve_extension(grant, deadline, until)
     :deny_extension(grant, deadline) => @deny_extension(grant, deadline)
+    :terminate(grant) => @terminate(grant, entry.date)
   }
 
   @latest = entry.date
@@ -158,8 +162,11 @@ fn Book.award(edit self, name: Str, terms: Terms) {
 }
 
 fn Book.add_expense(edit self, name: Str, date: Date, amount: Amount, purpose: Str) {
+  proved require date >= @latest
+
   if @expenses.has(name) { fail Refusal.duplicate_expense(name) }
   @expenses[name] = Expense.new(date, amount, purpose)
+  @latest = date
 }
 
 fn Book.charge(edit self, expense_name: Str, grant_name: Str, part: Amount?) {
@@ -183,8 +190,11 @@ fn Book.disallow(edit self, expense: Str, grant: Str, part: Amount?) {
 }
 
 fn Book.add_donation(edit self, name: Str, date: Date, amount: Amount) {
+  proved require date >= @latest
+
   if @donations.has(name) { fail Refusal.duplicate_donation(name) }
   @donations[name] = Donation.new(date, amount)
+  @latest = date
 }
 
 fn Book.match_gift(edit self, donation_name: Str, grant_name: Str) {
@@ -215,4 +225,11 @@ fn Book.approve_extension(edit self, name: Text, deadline: Deadline, until: Date
 fn Book.deny_extension(edit self, grant: Text, deadline: Deadline) {
   if not @grants.has(grant) { fail Refusal.unknown_grant(grant) }
   if @requests.swap_remove((grant, deadline)) is none { fail Refusal.not_requested }
+}
+
+fn Book.terminate(edit self, grant: Text, date: Date) {
+  proved require date >= @latest
+
+  @grant(grant).terminate(date)
+  for deadline in Deadline.all { _ = @requests.swap_remove((grant, deadline)) }
 }

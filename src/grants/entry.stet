@@ -25,6 +25,7 @@ pub type Event =
   // With no date, the funder grants the one that was requested.
   | approve_extension(grant: Text, deadline: Deadline, until: Date?)
   | deny_extension(grant: Text, deadline: Deadline)
+  | terminate(grant: Text)  // The grant ends for good. Costs and gifts up to this day still count.
 
 pub type Refusal =
   | out_of_order(latest: Date)
@@ -53,6 +54,7 @@ pub type Refusal =
   | outside_gift_dates(date: Date, allowed: Period)
   | not_later(deadline: Date)
   | not_requested
+  | terminated(Date)
 
 pub Refusal is Shown {
   fn text(self) -> Text {
@@ -86,6 +88,7 @@ pub Refusal is Shown {
         "the match counts gifts from {allowed}, and not on {date}"
       :not_later(deadline) => "an extension has to go beyond {deadline}"
       :not_requested => "no such extension is waiting for a decision"
+      :terminated(date) => "the grant was terminated on {date}"
     }
   }
 }

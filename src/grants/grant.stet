@@ -14,6 +14,7 @@ pub type Grant {
   pub readonly report_statuses: Map<Text, Status> = Map(),  // An unsent report isn't here.
   pub readonly matched: Money = 0,  // The donations that count toward its match.
   pub readonly is_match_waived: Bool = false,
+  pub readonly terminated_on: Date? = none,
 }
   claim @received >= 0 and @spent >= 0 and @matched >= 0
 
@@ -89,6 +90,7 @@ pub fn Grant.waive_match(edit self) {
 
 // Fails unless the funder could move a deadline to this date.
 pub fn Grant.check_extension(self, deadline: Deadline, until: Date) {
+  if @terminated_on is some(date) { fail Refusal.terminated(date) }
   if deadline is :gifts and not @needs_match() { fail Refusal.no_match_required }
   current = match deadline {
     :spending => @period.last
@@ -104,4 +106,11 @@ pub fn Grant.extend(edit self, deadline: Deadline, until: Date) {
     :spending => @period.last = until
     :gifts => @own_gift_period = Period { first: @gift_period().first, last: until }
   }
+}
+
+pub fn Grant.terminate(edit self, today: Date) {
+  if @terminated_on is some(date) { fail Refusal.terminated(date) }
+  @terminated_on = today
+  @period.last = min(@period.last, today)
+  if edit @own_gift_period is some(gifts) { gifts.last = min(gifts.last, today) }
 }

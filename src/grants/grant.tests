@@ -83,3 +83,39 @@ test "more time to raise the match isn't more time to spend" {
   expect standing_on(book, "2027-01-10").earned == 500
   expect spend(edit book, "2027-01-10", 1) fails :outside_dates(_, _)
 }
+
+test "on termination, what would have gone back is due" {
+  later = Installment { amount: 400, opens: day("2026-07-01") }
+  var book = book_of(terms_of([Installment { amount: 600 }, later]))
+  record(edit book, "2026-01-01", :receipt("reading", 1000))
+  spend(edit book, "2026-02-01", 700)
+  expect standing_on(book, "2026-06-30").returnable == 400
+
+  record(edit book, "2026-06-30", :terminate("reading"))
+  standing = standing_on(book, each("2026-06-30", "2026-07-01"))
+  expect (standing.due_back(), standing.spendable, standing.earned) == (400, 0, 600)
+  expect standing.installments[1].blockers == [:canceled] and standing.next_installment() is none
+}
+
+test "costs and gifts count up to the day of termination" {
+  var book = book_of(Terms { ..match_terms(), gift_period: match_terms().period })
+  record(edit book, "2026-06-30", :terminate("reading"))
+  spend(edit book, "2026-06-30", 10)
+  raise(edit book, "2026-06-30", 10)
+  expect spend(edit book, "2026-07-01", 10) fails :outside_dates(_, _)
+  expect raise(edit book, "2026-07-01", 10) fails :outside_gift_dates(_, _)
+}
+
+test "a terminated grant can't be extended" {
+  var book = waiting_book()
+  record(edit book, "2026-12-01", :terminate("reading"))
+  expect book.pending_extensions("reading").is_empty()
+  expect request(edit book, :spending, "2027-03-31") fails :terminated(_)
+  expect record(edit book, "2026-12-01", :terminate("reading")) fails :terminated(_)
+}
+
+test "terminating a grant that has ended doesn't lengthen it" {
+  var book = plain_book()
+  record(edit book, "2027-02-01", :terminate("reading"))
+  expect spend(edit book, "2027-02-01", 10) fails :outside_dates(_, _)
+}

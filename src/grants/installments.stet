@@ -6,6 +6,7 @@ import ./terms { Amount, Installment, Money }
 
 pub type Blocker =
   | not_open(opens: Date)
+  | canceled  // The grant was terminated before the installment opened.
   | report(Outstanding)
   // The amount is what's left to raise, including what earlier installments still need.
   | match_short(amount: Money, deadline: Date)
@@ -15,13 +16,16 @@ pub data Progress { amount: Amount, earned: Money, blockers: List<Blocker> }
   where 0 <= earned <= amount
 
 // Whether the time for meeting the installment's conditions has passed.
-pub fn Progress.has_lapsed(self) -> Bool { @blockers.any(each => each is :match_missed(_, _)) }
+pub fn Progress.has_lapsed(self) -> Bool {
+  @blockers.any(each => each is :canceled | :match_missed(_, _))
+}
 
 // Whether an installment's conditions are met, leaving aside its match.
 spec fn is_cleared(grant: Grant, installment: Installment, today: Date) -> Bool {
-  (installment.opens is not some(opens) or opens <= today) and every name in installment.reports {
-    grant.report_statuses.get(name) is some(:accepted | :waived)
-  }
+  (installment.opens is not some(opens) or opens <= min(today, grant.terminated_on else today))
+    and every name in installment.reports {
+      grant.report_statuses.get(name) is some(:accepted | :waived)
+    }
 }
 
 spec fn target_cents(installment: Installment) -> Int {
@@ -103,7 +107,11 @@ fn blockers_besides_match(grant: Grant, installment: Installment, today: Date) -
   claim result.is_empty() == is_cleared(grant, installment, today)
 
   var blockers = List<Blocker>()
-  if installment.opens is some(opens) and today < opens { blockers.push(:not_open(opens)) }
+  if installment.opens is some(opens) {
+    if grant.terminated_on is some(ended) and ended < opens { return [:canceled] }
+    if today < opens { blockers.push(:not_open(opens)) }
+  }
+
   for name in installment.reports {
     if grant.outstanding(name) is some(report) { blockers.push(:report(report)) }
   }

@@ -24,6 +24,9 @@ pub data Standing {
 }
 
 pub fn Standing.of(grant: Grant, today: Date) -> Standing {
+  spec is_open = grant.terminated_on is none and grant.period.first <= today <= grant.period.last
+
+  claim (result.phase is :ended) == (grant.terminated_on is not none or today > grant.period.last)
   claim result.received == grant.received and result.spent == grant.spent
   claim installments.are_right(result.installments, grant, today)
   claim result.earned.units == result.installments.sum(each => each.earned.units)
@@ -34,12 +37,11 @@ pub fn Standing.of(grant: Grant, today: Date) -> Standing {
   // Spending all that's spendable today would use only money that's both received and earned.
   claim result.spendable >= 0
   claim if result.spendable > 0 {
-    grant.period.first <= today <= grant.period.last
-      and result.spent + result.spendable == min(result.received, result.earned)
+    is_open and result.spent + result.spendable == min(result.received, result.earned)
   }
 
   // No such money is withheld while the grant is open.
-  claim if grant.period.first <= today <= grant.period.last {
+  claim if is_open {
     result.spent + result.spendable >= min(result.received, result.earned)
   }
 
@@ -49,7 +51,7 @@ pub fn Standing.of(grant: Grant, today: Date) -> Standing {
   // The funder and the charity never both owe once the grant has ended.
   claim if result.phase is :ended { result.returnable == 0 or result.receivable == 0 }
 
-  phase = phase_on(grant.period, today)
+  phase = phase_on(grant, today)
   progress = installments.progress(grant, today)
   earned = progress.sum(each => each.earned)
   released = min(earned, grant.spent)
@@ -89,8 +91,9 @@ pub fn Standing.next_installment(self) -> Size? {
   @installments.find_where(each => not each.blockers.is_empty() and not each.has_lapsed())
 }
 
-fn phase_on(period: Period, today: Date) -> Phase {
-  if today > period.last { :ended } else if today < period.first { :not_started } else { :open }
+fn phase_on(grant: Grant, today: Date) -> Phase {
+  if grant.terminated_on is not none or today > grant.period.last { return :ended }
+  if today < grant.period.first { :not_started } else { :open }
 }
 
 fn excess(amount: Money, over: Money) -> Money { max(amount - over, 0) }
