@@ -29,6 +29,8 @@ pub fn Standing.of(grant: Grant, today: Date) -> Standing {
   claim (result.phase is :ended) == (grant.terminated_on is not none or today > grant.period.last)
   claim result.received == grant.received and result.spent == grant.spent
   claim installments.are_right(result.installments, grant, today)
+  claim result.promised.units == grant.terms.installments.sum(each => each.amount.units)
+  claim result.earned <= result.promised
   claim result.earned.units == result.installments.sum(each => each.earned.units)
 
   // Only costs release money, and only money that's earned.
