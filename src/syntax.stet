@@ -1,0 +1,129 @@
+// Turns the lines of a journal into events and terms. README.md gives the syntax.
+import time { Date }
+import ./grants/entry { Event }
+import ./grants/reports { Step }
+import ./grants/terms { Amount, Deadline, Installment, Match, Period, Terms }
+import ./words { Unexpected, Words }
+
+// Reads what follows the date, in any entry but an award. A line that also charges its expense or
+// matches its donation gives two events.
+pub fn read_events(edit words: Words) -> List<Event> {
+  var events: List<Event> = [read_event(edit words)]
+  if events[0] is :expense(name, _, _) and words.accept("charge") {
+    events.push(:charge(name, words.name("a grant"), none))
+  } else if events[0] is :donation(name, _) and words.accept("match") {
+    events.push(:match_gift(name, words.name("a grant")))
+  }
+
+  words.finish()
+  events
+}
+
+fn read_event(edit words: Words) -> Event {
+  kind = words.name("a kind of entry")
+  match kind {
+    "receipt" => :receipt(words.name("a grant"), words.amount())
+    "refund" => :refund(words.name("a grant"), words.amount())
+    "expense" => :expense(words.name("an expense"), words.amount(), words.name("a purpose"))
+    "charge" => :charge(words.name("an expense"), words.name("a grant"), read_part(edit words))
+    "uncharge" => :uncharge(words.name("an expense"), words.name("a grant"), read_part(edit words))
+    "disallow" => :disallow(words.name("an expense"), words.name("a grant"), read_part(edit words))
+    "donation" => :donation(words.name("a donation"), words.amount())
+    "match" => :match_gift(words.name("a donation"), words.name("a grant"))
+    "reverse" => :reverse_gift(words.name("a donation"))
+    "waive-match" => :waive_match(words.name("a grant"))
+    "submit-report" => read_report(edit words, :submit)
+    "accept-report" => read_report(edit words, :accept)
+    "reject-report" => read_report(edit words, :reject)
+    "waive-report" => read_report(edit words, :waive)
+    "request-extension" =>
+      :request_extension(words.name("a grant"), read_deadline(edit words), words.date())
+    "approve-extension" =>
+      :approve_extension(words.name("a grant"), read_deadline(edit words), read_until(edit words))
+    "deny-extension" => :deny_extension(words.name("a grant"), read_deadline(edit words))
+    "terminate" => :terminate(words.name("a grant"))
+    else => fail Unexpected { expected: "a kind of entry, such as receipt or expense", found: kind }
+  }
+}
+
+fn read_report(edit words: Words, step: Step) -> Event {
+  :report(words.name("a grant"), words.name("a report"), step)
+}
+
+fn read_part(edit words: Words) -> Amount? {
+  if words.is_done() { none } else { words.amount() }
+}
+
+fn read_until(edit words: Words) -> Date? {
+  if words.is_done() { none } else { words.date() }
+}
+
+fn read_deadline(edit words: Words) -> Deadline {
+  words.next<Deadline>("spending or gifts", word => Deadline.from_name(word))
+}
+
+// The terms of an award, while its lines are being read.
+pub type Draft {
+  purposes: List<Text> = [],
+  period: Period? = none,
+  gift_period: Period? = none,
+  installments: List<Installment> = [],
+  reports: Map<Text, Date> = Map(),
+}
+
+// A term that was given twice. To let the later one win would hide a mistake.
+pub data Repeated { term: Text }
+
+pub fn Draft.new() -> Draft { Draft {} }
+
+pub fn Draft.read_term(edit self, edit words: Words) {
+  if words.accept("purpose") {
+    @purposes.push(words.name("a purpose"))
+    while not words.is_done() { @purposes.push(words.name("a purpose")) }
+  } else if words.accept("period") {
+    set_once(edit @period, "period", read_period(edit words))
+  } else if words.accept("gifts") {
+    set_once(edit @gift_period, "gifts", read_period(edit words))
+  } else if words.accept("report") {
+    name = words.name("a report")
+    if @reports.has(name) { fail Repeated { term: "report {name}" } }
+    @reports[name] = words.date()
+  } else if words.accept("installment") {
+    @installments.push(read_installment(edit words))
+  } else {
+    fail words.unexpected("purpose, period, gifts, report or installment")
+  }
+
+  words.finish()
+}
+
+// Returns none if there was no period.
+pub fn Draft.finish(take self) -> Terms? {
+  Draft { purposes, period, gift_period, installments, reports } = take self
+  Terms { purposes, period: try period, gift_period, installments, reports }
+}
+
+fn read_period(edit words: Words) -> Period { Period { first: words.date(), last: words.date() } }
+
+fn read_installment(edit words: Words) -> Installment {
+  var installment = Installment { amount: words.amount() }
+  while not words.is_done() {
+    if words.accept("opens") {
+      set_once(edit installment.opens, "opens", words.date())
+    } else if words.accept("after") {
+      installment.reports.push_unique(words.name("a report"))
+    } else if words.accept("match") {
+      matching = Match { target: words.amount(), is_pro_rata: words.accept("pro-rata") }
+      set_once(edit installment.matching, "match", matching)
+    } else {
+      fail words.unexpected("opens, after or match")
+    }
+  }
+
+  installment
+}
+
+fn set_once<T: Owned>(edit slot: T?, term: Str, take value: T) {
+  if slot is not none { fail Repeated { term } }
+  slot = value
+}
