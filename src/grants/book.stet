@@ -142,6 +142,18 @@ pub fn Book.pending_extensions(self, grant: Text) -> List<(Deadline, Date)> {
   Deadline.all.filter_map(deadline => (deadline, try @requests.get((grant, deadline))))
 }
 
+// The costs that no grant has been charged for, and that so release nothing.
+pub fn Book.uncharged_expenses(self) -> Money {
+  @expenses.map((_, each) => each.uncharged).sum(part => part)
+}
+
+// The gifts that could still be put toward a match.
+pub fn Book.unmatched_donations(self) -> Money {
+  @donations
+    .map((_, each) => if each.use is :unmatched { Money(each.amount) } else { 0 })
+    .sum(part => part)
+}
+
 fn Book.volume_with(self, event: Event) -> Money? {
   var volume = @volume
   for amount in event.amounts() { volume = try volume.checked_add(amount) }

@@ -1,4 +1,3 @@
-import ./book { Book }
 import ./samples { book_of, day, plain_book, raise, record, standing_on, terms_of }
 import ./terms { Installment, Match, Period, Terms }
 

@@ -1,0 +1,135 @@
+// Writes the standing of every grant in a book, for a treasurer to read.
+import printf
+import time { Date }
+import ./grants/book { Book }
+import ./grants/grant { Grant }
+import ./grants/installments { Blocker }
+import ./grants/reports { Outstanding }
+import ./grants/standing { Standing }
+import ./grants/terms { Money }
+
+// `today` can't be before the book's last entry.
+pub fn write(book: Book, today: Date) -> Text {
+  var lines: List<Text> = ["Standing on {today}"], standings = List<Standing>()
+  for name, grant in book.grants {
+    standing = book.standing(name, today) catch refusal { panic("{refusal}") }
+    lines += ["", "{name}, for {grant.terms.purposes.join(", ")}: {phase_text(grant, standing)}"]
+    lines += figures(standing).map(figure => figure.line())
+    lines += installment_lines(standing, today)
+    lines += other_report_lines(standing, today)
+    for (deadline, until) in book.pending_extensions(name) {
+      lines.push("  An extension for {deadline.name} to {until} is requested, but not approved.")
+    }
+
+    standings.push(standing)
+  }
+
+  lines += ["", "In all"]
+  lines += totals(book, standings).map(figure => figure.line())
+  lines.map(line => printf.replace_control_chars(line) + "\n").join("")
+}
+
+fn phase_text(grant: Grant, standing: Standing) -> Text {
+  match standing.phase {
+    :not_started => "starts on {standing.period.first}"
+    :open => "open through {standing.period.last}"
+    :ended if grant.terminated_on is some(date) => "terminated on {date}"
+    :ended => "ended on {standing.period.last}"
+  }
+}
+
+data Figure { label: Text, amount: Money }
+
+fn figures(standing: Standing) -> List<Figure> {
+  has_ended = standing.phase is :ended
+  var list: List<Figure> = [
+    Figure { label: "Promised", amount: standing.promised },
+    Figure { label: "Earned", amount: standing.earned },
+    Figure { label: "Received", amount: standing.received },
+    Figure { label: "Spent", amount: standing.spent },
+    Figure { label: "Released from restriction", amount: standing.released },
+    Figure { label: "Free to spend", amount: standing.spendable },
+    Figure {
+      label: if has_ended { "Due to be returned" } else { "Would go back if it ended today" },
+      amount: standing.returnable,
+    },
+  ]
+
+  // These are left out when they're zero. After the end, all that's held back is due.
+  occasional = [
+    Figure {
+      label: "In hand, but not yet usable",
+      amount: if has_ended { 0 } else { standing.held_back() },
+    },
+    Figure { label: "Spent beyond what is earned", amount: standing.spent_ahead() },
+    Figure { label: "Owed by the funder", amount: standing.receivable },
+    Figure { label: "Raised toward the match", amount: standing.matched },
+  ]
+  list.append(occasional.filter(figure => figure.amount > 0))
+  list
+}
+
+fn totals(book: Book, standings: [Standing]) -> List<Figure> {
+  [
+    Figure { label: "Free to spend", amount: standings.sum(each => each.spendable) },
+    Figure {
+      label: "Would go back if all ended today",
+      amount: standings.sum(each => each.returnable),
+    },
+    Figure {
+      label: "Of that, due to be returned now",
+      amount: standings.sum(each => each.due_back()),
+    },
+    Figure { label: "Expenses not charged to a grant", amount: book.uncharged_expenses() },
+    Figure { label: "Donations not used for a match", amount: book.unmatched_donations() },
+  ]
+}
+
+fn Figure.line(self) -> Text { "  {@label.pad_end(32)} {money(@amount).pad_start(14)}" }
+
+fn installment_lines(standing: Standing, today: Date) -> List<Text> {
+  next = standing.next_installment()
+  var lines = List<Text>()
+  for index, each in standing.installments {
+    if each.blockers.is_empty() { continue }
+    note = if next == index { " (next)" } else if each.has_lapsed() { " (lapsed)" } else { "" }
+    lines.push(
+      "  Installment {index + 1}{note}: {money(each.amount - each.earned)} is locked, because"
+    )
+    for blocker in each.blockers { lines.push("    - {blocker_text(blocker, today)}") }
+  }
+
+  lines
+}
+
+// The outstanding reports that aren't already shown as blocking an installment.
+fn other_report_lines(standing: Standing, today: Date) -> List<Text> {
+  var shown = Set<Text>()
+  for each in standing.installments {
+    for blocker in each.blockers {
+      if blocker is :report(report) { shown.add(report.name) }
+    }
+  }
+
+  others = standing.reports.filter(report => not shown.has(report.name))
+  others.map(report => "  The {report_text(report, today)}.")
+}
+
+fn blocker_text(blocker: Blocker, today: Date) -> Text {
+  match blocker {
+    :not_open(opens) => "it opens on {opens}"
+    :canceled => "the grant was terminated before it opened"
+    :report(report) => "the {report_text(report, today)}"
+    :match_short(amount, deadline) => "the match needs {money(amount)} more by {deadline}"
+    :match_missed(amount, deadline) => "the match closed on {deadline}, {money(amount)} short"
+  }
+}
+
+fn report_text(report: Outstanding, today: Date) -> Text {
+  if report.status is :submitted { return "report {report.name} is waiting for the funder" }
+  rejection = if report.status is :rejected { "was rejected, and " } else { "" }
+  timing = if report.is_overdue(today) { "has been overdue since" } else { "is due on" }
+  "report {report.name} {rejection}{timing} {report.due}"
+}
+
+fn money(amount: Money) -> Text { amount.text().with_commas() }
