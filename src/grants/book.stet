@@ -78,9 +78,30 @@ pub fn Book.new() -> Book { Book {} }
 pub fn Book.record(edit self, entry: Entry) {
   claim if fails { identical(self, old self) }
 
+  // An expense or a donation keeps the facts that it was recorded with.
+  claim if succeeds and entry.event is :expense(name, amount, purpose) {
+    @expenses.get(name) is some(added)
+      and added.date == entry.date
+      and added.amount == amount
+      and added.purpose == purpose
+  }
+
+  claim every name, before in old @expenses {
+    @expenses.get(name) is some(after)
+      and after.date == before.date
+      and after.amount == before.amount
+      and after.purpose == before.purpose
+  }
+
+  claim if succeeds and entry.event is :donation(name, amount) {
+    @donations.get(name) is some(added) and added.date == entry.date and added.amount == amount
+  }
+
   // A donation that has been used never goes on to another grant.
   claim every name, before in old @donations {
     @donations.get(name) is some(after)
+      and after.date == before.date
+      and after.amount == before.amount
       and (before.use is :unmatched or after.use == before.use or after.use is :reversed)
   }
 
