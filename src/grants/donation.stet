@@ -12,9 +12,9 @@ pub type Donation {
   pub readonly use: Use = :unmatched,
 }
 
-pub fn Donation.new(date: Date, amount: Amount) -> Donation { Donation { date, amount } }
+internal fn Donation.new(date: Date, amount: Amount) -> Donation { Donation { date, amount } }
 
-pub fn Donation.match_to(edit self, grant: Str) {
+internal fn Donation.match_to(edit self, grant: Str) {
   match @use {
     :unmatched => @use = :matched(grant)
     :matched(other) => fail Refusal.already_matched(other)
@@ -23,7 +23,7 @@ pub fn Donation.match_to(edit self, grant: Str) {
 }
 
 // Returns what the donation was used for until now.
-pub fn Donation.reverse(edit self) -> Use {
+internal fn Donation.reverse(edit self) -> Use {
   if @use is :reversed { fail Refusal.donation_reversed }
   replace(edit @use, :reversed)
 }

@@ -15,13 +15,13 @@ pub type Expense {
   claim @uncharged >= 0
     and @charges.values().sum(part => part.units) + @uncharged.units == @amount.units
 
-pub fn Expense.new(date: Date, amount: Amount, purpose: Str) -> Expense {
+internal fn Expense.new(date: Date, amount: Amount, purpose: Str) -> Expense {
   Expense { date, amount, purpose, uncharged: amount }
 }
 
 pub fn Expense.charged_to(self, grant: Str) -> Money { @charges.get(grant) else 0 }
 
-pub fn Expense.charge(edit self, grant: Str, amount: Amount) {
+internal fn Expense.charge(edit self, grant: Str, amount: Amount) {
   claim fails == (amount > old @uncharged or (old @disallowed_by).has(grant))
 
   if @disallowed_by.has(grant) { fail Refusal.disallowed(grant) }
@@ -31,7 +31,7 @@ pub fn Expense.charge(edit self, grant: Str, amount: Amount) {
 }
 
 // Takes back part of a charge, or all of it if there's no amount. Returns how much that was.
-pub fn Expense.uncharge(edit self, grant: Str, part: Amount?) -> Amount {
+internal fn Expense.uncharge(edit self, grant: Str, part: Amount?) -> Amount {
   charged = @charges.get(grant) else fail Refusal.not_charged(grant)
   amount = part else charged
   if amount > charged { fail Refusal.exceeds_charge(charged) }
@@ -46,4 +46,4 @@ pub fn Expense.uncharge(edit self, grant: Str, part: Amount?) -> Amount {
   amount
 }
 
-pub fn Expense.bar(edit self, grant: Str) { @disallowed_by.add(grant) }
+internal fn Expense.bar(edit self, grant: Str) { @disallowed_by.add(grant) }

@@ -18,7 +18,7 @@ pub type Grant {
 }
   claim @received >= 0 and @spent >= 0 and @matched >= 0
 
-pub fn Grant.new(take terms: Terms) -> Grant {
+internal fn Grant.new(take terms: Terms) -> Grant {
   if terms.flaw() is some(flaw) { fail Refusal.flawed_terms(flaw) }
   Grant { period: terms.period, own_gift_period: terms.gift_period, terms }
 }
@@ -26,15 +26,15 @@ pub fn Grant.new(take terms: Terms) -> Grant {
 pub fn Grant.promised(self) -> Money { @terms.installments.sum(installment => installment.amount) }
 
 // An overpayment is recorded like any other. It's never earned, so it shows as money to return.
-pub fn Grant.receive(edit self, amount: Amount) { @received += amount }
+internal fn Grant.receive(edit self, amount: Amount) { @received += amount }
 
-pub fn Grant.refund(edit self, amount: Amount) {
+internal fn Grant.refund(edit self, amount: Amount) {
   if amount > @received { fail Refusal.refund_exceeds_received(@received) }
   @received -= amount
 }
 
 // Fails unless the grant may pay this much of a cost. The money needn't be earned or received yet.
-pub fn Grant.check_cost(self, date: Date, purpose: Str, amount: Amount) {
+internal fn Grant.check_cost(self, date: Date, purpose: Str, amount: Amount) {
   if not @terms.purposes.has(purpose) { fail Refusal.outside_purpose(purpose, @terms.purposes) }
   if not @period.has(date) { fail Refusal.outside_dates(date, @period) }
 
@@ -43,7 +43,7 @@ pub fn Grant.check_cost(self, date: Date, purpose: Str, amount: Amount) {
   if amount > room { fail Refusal.exceeds_grant(room) }
 }
 
-pub fn Grant.add_spending(edit self, change: Money) {
+internal fn Grant.add_spending(edit self, change: Money) {
   require @spent + change >= 0
 
   @spent += change
@@ -51,7 +51,7 @@ pub fn Grant.add_spending(edit self, change: Money) {
 
 pub fn Grant.report_status(self, name: Str) -> Status { @report_statuses.get(name) else :unsent }
 
-pub fn Grant.advance_report(edit self, name: Str, step: Step) {
+internal fn Grant.advance_report(edit self, name: Str, step: Step) {
   if not @terms.reports.has(name) { fail Refusal.unknown_report(name) }
   status = @report_status(name)
   @report_statuses[name] = reports.status_after(status, step) else fail Refusal.report_is(status)
@@ -72,24 +72,24 @@ pub fn Grant.needs_match(self) -> Bool {
 }
 
 // Fails unless a gift that was given on this date may count toward the match.
-pub fn Grant.check_gift(self, date: Date) {
+internal fn Grant.check_gift(self, date: Date) {
   if not @needs_match() { fail Refusal.no_match_required }
   if not @gift_period().has(date) { fail Refusal.outside_gift_dates(date, @gift_period()) }
 }
 
-pub fn Grant.add_matched(edit self, change: Money) {
+internal fn Grant.add_matched(edit self, change: Money) {
   require @matched + change >= 0
 
   @matched += change
 }
 
-pub fn Grant.waive_match(edit self) {
+internal fn Grant.waive_match(edit self) {
   if not @needs_match() { fail Refusal.no_match_required }
   @is_match_waived = true
 }
 
 // Fails unless the funder could move a deadline to this date.
-pub fn Grant.check_extension(self, deadline: Deadline, until: Date) {
+internal fn Grant.check_extension(self, deadline: Deadline, until: Date) {
   if @terminated_on is some(date) { fail Refusal.terminated(date) }
   if deadline is :gifts and not @needs_match() { fail Refusal.no_match_required }
   current = match deadline {
@@ -100,7 +100,7 @@ pub fn Grant.check_extension(self, deadline: Deadline, until: Date) {
   if until <= current { fail Refusal.not_later(current) }
 }
 
-pub fn Grant.extend(edit self, deadline: Deadline, until: Date) {
+internal fn Grant.extend(edit self, deadline: Deadline, until: Date) {
   @check_extension(deadline, until)
   match deadline {
     :spending => @period.last = until
@@ -108,7 +108,7 @@ pub fn Grant.extend(edit self, deadline: Deadline, until: Date) {
   }
 }
 
-pub fn Grant.terminate(edit self, today: Date) {
+internal fn Grant.terminate(edit self, today: Date) {
   if @terminated_on is some(date) { fail Refusal.terminated(date) }
   @terminated_on = today
   @period.last = min(@period.last, today)
