@@ -21,3 +21,30 @@ The spec is silent on these. Each says what the program does until the owner dec
 5. I'm never told that I may spend money that hasn't arrived, isn't earned or is already spent.
 6. Every cent that I hold is either released by a cost or would go back if the grant ended today.
 7. An installment is earned exactly when its conditions are met, and until then I'm told why not.
+
+## Other rules
+- There's one currency, with two decimal places. Amounts are above zero, and all that a book records
+  has to add up to less than about 92 quadrillion.
+- Names and purposes are compared exactly, so `Books` isn't `books`. A name can't be used for two
+  grants, two expenses or two donations.
+- A charge outside a grant's purpose or dates is refused, though its expense can be recorded. The
+  expense's date is what counts, so it can be charged later: after the award, after an extension is
+  approved, or after the end. Donations are matched in the same way.
+- Costs may be charged before the money is earned or received, but not beyond the whole award.
+- Once a funder disallows any of an expense, no more of it can be charged to that grant.
+- A receipt beyond the award is recorded, and is returnable. A refund can't exceed what's received.
+- A match can't be taken back. A reversed donation stops counting, which can lock an installment
+  again, and it can't be matched afterward.
+- Donations beyond a match's target are accepted, and are used up. A grant with no match, or a waived
+  one, takes none.
+- Installments unlock independently, apart from taking donations in order. One has lapsed if its
+  match closed short, or the grant was terminated before it opened. The next installment is the
+  first that's locked and hasn't lapsed.
+- A report is accepted or rejected only after it's submitted. A rejected one can be submitted again,
+  and acceptance or a waiver is final.
+- An extension may be requested or approved after the deadline has passed, and then covers the gap.
+  A new request replaces a pending one. Extending `spending` also extends gifts, unless those have
+  dates of their own, from the award or from an extension.
+- Termination keeps that day's costs and gifts, drops pending requests, and rules out extensions.
+- Entries after the day that's asked about are left out of the figures, but a mistake in one still
+  stops the command.
