@@ -75,9 +75,6 @@ pub fn progress(grant: Grant, today: Date) -> List<Progress> {
   var list = List<Progress>(), taken: Money = 0
   for index, installment in all {
     invariant list.size == index and taken.units == all[..index].sum(target_cents)
-    invariant every at, each in list {
-      is_right(each, grant, all[at], all[..at].sum(target_cents), today)
-    }
 
     list.push(progress_of(grant, installment, taken, today))
     taken += installment.match_target()

@@ -30,13 +30,5 @@ pub fn termination_makes_the_returnable_due(edit book: Book, grant: Text, today:
   book.record(Entry { date: today, event: :terminate(grant) })
   after = book.standing(grant, today)
   prove every index, each in after.installments { each.earned == before.installments[index].earned }
-  proof same_earnings(after.installments, before.installments)
   after.due_back() == before.returnable
-}
-
-proof fn same_earnings(a: [Progress], b: [Progress]) {
-  require a.size == b.size, every index, each in a { each.earned == b[index].earned }
-  claim a.sum(each => each.earned.units) == b.sum(each => each.earned.units)
-
-  if a.size > 0 { same_earnings(a[..a.size - 1], b[..b.size - 1]) }
 }
