@@ -203,6 +203,8 @@ fn Book.add_expense(edit self, name: Str, date: Date, amount: Amount, purpose: S
 }
 
 fn Book.charge(edit self, expense_name: Str, grant_name: Str, part: Amount?) {
+  claim if fails { identical(self, old self) }
+
   edit expense = @expenses.get(expense_name) else fail Refusal.unknown_expense(expense_name)
   edit grant = @grants.get(grant_name) else fail Refusal.unknown_grant(grant_name)
   amount = part else Amount.of(expense.uncharged) else fail Refusal.fully_charged
@@ -212,12 +214,16 @@ fn Book.charge(edit self, expense_name: Str, grant_name: Str, part: Amount?) {
 }
 
 fn Book.uncharge(edit self, expense_name: Str, grant_name: Str, part: Amount?) {
+  claim if fails { identical(self, old self) }
+
   edit expense = @expenses.get(expense_name) else fail Refusal.unknown_expense(expense_name)
   edit grant = @grants.get(grant_name) else fail Refusal.unknown_grant(grant_name)
   grant.add_spending(-expense.uncharge(grant_name, part))
 }
 
 fn Book.disallow(edit self, expense: Str, grant: Str, part: Amount?) {
+  claim if fails { identical(self, old self) }
+
   @uncharge(expense, grant, part)
   @expense(expense).bar(grant)
 }
@@ -231,6 +237,8 @@ fn Book.add_donation(edit self, name: Str, date: Date, amount: Amount) {
 }
 
 fn Book.match_gift(edit self, donation_name: Str, grant_name: Str) {
+  claim if fails { identical(self, old self) }
+
   edit donation = @donations.get(donation_name) else fail Refusal.unknown_donation(donation_name)
   edit grant = @grants.get(grant_name) else fail Refusal.unknown_grant(grant_name)
   grant.check_gift(donation.date)
@@ -239,6 +247,8 @@ fn Book.match_gift(edit self, donation_name: Str, grant_name: Str) {
 }
 
 fn Book.reverse_gift(edit self, name: Str) {
+  claim if fails { identical(self, old self) }
+
   edit donation = @donations.get(name) else fail Refusal.unknown_donation(name)
   if donation.reverse() is :matched(grant) { @grants[grant].add_matched(-donation.amount) }
 }
@@ -249,6 +259,8 @@ fn Book.request_extension(edit self, grant: Text, deadline: Deadline, until: Dat
 }
 
 fn Book.approve_extension(edit self, name: Text, deadline: Deadline, until: Date?) {
+  claim if fails { identical(self, old self) }
+
   edit grant = @grants.get(name) else fail Refusal.unknown_grant(name)
   requested = @requests.get((name, deadline)) else fail Refusal.not_requested
   grant.extend(deadline, until else requested)
@@ -256,6 +268,8 @@ fn Book.approve_extension(edit self, name: Text, deadline: Deadline, until: Date
 }
 
 fn Book.deny_extension(edit self, grant: Text, deadline: Deadline) {
+  claim if fails { identical(self, old self) }
+
   if not @grants.has(grant) { fail Refusal.unknown_grant(grant) }
   if @requests.swap_remove((grant, deadline)) is none { fail Refusal.not_requested }
 }
