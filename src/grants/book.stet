@@ -260,6 +260,10 @@ fn Book.request_extension(edit self, grant: Text, deadline: Deadline, until: Dat
 
 fn Book.approve_extension(edit self, name: Text, deadline: Deadline, until: Date?) {
   claim if fails { identical(self, old self) }
+  claim if succeeds { (old @requests).has((name, deadline)) }
+  claim every other: Text {
+    other == name or identical(@grants.get(other), (old @grants).get(other))
+  }
 
   edit grant = @grants.get(name) else fail Refusal.unknown_grant(name)
   requested = @requests.get((name, deadline)) else fail Refusal.not_requested
@@ -276,6 +280,9 @@ fn Book.deny_extension(edit self, grant: Text, deadline: Deadline) {
 
 fn Book.terminate(edit self, grant: Text, date: Date) {
   proved require date >= @latest
+  claim every name, before in old @grants {
+    @grants.get(name) is some(after) and is_no_wider(after, before)
+  }
 
   @grant(grant).terminate(date)
   for deadline in Deadline.all { _ = @requests.swap_remove((grant, deadline)) }
