@@ -78,6 +78,9 @@ pub fn Book.new() -> Book { Book {} }
 pub fn Book.record(edit self, entry: Entry) {
   claim if fails { identical(self, old self) }
 
+  // `latest` is the date of the last entry, so Book.standing never counts an entry before its day.
+  claim if succeeds { old @latest <= entry.date and @latest == entry.date }
+
   // An expense or a donation keeps the facts that it was recorded with.
   claim if succeeds and entry.event is :expense(name, amount, purpose) {
     @expenses.get(name) is some(added)

@@ -68,7 +68,7 @@ pub spec fn are_right(list: [Progress], grant: Grant, today: Date) -> Bool {
 }
 
 // Returns the progress of each of a grant's installments, in order.
-pub fn progress(grant: Grant, today: Date) -> List<Progress> {
+internal fn progress(grant: Grant, today: Date) -> List<Progress> {
   claim are_right(result, grant, today)
 
   all = grant.terms.installments

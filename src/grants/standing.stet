@@ -23,7 +23,9 @@ pub data Standing {
   reports: List<Outstanding>,
 }
 
-pub fn Standing.of(grant: Grant, today: Date) -> Standing {
+// A Grant holds only its latest totals, so `today` can't be before its book's last entry. That's
+// why callers outside the library have to go through Book.standing.
+internal fn Standing.of(grant: Grant, today: Date) -> Standing {
   spec is_open = grant.terminated_on is none and grant.period.first <= today <= grant.period.last
 
   claim (result.phase is :ended) == (grant.terminated_on is not none or today > grant.period.last)
