@@ -3,11 +3,14 @@
 import random
 import time { Date }
 import ./book { Book }
+import ./dice { Dice }
 import ./entry { Entry, Event }
-import ./reports { Step }
-import ./terms { Amount, Deadline, Installment, Match, Money, Period, Terms }
+import ./installments { Blocker, Progress }
+import ./reports { Outstanding, Step }
+import ./standing { Standing }
+import ./terms { Amount, Deadline, Money, Period, Terms }
 
-type Model { history: List<Entry> = [] }
+pub data Model { history: List<Entry> = [] }
 
 // Returns the last value that `pick` finds in the history.
 fn Model.last<T: Owned>(self, pick: fn(Entry) -> T?) -> T? {
@@ -86,6 +89,18 @@ fn Model.is_settled(self, grant: Text, report: Text) -> Bool {
   @has(:report(grant, report, :accept)) or @has(:report(grant, report, :waive))
 }
 
+fn Model.last_step(self, grant: Text, report: Text) -> Step? {
+  @last<Step>(entry => if entry.event is :report(g, r, step) and g == grant and r == report {
+    step
+  } else {
+    none
+  })
+}
+
+fn Model.is_used(self, donation: Text) -> Bool {
+  @history.any(entry => entry.event is :match_gift(d, _) | :reverse_gift(d) and d == donation)
+}
+
 fn Model.needs_match(self, grant: Text) -> Bool {
   @terms(grant) is some(terms)
     and terms.installments.any(each => each.matching is not none)
@@ -148,22 +163,15 @@ fn Model.allowed(self, event: Event) -> Event? {
     :receipt(g, _) => @terms(g) is not none
     :refund(g, amount) => amount <= @received(g)
     :expense(name, _, _) | :donation(name, _) => @origin(name) is none
-    :report(g, report, step) => {
-      previous = @last<Step>(
-        entry => if entry.event is :report(h, r, s) and h == g and r == report { s } else { none }
-      )
-      (try @terms(g)).reports.has(report)
-        and not @is_settled(g, report)
-        and (step is :submit | :waive or previous == :submit)
-    }
+    :report(g, report, step) => (try @terms(g)).reports.has(report)
+      and not @is_settled(g, report)
+      and (step is :submit | :waive or @last_step(g, report) == :submit)
     :match_gift(d, g) => {
       terms = try @terms(g)
       first = terms.gift_period?.first else terms.period.first
       @needs_match(g)
         and first <= (try @origin(d)).date <= @last_day(g, terms, :gifts)
-        and not @history.any(
-          entry => entry.event is :match_gift(n, _) | :reverse_gift(n) and n == d
-        )
+        and not @is_used(d)
     }
     :reverse_gift(d) => @origin(d) is not none and not @has(event)
     :waive_match(g) => @needs_match(g)
@@ -175,120 +183,129 @@ fn Model.allowed(self, event: Event) -> Event? {
   if is_allowed { event } else { none }
 }
 
-fn Model.earned(self, grant: Text, terms: Terms, today: Date) -> List<Money> {
-  var earned = List<Money>(), gifts = @matched(grant).units
+// Keeps an entry if the rules allow it, and returns whether they do.
+pub fn Model.record(edit self, entry: Entry) -> Bool {
+  event = @allowed(entry.event) else return false
+  @history.push(Entry { date: entry.date, event })
+  true
+}
+
+fn Model.outstanding(self, grant: Text, terms: Terms, name: Text) -> Outstanding? {
+  if @is_settled(grant, name) { return none }
+  due = terms.reports[name]
+  match @last_step(grant, name) {
+    none => Outstanding { name, due, status: :unsent }
+    some(:submit) => Outstanding { name, due, status: :submitted }
+    else => Outstanding { name, due, status: :rejected }
+  }
+}
+
+fn Model.installments(self, grant: Text, terms: Terms, today: Date) -> List<Progress> {
+  var list = List<Progress>(), gifts = @matched(grant).units, unraised = 0
   for installment in terms.installments {
-    var cents = installment.amount.units
+    var blockers = List<Blocker>()
+    for name in installment.reports {
+      if @outstanding(grant, terms, name) is some(report) { blockers.push(:report(report)) }
+    }
+
+    if installment.opens is some(opens) and opens > (@terminated(grant) else today) {
+      blockers = if @terminated(grant) is none {
+        [Blocker.not_open(opens)] + blockers
+      } else {
+        [:canceled]
+      }
+    }
+
+    var cents = if blockers.is_empty() { installment.amount.units } else { 0 }
     if installment.matching is some(matching) and not @has(:waive_match(grant)) {
       target = matching.target.units
       used = min(gifts, target)
       gifts -= used
-      cents = if matching.is_pro_rata or used == target { cents * used / target } else { 0 }
+      unraised += target - used
+      if used < target {
+        cents = if matching.is_pro_rata { cents * used / target } else { 0 }
+        (short, last) = (Money.units(unraised), @last_day(grant, terms, :gifts))
+        blockers.push(
+          if today <= last { :match_short(short, last) } else { :match_missed(short, last) }
+        )
+      }
     }
 
-    if installment.opens is some(opens) and opens > (@terminated(grant) else today) { cents = 0 }
-    if installment.reports.any(report => not @is_settled(grant, report)) { cents = 0 }
-    earned.push(Money.units(cents))
+    list.push(Progress { amount: installment.amount, earned: Money.units(cents), blockers })
   }
 
-  earned
+  list
+}
+
+// A standing, and the figures that the library works out from one.
+pub data Expected { standing: Standing, held_back: Money, spent_ahead: Money, due_back: Money }
+
+// Counts the cents, from the first up to `limit`, that pass a test.
+fn count_cents(limit: Money, passes: fn(Money) -> Bool) -> Money {
+  var count = 0
+  for n in 1..=limit.units {
+    if passes(Money.units(n)) { count += 1 }
+  }
+
+  Money.units(count)
+}
+
+pub fn Model.expected(self, grant: Text, terms: Terms, today: Date) -> Expected {
+  installments = @installments(grant, terms, today)
+  earned = installments.sum(each => each.earned)
+  received = @received(grant)
+  spent = @charged((_, g) => g == grant)
+  period = Period { first: terms.period.first, last: @last_day(grant, terms, :spending) }
+  has_ended = @terminated(grant) is not none or today > period.last
+  is_open = not has_ended and today >= period.first
+
+  // Cent number n of a grant is received, earned or spent if that total reaches n.
+  released = count_cents(earned, n => n <= spent)
+  returnable = count_cents(received, n => n > earned or n > spent)
+  Expected {
+    standing: Standing {
+      phase: if has_ended { :ended } else if is_open { :open } else { :not_started },
+      period,
+      promised: terms.installments.sum(each => Money(each.amount)),
+      earned,
+      received,
+      spent,
+      released,
+      spendable: count_cents(received, n => is_open and n <= earned and n > spent),
+      returnable,
+      receivable: count_cents(earned, n => n > received and (n <= spent or not has_ended)),
+      matched: @matched(grant),
+      installments,
+      reports: terms.reports.filter_map((name, _) => @outstanding(grant, terms, name)),
+    },
+    held_back: count_cents(received, n => n > earned or (n > spent and not is_open)),
+    spent_ahead: count_cents(spent, n => n > earned),
+    due_back: if has_ended { returnable } else { 0 },
+  }
+}
+
+pub fn Model.uncharged_expenses(self) -> Money {
+  @total(event => if event is :expense(_, amount, _) { amount } else { 0 })
+    - @charged((_, _) => true)
+}
+
+pub fn Model.unmatched_donations(self) -> Money {
+  @total(event => if event is :donation(d, amount) and not @is_used(d) { amount } else { 0 })
 }
 
 fn compare(book: Book, model: Model, grant: Text, today: Date) {
   terms = model.terms(grant) else return
   standing = book.standing(grant, today)
-  parts = model.earned(grant, terms, today)
-  received = model.received(grant)
-  spent = model.charged((_, g) => g == grant)
-  has_ended = model.terminated(grant) is not none or today > model.last_day(grant, terms, :spending)
-  is_open = not has_ended and today >= terms.period.first
-  expect standing.installments.map(each => each.earned) == parts
-  expect (standing.received, standing.spent, standing.matched)
-    == (received, spent, model.matched(grant))
-
-  // Cent number n of a grant is received, earned or spent if that total reaches n.
-  earned = parts.sum(part => part)
-  var released = 0, spendable = 0, returnable = 0, receivable = 0
-  for n in 1..=max(received, earned).units {
-    (is_received, is_earned, is_spent) = (n <= received.units, n <= earned.units, n <= spent.units)
-    if is_earned and is_spent { released += 1 }
-    if is_open and is_received and is_earned and not is_spent { spendable += 1 }
-    if is_received and not (is_earned and is_spent) { returnable += 1 }
-    if is_earned and not is_received and (is_spent or not has_ended) { receivable += 1 }
+  expect model.expected(grant, terms, today) == Expected {
+    standing,
+    held_back: standing.held_back(),
+    spent_ahead: standing.spent_ahead(),
+    due_back: standing.due_back(),
   }
 
-  expect (standing.released.units, standing.spendable.units) == (released, spendable)
-  expect (standing.returnable.units, standing.receivable.units) == (returnable, receivable)
-  expect standing.due_back().units == if has_ended { returnable } else { 0 }
   for deadline in Deadline.all {
     expect Map.of_pairs(book.pending_extensions(grant)).get(deadline)
       == model.requested(grant, deadline)
-  }
-}
-
-// Draws from a small world, so that entries often meet: a few names, cents and days.
-type Dice { rng: random.Rng }
-
-fn Dice.one_in(edit self, n: Int) -> Bool { @rng.below(n) == 0 }
-fn Dice.name(edit self, kind: Str, count: Int) -> Text { "{kind}{@rng.below(count)}" }
-fn Dice.amount(edit self) -> Amount { Money.units(1 + @rng.below(12)) }
-
-fn Dice.part(edit self) -> Amount? {
-  if @one_in(2) { @amount() } else { none }
-}
-
-fn Dice.date(edit self) -> Date { Date.from_day_number(@rng.below(20)) }
-
-fn Dice.maybe_date(edit self) -> Date? {
-  if @one_in(3) { @date() } else { none }
-}
-
-fn Dice.deadline(edit self) -> Deadline { Deadline.all[@rng.below(2)] }
-
-fn Dice.period(edit self) -> Period {
-  first = @rng.below(4)
-  Period { first: Date.from_day_number(first), last: Date.from_day_number(first + @rng.below(14)) }
-}
-
-fn Dice.installment(edit self) -> Installment {
-  Installment {
-    amount: @amount(),
-    opens: @maybe_date(),
-    reports: if @one_in(3) { [@name("report", 2)] } else { [] },
-    matching: if @one_in(2) { Match { target: @amount(), is_pro_rata: @one_in(2) } } else { none },
-  }
-}
-
-fn Dice.terms(edit self) -> Terms {
-  var installments = List<Installment>()
-  for _ in 0..=@rng.below(4) { installments.push(@installment()) }
-  Terms {
-    purposes: [@name("purpose", 3), @name("purpose", 3)],
-    period: @period(),
-    installments,
-    reports: Map.of_pairs<Text, Date>([("report0", @date()), ("report1", @date())]),
-    gift_period: if @one_in(2) { @period() } else { none },
-  }
-}
-
-fn Dice.event(edit self) -> Event {
-  (grant, expense, gift) = (@name("grant", 3), @name("expense", 8), @name("gift", 8))
-  match @rng.below(40) {
-    0..=3 => :award(grant, @terms())
-    4..=6 => :receipt(grant, @amount())
-    7 => :refund(grant, @amount())
-    8..=10 => :expense(expense, @amount(), @name("purpose", 3))
-    11..=18 => :charge(expense, grant, @part())
-    19 | 20 => :uncharge(expense, grant, @part())
-    21 | 22 => :disallow(expense, grant, @part())
-    23..=26 => :report(grant, @name("report", 3), Step.all[@rng.below(4)])
-    27 | 28 => :donation(gift, @amount())
-    29..=32 => :match_gift(gift, grant)
-    33 | 34 => :request_extension(grant, @deadline(), @date())
-    35 | 36 => :approve_extension(grant, @deadline(), @maybe_date())
-    37 => :deny_extension(grant, @deadline())
-    38 => :reverse_gift(gift)
-    else => if @one_in(2) { :waive_match(grant) } else { :terminate(grant) }
   }
 }
 
@@ -300,15 +317,15 @@ fn is_recorded(edit book: Book, entry: Entry) -> Bool {
 test "a book accepts the same entries as the model, and gives the same figures" (seed: u64) {
   var dice = Dice { rng: random.new(seed) }, book = Book.new(), model = Model {}
   for step in 0..240 {
-    date = Date.from_day_number(step / 12)
-    event = dice.event()
-    allowed = model.allowed(event)
-    expect is_recorded(edit book, Entry { date, event }) == (allowed is not none)
-    if allowed is some(kept) {
-      model.history.push(Entry { date, event: kept })
-      for grant in ["grant0", "grant1", "grant2"] {
-        compare(book, model, grant, max(date, dice.date()))
-      }
+    entry = Entry { date: Date.from_day_number(step / 12), event: dice.event() }
+    is_allowed = model.record(entry)
+    expect is_recorded(edit book, entry) == is_allowed
+    if not is_allowed { continue }
+
+    expect book.uncharged_expenses() == model.uncharged_expenses()
+    expect book.unmatched_donations() == model.unmatched_donations()
+    for grant in ["grant0", "grant1", "grant2"] {
+      compare(book, model, grant, max(entry.date, dice.date()))
     }
   }
 }

@@ -1,0 +1,71 @@
+// Draws events from a small world, so that they often meet: a few names, cents and days.
+import random
+import time { Date }
+import ./entry { Event }
+import ./reports { Step }
+import ./terms { Amount, Deadline, Installment, Match, Money, Period, Terms }
+
+pub data Dice { rng: random.Rng }
+
+fn Dice.one_in(edit self, n: Int) -> Bool { @rng.below(n) == 0 }
+fn Dice.name(edit self, kind: Str, count: Int) -> Text { "{kind}{@rng.below(count)}" }
+fn Dice.amount(edit self) -> Amount { Money.units(1 + @rng.below(12)) }
+
+fn Dice.part(edit self) -> Amount? {
+  if @one_in(2) { @amount() } else { none }
+}
+
+pub fn Dice.date(edit self) -> Date { Date.from_day_number(@rng.below(20)) }
+
+fn Dice.maybe_date(edit self) -> Date? {
+  if @one_in(3) { @date() } else { none }
+}
+
+fn Dice.deadline(edit self) -> Deadline { Deadline.all[@rng.below(2)] }
+
+fn Dice.period(edit self) -> Period {
+  first = @rng.below(4)
+  Period { first: Date.from_day_number(first), last: Date.from_day_number(first + @rng.below(14)) }
+}
+
+fn Dice.installment(edit self) -> Installment {
+  Installment {
+    amount: @amount(),
+    opens: @maybe_date(),
+    reports: if @one_in(3) { [@name("report", 2)] } else { [] },
+    matching: if @one_in(2) { Match { target: @amount(), is_pro_rata: @one_in(2) } } else { none },
+  }
+}
+
+fn Dice.terms(edit self) -> Terms {
+  var installments = List<Installment>()
+  for _ in 0..=@rng.below(4) { installments.push(@installment()) }
+  Terms {
+    purposes: [@name("purpose", 3), @name("purpose", 3)],
+    period: @period(),
+    installments,
+    reports: Map.of_pairs<Text, Date>([("report0", @date()), ("report1", @date())]),
+    gift_period: if @one_in(2) { @period() } else { none },
+  }
+}
+
+pub fn Dice.event(edit self) -> Event {
+  (grant, expense, gift) = (@name("grant", 3), @name("expense", 8), @name("gift", 8))
+  match @rng.below(40) {
+    0..=3 => :award(grant, @terms())
+    4..=6 => :receipt(grant, @amount())
+    7 => :refund(grant, @amount())
+    8..=10 => :expense(expense, @amount(), @name("purpose", 3))
+    11..=18 => :charge(expense, grant, @part())
+    19 | 20 => :uncharge(expense, grant, @part())
+    21 | 22 => :disallow(expense, grant, @part())
+    23..=26 => :report(grant, @name("report", 3), Step.all[@rng.below(4)])
+    27 | 28 => :donation(gift, @amount())
+    29..=32 => :match_gift(gift, grant)
+    33 | 34 => :request_extension(grant, @deadline(), @date())
+    35 | 36 => :approve_extension(grant, @deadline(), @maybe_date())
+    37 => :deny_extension(grant, @deadline())
+    38 => :reverse_gift(gift)
+    else => if @one_in(2) { :waive_match(grant) } else { :terminate(grant) }
+  }
+}
