@@ -24,7 +24,7 @@ fn Model.total(self, amount_of: fn(Event) -> Money) -> Money {
 
 fn Model.has(self, event: Event) -> Bool { @history.any(entry => entry.event == event) }
 
-fn Model.terms(self, grant: Text) -> Terms? {
+pub fn Model.terms(self, grant: Text) -> Terms? {
   @last<Terms>(entry => if entry.event is :award(g, terms) and g == grant { terms } else { none })
 }
 
@@ -52,7 +52,7 @@ fn Model.matched(self, grant: Text) -> Money {
   })
 }
 
-fn Model.terminated(self, grant: Text) -> Date? {
+pub fn Model.terminated(self, grant: Text) -> Date? {
   @last<Date>(entry => if entry.event == :terminate(grant) { entry.date } else { none })
 }
 
@@ -70,7 +70,7 @@ fn Model.last_day(self, grant: Text, terms: Terms, deadline: Deadline) -> Date {
   min(agreed, @terminated(grant) else agreed)
 }
 
-fn Model.requested(self, grant: Text, deadline: Deadline) -> Date? {
+pub fn Model.requested(self, grant: Text, deadline: Deadline) -> Date? {
   var pending: Date? = none
   for entry in @history {
     match entry.event {

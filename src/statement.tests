@@ -1,0 +1,195 @@
+// Writes random histories out as journals, and expects each line of their statements to say what
+// the slow model does. It ignores the padding, which the files in test/golden show.
+import random
+import ./grants/dice { Dice }
+import ./grants/entry { Entry, Event }
+import ./grants/installments { Progress }
+import ./grants/model { Expected, Model }
+import ./grants/terms { Amount, Deadline, Installment, Terms }
+import ./journal { Journal }
+
+fn written_installment(installment: Installment) -> Text {
+  var line = "  installment {installment.amount}"
+  if installment.opens is some(opens) { line += " opens {opens}" }
+  for report in installment.reports { line += " after {report}" }
+  if installment.matching is some(matching) {
+    line += " match {matching.target}{if matching.is_pro_rata { " pro-rata" } else { "" }}"
+  }
+
+  line
+}
+
+fn written_terms(terms: Terms) -> Text {
+  var lines: List<Text> = [
+    "  purpose {terms.purposes.join(" ")}",
+    "  period {terms.period.first} {terms.period.last}",
+  ]
+  if terms.gift_period is some(gifts) { lines.push("  gifts {gifts.first} {gifts.last}") }
+  lines += terms.reports.map((name, due) => "  report {name} {due}")
+  lines += terms.installments.map(written_installment)
+  lines.join("\n")
+}
+
+fn optional<T: Shown>(value: T?) -> Text {
+  if value is some(given) { " {given}" } else { "" }
+}
+
+fn written(event: Event) -> Text {
+  match event {
+    :award(g, terms) => "award {g}\n{written_terms(terms)}"
+    :receipt(g, amount) => "receipt {g} {amount}"
+    :refund(g, amount) => "refund {g} {amount}"
+    :expense(e, amount, purpose) => "expense {e} {amount} {purpose}"
+    :charge(e, g, part) => "charge {e} {g}{optional(part)}"
+    :uncharge(e, g, part) => "uncharge {e} {g}{optional(part)}"
+    :disallow(e, g, part) => "disallow {e} {g}{optional(part)}"
+    :report(g, report, step) => "{step.name}-report {g} {report}"
+    :donation(d, amount) => "donation {d} {amount}"
+    :match_gift(d, g) => "match {d} {g}"
+    :reverse_gift(d) => "reverse {d}"
+    :waive_match(g) => "waive-match {g}"
+    :request_extension(g, deadline, until) => "request-extension {g} {deadline.name} {until}"
+    :approve_extension(g, deadline, until) =>
+      "approve-extension {g} {deadline.name}{optional(until)}"
+    :deny_extension(g, deadline) => "deny-extension {g} {deadline.name}"
+    :terminate(g) => "terminate {g}"
+  }
+}
+
+fn expected_figures(expected: Expected) -> List<Text> {
+  standing = expected.standing
+  var lines: List<Text> = [
+    "Promised {standing.promised}",
+    "Earned {standing.earned}",
+    "Received {standing.received}",
+    "Spent {standing.spent}",
+    "Released from restriction {standing.released}",
+    "Free to spend {standing.spendable}",
+  ]
+  if standing.phase is :ended {
+    lines.push("Due to be returned {expected.due_back}")
+  } else {
+    lines.push("Would go back if it ended today {standing.returnable}")
+    if expected.held_back != 0 {
+      lines.push("In hand, but not yet usable {expected.held_back}")
+    }
+  }
+
+  if expected.spent_ahead != 0 {
+    lines.push("Spent beyond what is earned {expected.spent_ahead}")
+  }
+
+  if standing.receivable != 0 { lines.push("Owed by the funder {standing.receivable}") }
+  if standing.matched != 0 { lines.push("Raised toward the match {standing.matched}") }
+  lines
+}
+
+fn expected_report(report: Outstanding, today: Date) -> Text {
+  state = match (report.status, today <= report.due) {
+    (:submitted, _) => "is waiting for the funder"
+    (:rejected, true) => "was rejected, and is due on {report.due}"
+    (:rejected, false) => "was rejected, and has been overdue since {report.due}"
+    (_, true) => "is due on {report.due}"
+    (_, false) => "has been overdue since {report.due}"
+  }
+
+  "report {report.name} {state}"
+}
+
+fn expected_installments(installments: [Progress], today: Date) -> List<Text> {
+  var lines = List<Text>(), has_next = false
+  for index, each in installments {
+    if each.earned == each.amount { continue }
+    var reasons = List<Text>(), note = ""
+    for blocker in each.blockers {
+      if blocker is :canceled | :match_missed(_, _) { note = " (lapsed)" }
+      reasons.push(match blocker {
+        :not_open(opens) => "- it opens on {opens}"
+        :canceled => "- the grant was terminated before it opened"
+        :report(report) => "- the {expected_report(report, today)}"
+        :match_short(amount, last) => "- the match needs {amount} more by {last}"
+        :match_missed(amount, last) => "- the match closed on {last}, {amount} short"
+      })
+    }
+
+    if note == "" and not has_next { (note, has_next) = (" (next)", true) }
+    lines.push("Installment {index + 1}{note}: {each.amount - each.earned} is locked, because")
+    lines += reasons
+  }
+
+  lines
+}
+
+fn expected_grant(model: Model, grant: Text, terms: Terms, today: Date) -> List<Text> {
+  expected = model.expected(grant, terms, today)
+  period = expected.standing.period
+  state = if model.terminated(grant) is some(date) {
+    "terminated on {date}"
+  } else if today < period.first {
+    "starts on {period.first}"
+  } else if today <= period.last {
+    "open through {period.last}"
+  } else {
+    "ended on {period.last}"
+  }
+
+  var lines: List<Text> = ["", "{grant}, for {terms.purposes.join(", ")}: {state}"]
+  lines += expected_figures(expected)
+  lines += expected_installments(expected.standing.installments, today)
+  for report in expected.standing.reports {
+    text = expected_report(report, today)
+    if not lines.has("- the {text}") { lines.push("The {text}.") }
+  }
+
+  for deadline in Deadline.all {
+    if model.requested(grant, deadline) is some(until) {
+      lines.push("An extension for {deadline.name} to {until} is requested, but not approved.")
+    }
+  }
+
+  lines
+}
+
+fn expected_statement(model: Model, today: Date) -> List<Text> {
+  var lines: List<Text> = ["Standing on {today}"], grants = List<Expected>()
+  for entry in model.history {
+    :award(grant, terms) = entry.event else continue
+    lines += expected_grant(model, grant, terms, today)
+    grants.push(model.expected(grant, terms, today))
+  }
+
+  lines + [
+    "",
+    "In all",
+    "Free to spend {grants.sum(each => each.standing.spendable)}",
+    "Would go back if all ended today {grants.sum(each => each.standing.returnable)}",
+    "Of that, due to be returned now {grants.sum(each => each.due_back)}",
+    "Expenses not charged to a grant {model.uncharged_expenses()}",
+    "Donations not used for a match {model.unmatched_donations()}",
+  ]
+}
+
+test "on each day of a journal, the statement says what the model does" (seed: u64) {
+  var dice = Dice { rng: random.new(seed) }, model = Model {}
+  var days = List<Text>(), statements = List<List<Text>>()
+  for number in 0..20 {
+    date = Date.from_day_number(number)
+    var lines = ""
+    for _ in 0..12 {
+      event = dice.event()
+      if model.record(Entry { date, event }) { lines += "{date} {written(event)}\n" }
+    }
+
+    days.push(lines)
+    statements.push(expected_statement(model, date))
+  }
+
+  // Each statement was worked out before the later entries were known, so they mustn't show in it.
+  dice.rng.shuffle(edit days)
+  journal = Journal.parse(days.join(""))
+  for number, expected in statements {
+    today = Date.from_day_number(number)
+    printed = write(journal.book_on(today), today)
+    expect printed.lines().map(line => line.words().list().join(" ")) == expected
+  }
+}
