@@ -1,6 +1,7 @@
 // A charity's book of grants. Record entries in order of date, and then ask for a standing.
 import time { Date }
 import ./donation { Donation }
+import ./effects
 import ./entry { Entry, Event, Refusal }
 import ./expense { Expense }
 import ./grant { Grant }
@@ -72,7 +73,12 @@ spec fn approves_request(event: Event, grant: Text, requests: Map<(Text, Deadlin
     and requests.has((name, deadline))
 }
 
-pub fn Book.new() -> Book { Book {} }
+pub fn Book.new() -> Book {
+  claim result.grants.is_empty() and result.requests.is_empty()
+  claim result.expenses.is_empty() and result.donations.is_empty()
+
+  Book {}
+}
 
 // Adds an entry to the book, or fails with a Refusal.
 pub fn Book.record(edit self, entry: Entry) {
@@ -125,6 +131,22 @@ pub fn Book.record(edit self, entry: Entry) {
     @grants.get(name) is some(after)
       and identical(after.terms, before.terms)
       and (is_no_wider(after, before) or approves_request(entry.event, name, old @requests))
+  }
+
+  // An approval moves just its own deadline, to the date that's granted or else was requested. A
+  // termination cuts the dates short at its day, and no other entry moves any.
+  claim if succeeds {
+    every name, before in old @grants {
+      @grants.get(name) is some(after)
+        and effects.has_dates(after, before, name, entry, old @requests)
+    }
+  }
+
+  // Only a request makes an extension pending, and it stays so until a decision or a termination.
+  claim if succeeds {
+    every key: (Text, Deadline) {
+      @requests.get(key) == effects.pending_after(entry, key, (old @requests).get(key))
+    }
   }
 
   if entry.date < @latest { fail Refusal.out_of_order(@latest) }
