@@ -1,7 +1,7 @@
 // A charity's book of grants. Record entries in order of date, and then ask for a standing.
 import time { Date }
 import ./donation { Donation }
-import ./effects
+import ./effects { cents_charged }
 import ./entry { Entry, Event, Refusal }
 import ./expense { Expense }
 import ./grant { Grant }
@@ -40,10 +40,6 @@ pub type Book {
   claim every _, expense in @expenses { expense.date <= @latest }
   claim every _, donation in @donations { donation.date <= @latest }
 
-spec fn cents_charged(expense: Expense, grant: Text) -> Int {
-  if expense.charges.get(grant) is some(amount) { amount.units } else { 0 }
-}
-
 spec fn covers(grant: Grant, expense: Expense) -> Bool {
   grant.terms.purposes.has(expense.purpose)
     and grant.period.first <= expense.date <= grant.period.last
@@ -56,6 +52,15 @@ spec fn cents_matched(donation: Donation, grant: Text) -> Int {
 spec fn counts(grant: Grant, donation: Donation) -> Bool {
   period = grant.own_gift_period else grant.period
   period.first <= donation.date <= period.last
+}
+
+spec fn keeps_donations(now: Map<Text, Donation>, was: Map<Text, Donation>) -> Bool {
+  every name, before in was {
+    now.get(name) is some(after)
+      and after.date == before.date
+      and after.amount == before.amount
+      and (before.use is :unmatched or after.use == before.use or after.use is :reversed)
+  }
 }
 
 spec fn is_no_wider(after: Grant, before: Grant) -> Bool {
@@ -107,12 +112,7 @@ pub fn Book.record(edit self, entry: Entry) {
   }
 
   // A donation that has been used never goes on to another grant.
-  claim every name, before in old @donations {
-    @donations.get(name) is some(after)
-      and after.date == before.date
-      and after.amount == before.amount
-      and (before.use is :unmatched or after.use == before.use or after.use is :reversed)
-  }
+  claim keeps_donations(@donations, old @donations)
 
   // Asking for an extension, or being denied one, leaves every grant as it was.
   claim if entry.event is :request_extension(_, _, _) | :deny_extension(_, _) {
@@ -148,6 +148,45 @@ pub fn Book.record(edit self, entry: Entry) {
       @requests.get(key) == effects.pending_after(entry, key, (old @requests).get(key))
     }
   }
+
+  // Nothing enters the book but by its own entry, and it starts with nothing done to it.
+  claim every name, grant in @grants {
+    (old @grants).has(name)
+      or (entry.event is :award(added, _) and added == name and effects.is_untouched(grant))
+  }
+
+  claim every name, expense in @expenses {
+    (old @expenses).has(name)
+      or (entry.event is :expense(added, _, _)
+        and added == name
+        and expense.charges.is_empty()
+        and expense.disallowed_by.is_empty())
+  }
+
+  claim every name, donation in @donations {
+    (old @donations).has(name)
+      or (entry.event is :donation(added, _) and added == name and donation.use is :unmatched)
+  }
+
+  // What a grant has received is just its receipts less its refunds.
+  claim if succeeds {
+    every name, before in old @grants {
+      @grants.get(name) is some(after)
+        and after.received.units
+          == before.received.units + effects.cents_received(entry.event, name)
+    }
+  }
+
+  // A report's status, a waiver, a termination, a charge or a match comes only from its own entry.
+  claim if succeeds {
+    every name, before in old @grants {
+      @grants.get(name) is some(after) and effects.has_decisions(after, before, name, entry)
+    }
+  }
+
+  claim if succeeds { effects.have_charges(@expenses, old @expenses, entry.event) }
+
+  claim if succeeds { effects.have_uses(@donations, old @donations, entry.event) }
 
   if entry.date < @latest { fail Refusal.out_of_order(@latest) }
   volume = @volume_with(entry.event) else fail Refusal.too_large
@@ -229,6 +268,9 @@ fn Book.add_expense(edit self, name: Str, date: Date, amount: Amount, purpose: S
 
 fn Book.charge(edit self, expense_name: Str, grant_name: Str, part: Amount?) {
   claim if fails { identical(self, old self) }
+  claim if succeeds {
+    effects.have_charges(@expenses, old @expenses, :charge(expense_name, grant_name, part))
+  }
 
   edit expense = @expenses.get(expense_name) else fail Refusal.unknown_expense(expense_name)
   edit grant = @grants.get(grant_name) else fail Refusal.unknown_grant(grant_name)
@@ -240,6 +282,9 @@ fn Book.charge(edit self, expense_name: Str, grant_name: Str, part: Amount?) {
 
 fn Book.uncharge(edit self, expense_name: Str, grant_name: Str, part: Amount?) {
   claim if fails { identical(self, old self) }
+  claim if succeeds {
+    effects.have_charges(@expenses, old @expenses, :uncharge(expense_name, grant_name, part))
+  }
 
   edit expense = @expenses.get(expense_name) else fail Refusal.unknown_expense(expense_name)
   edit grant = @grants.get(grant_name) else fail Refusal.unknown_grant(grant_name)
@@ -248,6 +293,9 @@ fn Book.uncharge(edit self, expense_name: Str, grant_name: Str, part: Amount?) {
 
 fn Book.disallow(edit self, expense: Str, grant: Str, part: Amount?) {
   claim if fails { identical(self, old self) }
+  claim if succeeds {
+    effects.have_charges(@expenses, old @expenses, :disallow(expense, grant, part))
+  }
 
   @uncharge(expense, grant, part)
   @expense(expense).bar(grant)
@@ -263,6 +311,10 @@ fn Book.add_donation(edit self, name: Str, date: Date, amount: Amount) {
 
 fn Book.match_gift(edit self, donation_name: Str, grant_name: Str) {
   claim if fails { identical(self, old self) }
+  claim keeps_donations(@donations, old @donations)
+  claim if succeeds {
+    effects.have_uses(@donations, old @donations, :match_gift(donation_name, grant_name))
+  }
 
   edit donation = @donations.get(donation_name) else fail Refusal.unknown_donation(donation_name)
   edit grant = @grants.get(grant_name) else fail Refusal.unknown_grant(grant_name)
@@ -273,6 +325,10 @@ fn Book.match_gift(edit self, donation_name: Str, grant_name: Str) {
 
 fn Book.reverse_gift(edit self, name: Str) {
   claim if fails { identical(self, old self) }
+  claim keeps_donations(@donations, old @donations)
+  claim if succeeds {
+    effects.have_uses(@donations, old @donations, :reverse_gift(name))
+  }
 
   edit donation = @donations.get(name) else fail Refusal.unknown_donation(name)
   if donation.reverse() is :matched(grant) { @grants[grant].add_matched(-donation.amount) }

@@ -1,8 +1,11 @@
 // What an accepted entry does to a book, for the claims on Book.record. None of this runs, and it
 // calls none of the code that it describes.
 import time { Date }
-import ./entry { Entry }
+import ./donation { Donation, Use }
+import ./entry { Entry, Event }
+import ./expense { Expense }
 import ./grant { Grant }
+import ./reports { Status }
 import ./terms { Deadline, Period }
 
 pub spec fn gift_dates(grant: Grant) -> Period { grant.own_gift_period else grant.period }
@@ -50,5 +53,98 @@ pub spec fn has_dates(
       and gift_dates(after) == cut_short(gift_dates(before), entry.date)
       and (after.own_gift_period is none) == (before.own_gift_period is none)
     else => after.period == before.period and after.own_gift_period == before.own_gift_period
+  }
+}
+
+// How many cents an event adds to what a grant has received.
+pub spec fn cents_received(event: Event, name: Text) -> Int {
+  match event {
+    :receipt(grant, amount) if grant == name => amount.units
+    :refund(grant, amount) if grant == name => -amount.units
+    else => 0
+  }
+}
+
+// The status of one of a grant's reports after an event. It's none while the report is unsent.
+pub spec fn status_after(event: Event, name: Text, report: Text, before: Status?) -> Status? {
+  match event {
+    :report(grant, which, step) if grant == name and which == report => match step {
+      :submit => Status.submitted
+      :accept => Status.accepted
+      :reject => Status.rejected
+      :waive => Status.waived
+    }
+    else => before
+  }
+}
+
+// Whether a grant holds the right decisions of its funder after an entry.
+pub spec fn has_decisions(after: Grant, before: Grant, name: Text, entry: Entry) -> Bool {
+  is_waived = entry.event is :waive_match(grant) and grant == name
+  is_terminated = entry.event is :terminate(grant) and grant == name
+  after.is_match_waived == (before.is_match_waived or is_waived)
+    and after.terminated_on == if is_terminated { entry.date } else { before.terminated_on }
+    and every report: Text {
+      after.report_statuses.get(report)
+        == status_after(entry.event, name, report, before.report_statuses.get(report))
+    }
+}
+
+pub spec fn is_untouched(grant: Grant) -> Bool {
+  grant.received == 0
+    and grant.spent == 0
+    and grant.matched == 0
+    and grant.report_statuses.is_empty()
+    and not grant.is_match_waived
+    and grant.terminated_on is none
+}
+
+pub spec fn cents_charged(expense: Expense, grant: Text) -> Int {
+  if expense.charges.get(grant) is some(amount) { amount.units } else { 0 }
+}
+
+// How many cents of an expense are charged to a grant after an event.
+pub spec fn cents_charged_after(event: Event, name: Text, before: Expense, grant: Text) -> Int {
+  charged = cents_charged(before, grant)
+  match event {
+    :charge(expense, payer, part) if expense == name and payer == grant => charged
+      + if part is some(amount) { amount.units } else { before.uncharged.units }
+    :uncharge(expense, payer, part) | :disallow(expense, payer, part)
+      if expense == name and payer == grant => if part is some(amount) {
+        charged - amount.units
+      } else {
+        0
+      }
+    else => charged
+  }
+}
+
+// Whether an expense has the right charges after an event, and is barred from the right grants.
+spec fn has_charges(after: Expense, before: Expense, name: Text, event: Event) -> Bool {
+  every grant: Text {
+    cents_charged(after, grant) == cents_charged_after(event, name, before, grant)
+      and after.disallowed_by.has(grant)
+        == (before.disallowed_by.has(grant)
+          or (event is :disallow(expense, funder, _) and expense == name and funder == grant))
+  }
+}
+
+pub spec fn have_charges(now: Map<Text, Expense>, was: Map<Text, Expense>, event: Event) -> Bool {
+  every name, before in was {
+    now.get(name) is some(after) and has_charges(after, before, name, event)
+  }
+}
+
+spec fn use_after(event: Event, name: Text, before: Use) -> Use {
+  match event {
+    :match_gift(donation, grant) if donation == name => :matched(grant)
+    :reverse_gift(donation) if donation == name => :reversed
+    else => before
+  }
+}
+
+pub spec fn have_uses(now: Map<Text, Donation>, was: Map<Text, Donation>, event: Event) -> Bool {
+  every name, before in was {
+    now.get(name) is some(after) and after.use == use_after(event, name, before.use)
   }
 }
