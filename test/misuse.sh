@@ -30,3 +30,6 @@ expect_refused() {
 check_call standing 'book.standing("reading", day).spendable' || { cat out; exit 1; }
 expect_refused standing 'standing.Standing.of(book.grants["reading"], day)'
 expect_refused installments 'installments.progress(book.grants["reading"], day)'
+
+# This would panic for a report that the grant doesn't have.
+expect_refused grant 'book.grants["reading"].outstanding("audit")'

@@ -2,11 +2,12 @@
 import time { Date }
 import ./donation { Donation }
 import ./effects { cents_charged }
-import ./entry { Entry, Event, Refusal }
+import ./entry { Entry, Event, Refusal, new_cents }
 import ./expense { Expense }
 import ./grant { Grant }
+import ./reports { Step }
 import ./standing { Standing }
-import ./terms { Amount, Deadline, Money, Terms }
+import ./terms { Amount, Deadline, Money, Terms, cents_named }
 
 pub type Book {
   latest: Date = Date { year: 0, month: 1, day: 1 },  // The date of the last entry.
@@ -39,6 +40,16 @@ pub type Book {
   // Nothing is dated after the last entry, so a termination can't leave a cost or a gift uncovered.
   claim every _, expense in @expenses { expense.date <= @latest }
   claim every _, donation in @donations { donation.date <= @latest }
+  // The volume covers all the money in the book, which is why no sum overflows.
+  claim @volume.units
+    >= @grants.values().sum(grant => cents_named(grant.terms))
+      + @grants.values().sum(grant => grant.received.units)
+      + @expenses.values().sum(expense => expense.amount.units)
+      + @donations.values().sum(donation => donation.amount.units)
+  // A change that's refused leaves the book as it was.
+  claim every method except [grant, expense] {
+    if fails { identical(self, old self) }
+  }
 
 spec fn covers(grant: Grant, expense: Expense) -> Bool {
   grant.terms.purposes.has(expense.purpose)
@@ -78,6 +89,25 @@ spec fn approves_request(event: Event, grant: Text, requests: Map<(Text, Deadlin
     and requests.has((name, deadline))
 }
 
+spec fn only_approval_widens(
+  now: Map<Text, Grant>,
+  was: Map<Text, Grant>,
+  event: Event,
+  requests: Map<(Text, Deadline), Date>,
+) -> Bool {
+  every name, before in was {
+    now.get(name) is some(after)
+      and identical(after.terms, before.terms)
+      and (is_no_wider(after, before) or approves_request(event, name, requests))
+  }
+}
+
+proof fn effects_widen_nothing_else(now: Book, was: Book, event: Event) {
+  claim if identical(now, was) or effects.follows(now, was, event) {
+    only_approval_widens(now.grants, was.grants, event, was.requests)
+  }
+}
+
 pub fn Book.new() -> Book {
   claim result.grants.is_empty() and result.requests.is_empty()
   claim result.expenses.is_empty() and result.donations.is_empty()
@@ -87,10 +117,14 @@ pub fn Book.new() -> Book {
 
 // Adds an entry to the book, or fails with a Refusal.
 pub fn Book.record(edit self, entry: Entry) {
-  claim if fails { identical(self, old self) }
+  claim never panics
 
   // `latest` is the date of the last entry, so Book.standing never counts an entry before its day.
   claim if succeeds { old @latest <= entry.date and @latest == entry.date }
+
+  // An entry has just the effect that effects.stet describes. An approval, for one, moves only its
+  // own deadline, to the date that's granted or else was requested.
+  claim if succeeds { effects.follows(self, old self, entry.event) }
 
   // An expense or a donation keeps the facts that it was recorded with.
   claim if succeeds and entry.event is :expense(name, amount, purpose) {
@@ -127,82 +161,29 @@ pub fn Book.record(edit self, entry: Entry) {
       and grant.own_gift_period == terms.gift_period
   }
 
-  claim every name, before in old @grants {
-    @grants.get(name) is some(after)
-      and identical(after.terms, before.terms)
-      and (is_no_wider(after, before) or approves_request(entry.event, name, old @requests))
+  claim only_approval_widens(@grants, old @grants, entry.event, old @requests) by {
+    effects_widen_nothing_else(self, old self, entry.event)
   }
 
-  // An approval moves just its own deadline, to the date that's granted or else was requested. A
-  // termination cuts the dates short at its day, and no other entry moves any.
-  claim if succeeds {
-    every name, before in old @grants {
-      @grants.get(name) is some(after)
-        and effects.has_dates(after, before, name, entry, old @requests)
-    }
+  claim if succeeds and entry.event is :terminate(name) {
+    @grants.get(name) is some(grant) and grant.terminated_on == entry.date
   }
-
-  // Only a request makes an extension pending, and it stays so until a decision or a termination.
-  claim if succeeds {
-    every key: (Text, Deadline) {
-      @requests.get(key) == effects.pending_after(entry, key, (old @requests).get(key))
-    }
-  }
-
-  // Nothing enters the book but by its own entry, and it starts with nothing done to it.
-  claim every name, grant in @grants {
-    (old @grants).has(name)
-      or (entry.event is :award(added, _) and added == name and effects.is_untouched(grant))
-  }
-
-  claim every name, expense in @expenses {
-    (old @expenses).has(name)
-      or (entry.event is :expense(added, _, _)
-        and added == name
-        and expense.charges.is_empty()
-        and expense.disallowed_by.is_empty())
-  }
-
-  claim every name, donation in @donations {
-    (old @donations).has(name)
-      or (entry.event is :donation(added, _) and added == name and donation.use is :unmatched)
-  }
-
-  // What a grant has received is just its receipts less its refunds.
-  claim if succeeds {
-    every name, before in old @grants {
-      @grants.get(name) is some(after)
-        and after.received.units
-          == before.received.units + effects.cents_received(entry.event, name)
-    }
-  }
-
-  // A report's status, a waiver, a termination, a charge or a match comes only from its own entry.
-  claim if succeeds {
-    every name, before in old @grants {
-      @grants.get(name) is some(after) and effects.has_decisions(after, before, name, entry)
-    }
-  }
-
-  claim if succeeds { effects.have_charges(@expenses, old @expenses, entry.event) }
-
-  claim if succeeds { effects.have_uses(@donations, old @donations, entry.event) }
 
   if entry.date < @latest { fail Refusal.out_of_order(@latest) }
   volume = @volume_with(entry.event) else fail Refusal.too_large
   match entry.event {
-    :award(grant, terms) => @award(grant, terms)
-    :receipt(grant, amount) => @grant(grant).receive(amount)
-    :refund(grant, amount) => @grant(grant).refund(amount)
-    :expense(name, amount, purpose) => @add_expense(name, entry.date, amount, purpose)
+    :award(grant, terms) => @award(grant, terms, volume)
+    :receipt(grant, amount) => @receive(grant, amount, volume)
+    :refund(grant, amount) => @refund(grant, amount)
+    :expense(name, amount, purpose) => @add_expense(name, entry.date, amount, purpose, volume)
     :charge(expense, grant, amount) => @charge(expense, grant, amount)
     :uncharge(expense, grant, amount) => @uncharge(expense, grant, amount)
     :disallow(expense, grant, amount) => @disallow(expense, grant, amount)
-    :report(grant, report, step) => @grant(grant).advance_report(report, step)
-    :donation(name, amount) => @add_donation(name, entry.date, amount)
+    :report(grant, report, step) => @advance_report(grant, report, step)
+    :donation(name, amount) => @add_donation(name, entry.date, amount, volume)
     :match_gift(donation, grant) => @match_gift(donation, grant)
     :reverse_gift(donation) => @reverse_gift(donation)
-    :waive_match(grant) => @grant(grant).waive_match()
+    :waive_match(grant) => @waive_match(grant)
     :request_extension(grant, deadline, until) => @request_extension(grant, deadline, until)
     :approve_extension(grant, deadline, until) => @approve_extension(grant, deadline, until)
     :deny_extension(grant, deadline) => @deny_extension(grant, deadline)
@@ -210,11 +191,11 @@ pub fn Book.record(edit self, entry: Entry) {
   }
 
   @latest = entry.date
-  @volume = volume
 }
 
 // Returns where a grant stands at the end of a day, which can't be before the last entry.
 pub fn Book.standing(self, name: Str, today: Date) -> Standing {
+  claim never panics
   claim fails == (today < @latest or not @grants.has(name))
   claim if succeeds { result == Standing.of(@grants[name], today) }
 
@@ -229,19 +210,42 @@ pub fn Book.pending_extensions(self, grant: Text) -> List<(Deadline, Date)> {
 
 // The costs that no grant has been charged for, and that so release nothing.
 pub fn Book.uncharged_expenses(self) -> Money {
-  @expenses.map((_, each) => each.uncharged).sum(part => part)
+  claim never panics
+  claim result.units == @expenses.values().sum(each => each.uncharged.units)
+
+  parts = @expenses.map((_, each) => each.uncharged)
+  prove every part in parts { part >= 0 }
+  prove parts.sum(part => part.units) == @expenses.values().sum(each => each.uncharged.units)
+  prove parts.sum(part => part.units) <= @expenses.values().sum(each => each.amount.units)
+  prove parts.sum(part => part.units) <= @volume.units
+  parts.sum(part => part)
 }
 
 // The gifts that could still be put toward a match.
 pub fn Book.unmatched_donations(self) -> Money {
-  @donations
-    .map((_, each) => if each.use is :unmatched { Money(each.amount) } else { 0 })
-    .sum(part => part)
+  claim never panics
+  claim result.units
+    == @donations.values().sum(each => if each.use is :unmatched { each.amount.units } else { 0 })
+
+  parts = @donations.map((_, each) => if each.use is :unmatched { Money(each.amount) } else { 0 })
+  prove every part in parts { part >= 0 }
+  prove parts.sum(part => part.units) <= @donations.values().sum(each => each.amount.units)
+  prove parts.sum(part => part.units) <= @volume.units
+  parts.sum(part => part)
 }
 
 fn Book.volume_with(self, event: Event) -> Money? {
+  claim (result is none) == (@volume.units + new_cents(event) > Int.max_value())
+  claim if result is some(volume) { volume.units == @volume.units + new_cents(event) }
+
+  amounts = event.amounts()
   var volume = @volume
-  for amount in event.amounts() { volume = try volume.checked_add(amount) }
+  for at, amount in amounts {
+    invariant volume.units == @volume.units + amounts[..at].sum(each => each.units)
+
+    volume = try volume.checked_add(amount)
+  }
+
   volume
 }
 
@@ -253,23 +257,45 @@ fn Book.expense(self, name: Str) -> edit Expense fails Refusal {
   @expenses.get(name) else fail Refusal.unknown_expense(name)
 }
 
-fn Book.award(edit self, name: Str, terms: Terms) {
+// Each of the four changes that bring in new money is given the volume that includes it.
+fn Book.award(edit self, name: Str, terms: Terms, volume: Money) {
+  proved require volume.units == @volume.units + cents_named(terms)
+  claim if succeeds { effects.follows(self, old self, :award(name, terms)) }
+
   if @grants.has(name) { fail Refusal.duplicate_grant(name) }
   @grants[name] = Grant.new(terms)
+  @volume = volume
 }
 
-fn Book.add_expense(edit self, name: Str, date: Date, amount: Amount, purpose: Str) {
-  proved require date >= @latest
+fn Book.receive(edit self, grant: Str, amount: Amount, volume: Money) {
+  proved require volume.units == @volume.units + amount.units
+  claim if succeeds { effects.follows(self, old self, :receipt(grant, amount)) }
+
+  @grant(grant).receive(amount)
+  @volume = volume
+}
+
+fn Book.refund(edit self, grant: Str, amount: Amount) {
+  claim if succeeds { effects.follows(self, old self, :refund(grant, amount)) }
+
+  @grant(grant).refund(amount)
+}
+
+fn Book.add_expense(edit self, name: Str, date: Date, amount: Amount, purpose: Str, volume: Money) {
+  proved require date >= @latest and volume.units == @volume.units + amount.units
+  claim if succeeds {
+    effects.follows(self, old self, :expense(name, amount, purpose))
+  }
 
   if @expenses.has(name) { fail Refusal.duplicate_expense(name) }
   @expenses[name] = Expense.new(date, amount, purpose)
   @latest = date
+  @volume = volume
 }
 
 fn Book.charge(edit self, expense_name: Str, grant_name: Str, part: Amount?) {
-  claim if fails { identical(self, old self) }
   claim if succeeds {
-    effects.have_charges(@expenses, old @expenses, :charge(expense_name, grant_name, part))
+    effects.follows(self, old self, :charge(expense_name, grant_name, part))
   }
 
   edit expense = @expenses.get(expense_name) else fail Refusal.unknown_expense(expense_name)
@@ -281,9 +307,8 @@ fn Book.charge(edit self, expense_name: Str, grant_name: Str, part: Amount?) {
 }
 
 fn Book.uncharge(edit self, expense_name: Str, grant_name: Str, part: Amount?) {
-  claim if fails { identical(self, old self) }
   claim if succeeds {
-    effects.have_charges(@expenses, old @expenses, :uncharge(expense_name, grant_name, part))
+    effects.follows(self, old self, :uncharge(expense_name, grant_name, part))
   }
 
   edit expense = @expenses.get(expense_name) else fail Refusal.unknown_expense(expense_name)
@@ -292,29 +317,38 @@ fn Book.uncharge(edit self, expense_name: Str, grant_name: Str, part: Amount?) {
 }
 
 fn Book.disallow(edit self, expense: Str, grant: Str, part: Amount?) {
-  claim if fails { identical(self, old self) }
   claim if succeeds {
-    effects.have_charges(@expenses, old @expenses, :disallow(expense, grant, part))
+    effects.follows(self, old self, :disallow(expense, grant, part))
   }
 
   @uncharge(expense, grant, part)
   @expense(expense).bar(grant)
 }
 
-fn Book.add_donation(edit self, name: Str, date: Date, amount: Amount) {
-  proved require date >= @latest
+fn Book.advance_report(edit self, grant: Str, report: Str, step: Step) {
+  claim if succeeds {
+    effects.follows(self, old self, :report(grant, report, step))
+  }
+
+  @grant(grant).advance_report(report, step)
+}
+
+fn Book.add_donation(edit self, name: Str, date: Date, amount: Amount, volume: Money) {
+  proved require date >= @latest and volume.units == @volume.units + amount.units
+  claim if succeeds { effects.follows(self, old self, :donation(name, amount)) }
 
   if @donations.has(name) { fail Refusal.duplicate_donation(name) }
   @donations[name] = Donation.new(date, amount)
   @latest = date
+  @volume = volume
 }
 
 fn Book.match_gift(edit self, donation_name: Str, grant_name: Str) {
-  claim if fails { identical(self, old self) }
-  claim keeps_donations(@donations, old @donations)
   claim if succeeds {
-    effects.have_uses(@donations, old @donations, :match_gift(donation_name, grant_name))
+    effects.follows(self, old self, :match_gift(donation_name, grant_name))
   }
+
+  claim keeps_donations(@donations, old @donations)
 
   edit donation = @donations.get(donation_name) else fail Refusal.unknown_donation(donation_name)
   edit grant = @grants.get(grant_name) else fail Refusal.unknown_grant(grant_name)
@@ -324,26 +358,31 @@ fn Book.match_gift(edit self, donation_name: Str, grant_name: Str) {
 }
 
 fn Book.reverse_gift(edit self, name: Str) {
-  claim if fails { identical(self, old self) }
+  claim if succeeds { effects.follows(self, old self, :reverse_gift(name)) }
   claim keeps_donations(@donations, old @donations)
-  claim if succeeds {
-    effects.have_uses(@donations, old @donations, :reverse_gift(name))
-  }
 
   edit donation = @donations.get(name) else fail Refusal.unknown_donation(name)
   if donation.reverse() is :matched(grant) { @grants[grant].add_matched(-donation.amount) }
 }
 
+fn Book.waive_match(edit self, grant: Str) {
+  claim if succeeds { effects.follows(self, old self, :waive_match(grant)) }
+
+  @grant(grant).waive_match()
+}
+
 fn Book.request_extension(edit self, grant: Text, deadline: Deadline, until: Date) {
+  claim if succeeds {
+    effects.follows(self, old self, :request_extension(grant, deadline, until))
+  }
+
   @grant(grant).check_extension(deadline, until)
   @requests[(grant, deadline)] = until
 }
 
 fn Book.approve_extension(edit self, name: Text, deadline: Deadline, until: Date?) {
-  claim if fails { identical(self, old self) }
-  claim if succeeds { (old @requests).has((name, deadline)) }
-  claim every other: Text {
-    other == name or identical(@grants.get(other), (old @grants).get(other))
+  claim if succeeds {
+    effects.follows(self, old self, :approve_extension(name, deadline, until))
   }
 
   edit grant = @grants.get(name) else fail Refusal.unknown_grant(name)
@@ -353,7 +392,9 @@ fn Book.approve_extension(edit self, name: Text, deadline: Deadline, until: Date
 }
 
 fn Book.deny_extension(edit self, grant: Text, deadline: Deadline) {
-  claim if fails { identical(self, old self) }
+  claim if succeeds {
+    effects.follows(self, old self, :deny_extension(grant, deadline))
+  }
 
   if not @grants.has(grant) { fail Refusal.unknown_grant(grant) }
   if @requests.swap_remove((grant, deadline)) is none { fail Refusal.not_requested }
@@ -361,8 +402,9 @@ fn Book.deny_extension(edit self, grant: Text, deadline: Deadline) {
 
 fn Book.terminate(edit self, grant: Text, date: Date) {
   proved require date >= @latest
-  claim every name, before in old @grants {
-    @grants.get(name) is some(after) and is_no_wider(after, before)
+  claim if succeeds { effects.follows(self, old self, :terminate(grant)) }
+  claim if succeeds {
+    @grants.get(grant) is some(ended) and ended.terminated_on == date
   }
 
   @grant(grant).terminate(date)

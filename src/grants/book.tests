@@ -1,5 +1,5 @@
 import ./samples { book_of, day, plain_book, record, terms_of }
-import ./terms { Installment, Period }
+import ./terms { Installment, Match, Period }
 
 test "receipts add up, and refunds come off them" {
   var book = plain_book()
@@ -51,6 +51,25 @@ test "amounts that couldn't be added up are refused" {
   expect record(edit book, "2026-01-10", :award("roof", terms_of([huge, huge]))) fails :too_large
   record(edit book, "2026-01-10", :receipt("reading", huge.amount))
   expect record(edit book, "2026-01-10", :receipt("library", huge.amount)) fails :too_large
+}
+
+test "match targets that couldn't be added up are refused" {
+  var book = plain_book()
+  huge = Installment { amount: 1, matching: Match { target: 90_000_000_000_000_000 } }
+  expect record(edit book, "2026-01-10", :award("roof", terms_of([huge, huge]))) fails :too_large
+}
+
+test "a book can be filled to the last cent, and still gives its figures" {
+  var book = plain_book()
+  rest = Money.units(Int.max_value()) - 2000
+  record(edit book, "2026-01-10", :receipt("reading", rest))
+  more = each(
+    Event.receipt("library", 0.01),
+    Event.expense("stamp", 0.01, "books"),
+    Event.donation("penny", 0.01),
+  )
+  expect record(edit book, "2026-01-10", more) fails :too_large
+  expect book.standing("reading", day("2026-01-10")).held_back() == rest - 1000
 }
 
 // A plain book with an expense of 300 for books, named "invoice".

@@ -1,18 +1,84 @@
-// What an accepted entry does to a book, for the claims on Book.record. None of this runs, and it
+// What an accepted event does to a book, for the claim on Book.record. None of this runs, and it
 // calls none of the code that it describes.
 import time { Date }
+import ./book { Book }
 import ./donation { Donation, Use }
-import ./entry { Entry, Event }
+import ./entry { Event }
 import ./expense { Expense }
 import ./grant { Grant }
 import ./reports { Status }
 import ./terms { Deadline, Period }
 
-pub spec fn gift_dates(grant: Grant) -> Period { grant.own_gift_period else grant.period }
+type Requests = Map<(Text, Deadline), Date>
 
-// The date that's requested for one deadline of a grant after an entry, given the one before it.
-pub spec fn pending_after(entry: Entry, key: (Text, Deadline), before: Date?) -> Date? {
-  match entry.event {
+// Each change in book.stet claims this for its own event. The four parts are opaque so that the
+// proof of Book.record just passes those claims on, and doesn't search through every case again.
+pub spec fn follows(now: Book, was: Book, event: Event) -> Bool {
+  grants_follow(now.grants, was.grants, event, was.requests)
+    and requests_follow(now.requests, was.requests, event)
+    and expenses_follow(now.expenses, was.expenses, event)
+    and donations_follow(now.donations, was.donations, event)
+}
+
+spec fn grants_follow(
+  now: Map<Text, Grant>,
+  was: Map<Text, Grant>,
+  event: Event,
+  requests: Requests,
+) -> Bool {
+  opaque
+
+  (every name, before in was {
+    now.get(name) is some(after)
+      and identical(after.terms, before.terms)
+      and after.received.units == before.received.units + cents_received(event, name)
+      and has_decisions(after, before, name, event)
+      and has_dates(after, before, name, event, requests)
+  })
+    and every name, grant in now {
+      was.has(name) or (event is :award(added, _) and added == name and is_untouched(grant))
+    }
+}
+
+// Only a request makes an extension pending, and it stays so until a decision or a termination.
+spec fn requests_follow(now: Requests, was: Requests, event: Event) -> Bool {
+  opaque
+
+  every key: (Text, Deadline) { now.get(key) == pending_after(event, key, was.get(key)) }
+}
+
+spec fn expenses_follow(now: Map<Text, Expense>, was: Map<Text, Expense>, event: Event) -> Bool {
+  opaque
+
+  (every name, before in was {
+    now.get(name) is some(after) and has_charges(after, before, name, event)
+  })
+    and every name, expense in now {
+      was.has(name)
+        or (event is :expense(added, _, _)
+          and added == name
+          and expense.charges.is_empty()
+          and expense.disallowed_by.is_empty())
+    }
+}
+
+spec fn donations_follow(now: Map<Text, Donation>, was: Map<Text, Donation>, event: Event) -> Bool {
+  opaque
+
+  (every name, before in was {
+    now.get(name) is some(after) and after.use == use_after(event, name, before.use)
+  })
+    and every name, donation in now {
+      was.has(name)
+        or (event is :donation(added, _) and added == name and donation.use is :unmatched)
+    }
+}
+
+spec fn gift_dates(grant: Grant) -> Period { grant.own_gift_period else grant.period }
+
+// The date that's requested for one deadline of a grant after an event, given the one before it.
+spec fn pending_after(event: Event, key: (Text, Deadline), before: Date?) -> Date? {
+  match event {
     :request_extension(grant, deadline, until) if (grant, deadline) == key => until
     :approve_extension(grant, deadline, _) | :deny_extension(grant, deadline)
       if (grant, deadline) == key => none
@@ -22,7 +88,7 @@ pub spec fn pending_after(entry: Entry, key: (Text, Deadline), before: Date?) ->
 }
 
 // Whether one deadline of a grant has moved on to `until`, and its other dates have stayed.
-pub spec fn is_extended(after: Grant, before: Grant, deadline: Deadline, until: Date) -> Bool {
+spec fn is_extended(after: Grant, before: Grant, deadline: Deadline, until: Date) -> Bool {
   match deadline {
     :spending => until > before.period.last
       and after.period == Period { ..before.period, last: until }
@@ -33,31 +99,32 @@ pub spec fn is_extended(after: Grant, before: Grant, deadline: Deadline, until: 
   }
 }
 
-pub spec fn cut_short(period: Period, end: Date) -> Period {
+spec fn cut_short(period: Period, end: Date) -> Period {
   Period { ..period, last: min(period.last, end) }
 }
 
-// Whether a grant has the right dates after an entry. `requests` are those from before the entry.
-pub spec fn has_dates(
+// Whether a grant has the right dates after an event. `requests` are those from before the event.
+spec fn has_dates(
   after: Grant,
   before: Grant,
   name: Text,
-  entry: Entry,
-  requests: Map<(Text, Deadline), Date>,
+  event: Event,
+  requests: Requests,
 ) -> Bool {
-  match entry.event {
+  match event {
     :approve_extension(grant, deadline, granted) if grant == name => requests.get((name, deadline))
         is some(requested)
       and is_extended(after, before, deadline, granted else requested)
-    :terminate(grant) if grant == name => after.period == cut_short(before.period, entry.date)
-      and gift_dates(after) == cut_short(gift_dates(before), entry.date)
+    :terminate(grant) if grant == name => after.terminated_on is some(end)
+      and after.period == cut_short(before.period, end)
+      and gift_dates(after) == cut_short(gift_dates(before), end)
       and (after.own_gift_period is none) == (before.own_gift_period is none)
     else => after.period == before.period and after.own_gift_period == before.own_gift_period
   }
 }
 
 // How many cents an event adds to what a grant has received.
-pub spec fn cents_received(event: Event, name: Text) -> Int {
+spec fn cents_received(event: Event, name: Text) -> Int {
   match event {
     :receipt(grant, amount) if grant == name => amount.units
     :refund(grant, amount) if grant == name => -amount.units
@@ -66,7 +133,7 @@ pub spec fn cents_received(event: Event, name: Text) -> Int {
 }
 
 // The status of one of a grant's reports after an event. It's none while the report is unsent.
-pub spec fn status_after(event: Event, name: Text, report: Text, before: Status?) -> Status? {
+spec fn status_after(event: Event, name: Text, report: Text, before: Status?) -> Status? {
   match event {
     :report(grant, which, step) if grant == name and which == report => match step {
       :submit => Status.submitted
@@ -78,19 +145,19 @@ pub spec fn status_after(event: Event, name: Text, report: Text, before: Status?
   }
 }
 
-// Whether a grant holds the right decisions of its funder after an entry.
-pub spec fn has_decisions(after: Grant, before: Grant, name: Text, entry: Entry) -> Bool {
-  is_waived = entry.event is :waive_match(grant) and grant == name
-  is_terminated = entry.event is :terminate(grant) and grant == name
+// Whether a grant holds the right decisions of its funder after an event.
+spec fn has_decisions(after: Grant, before: Grant, name: Text, event: Event) -> Bool {
+  is_waived = event is :waive_match(grant) and grant == name
+  is_terminated = event is :terminate(grant) and grant == name
   after.is_match_waived == (before.is_match_waived or is_waived)
-    and after.terminated_on == if is_terminated { entry.date } else { before.terminated_on }
+    and (is_terminated or after.terminated_on == before.terminated_on)
     and every report: Text {
       after.report_statuses.get(report)
-        == status_after(entry.event, name, report, before.report_statuses.get(report))
+        == status_after(event, name, report, before.report_statuses.get(report))
     }
 }
 
-pub spec fn is_untouched(grant: Grant) -> Bool {
+spec fn is_untouched(grant: Grant) -> Bool {
   grant.received == 0
     and grant.spent == 0
     and grant.matched == 0
@@ -104,7 +171,7 @@ pub spec fn cents_charged(expense: Expense, grant: Text) -> Int {
 }
 
 // How many cents of an expense are charged to a grant after an event.
-pub spec fn cents_charged_after(event: Event, name: Text, before: Expense, grant: Text) -> Int {
+spec fn cents_charged_after(event: Event, name: Text, before: Expense, grant: Text) -> Int {
   charged = cents_charged(before, grant)
   match event {
     :charge(expense, payer, part) if expense == name and payer == grant => charged
@@ -129,22 +196,10 @@ spec fn has_charges(after: Expense, before: Expense, name: Text, event: Event) -
   }
 }
 
-pub spec fn have_charges(now: Map<Text, Expense>, was: Map<Text, Expense>, event: Event) -> Bool {
-  every name, before in was {
-    now.get(name) is some(after) and has_charges(after, before, name, event)
-  }
-}
-
 spec fn use_after(event: Event, name: Text, before: Use) -> Use {
   match event {
     :match_gift(donation, grant) if donation == name => :matched(grant)
     :reverse_gift(donation) if donation == name => :reversed
     else => before
-  }
-}
-
-pub spec fn have_uses(now: Map<Text, Donation>, was: Map<Text, Donation>, event: Event) -> Bool {
-  every name, before in was {
-    now.get(name) is some(after) and after.use == use_after(event, name, before.use)
   }
 }

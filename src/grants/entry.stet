@@ -1,7 +1,7 @@
 // What a treasurer records, and why a book may refuse it.
 import time { Date }
 import ./reports
-import ./terms { Amount, Deadline, Flaw, Money, Period, Terms }
+import ./terms { Amount, Deadline, Flaw, Money, Period, Terms, cents_named }
 
 pub data Entry { date: Date, event: Event }
 
@@ -93,8 +93,19 @@ pub Refusal is Shown {
   }
 }
 
+pub spec fn new_cents(event: Event) -> Int {
+  match event {
+    :award(_, terms) => cents_named(terms)
+    :receipt(_, amount) | :expense(_, amount, _) | :donation(_, amount) => amount.units
+    else => 0
+  }
+}
+
 // The new money that an event tells a book about.
 pub fn Event.amounts(self) -> List<Money> {
+  claim result.sum(amount => amount.units) == new_cents(self)
+  claim every amount in result { amount >= 0 }
+
   match self {
     :award(_, terms) =>
       terms.installments.flat_map(each => [Money(each.amount), each.match_target()])

@@ -2,7 +2,7 @@
 import time { Date }
 import ./entry { Refusal }
 import ./reports { Outstanding, Status, Step }
-import ./terms { Amount, Deadline, Money, Period, Terms }
+import ./terms { Amount, Deadline, Money, Period, Terms, cents_named }
 
 pub type Grant {
   pub readonly terms: Terms,  // As they were awarded.
@@ -17,8 +17,14 @@ pub type Grant {
   pub readonly terminated_on: Date? = none,
 }
   claim @received >= 0 and @spent >= 0 and @matched >= 0
+  claim cents_named(@terms) <= Int.max_value()
+  claim every installment in @terms.installments {
+    every name in installment.reports { @terms.reports.has(name) }
+  }
 
 internal fn Grant.new(take terms: Terms) -> Grant {
+  proved require cents_named(terms) <= Int.max_value()
+
   if terms.flaw() is some(flaw) { fail Refusal.flawed_terms(flaw) }
   Grant { period: terms.period, own_gift_period: terms.gift_period, terms }
 }
@@ -58,7 +64,10 @@ internal fn Grant.advance_report(edit self, name: Str, step: Step) {
 }
 
 // Returns one of the grant's reports, unless the funder has accepted or waived it.
-pub fn Grant.outstanding(self, name: Str) -> Outstanding? {
+internal fn Grant.outstanding(self, name: Str) -> Outstanding? {
+  proved require @terms.reports.has(name)
+  claim never panics
+
   status = @report_status(name)
   if status.is_settled() { return none }
   due = @terms.reports.get(name) else panic("sound terms list every report")

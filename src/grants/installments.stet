@@ -2,7 +2,7 @@
 import time { Date }
 import ./grant { Grant }
 import ./reports { Outstanding }
-import ./terms { Amount, Installment, Money }
+import ./terms { Amount, Installment, Money, target_cents }
 
 pub type Blocker =
   | not_open(opens: Date)
@@ -26,10 +26,6 @@ spec fn is_cleared(grant: Grant, installment: Installment, today: Date) -> Bool 
     and every name in installment.reports {
       grant.report_statuses.get(name) is some(:accepted | :waived)
     }
-}
-
-spec fn target_cents(installment: Installment) -> Int {
-  if installment.matching is some(matching) { matching.target.units } else { 0 }
 }
 
 // Whether `progress` is right for an installment, when earlier ones take `taken` cents of gifts.
@@ -85,6 +81,7 @@ internal fn progress(grant: Grant, today: Date) -> List<Progress> {
 
 // `taken` is how much of the grant's donations goes to the installments before this one.
 fn progress_of(grant: Grant, installment: Installment, taken: Money, today: Date) -> Progress {
+  proved require every name in installment.reports { grant.terms.reports.has(name) }
   claim is_right(result, grant, installment, taken.units, today)
 
   amount = installment.amount
@@ -101,6 +98,7 @@ fn progress_of(grant: Grant, installment: Installment, taken: Money, today: Date
 }
 
 fn blockers_besides_match(grant: Grant, installment: Installment, today: Date) -> List<Blocker> {
+  proved require every name in installment.reports { grant.terms.reports.has(name) }
   claim result.is_empty() == is_cleared(grant, installment, today)
 
   var blockers = List<Blocker>()

@@ -28,6 +28,7 @@ pub data Standing {
 internal fn Standing.of(grant: Grant, today: Date) -> Standing {
   spec is_open = grant.terminated_on is none and grant.period.first <= today <= grant.period.last
 
+  claim never panics
   claim (result.phase is :ended) == (grant.terminated_on is not none or today > grant.period.last)
   claim result.received == grant.received and result.spent == grant.spent
   claim installments.are_right(result.installments, grant, today)
@@ -57,6 +58,9 @@ internal fn Standing.of(grant: Grant, today: Date) -> Standing {
 
   phase = phase_on(grant, today)
   progress = installments.progress(grant, today)
+  prove progress.sum(each => each.earned.units)
+    <= grant.terms.installments.sum(each => each.amount.units)
+  prove progress.sum(each => each.earned.units) <= Int.max_value()
   earned = progress.sum(each => each.earned)
   released = min(earned, grant.spent)
 

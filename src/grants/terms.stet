@@ -40,6 +40,15 @@ pub data Terms {
   gift_period: Period? = none,       // When matching gifts may be given, if that isn't `period`.
 }
 
+// All the money that a grant's terms name: its installments, and what has to be raised for them.
+pub spec fn cents_named(terms: Terms) -> Int {
+  terms.installments.sum(each => each.amount.units) + terms.installments.sum(target_cents)
+}
+
+pub spec fn target_cents(installment: Installment) -> Int {
+  if installment.matching is some(matching) { matching.target.units } else { 0 }
+}
+
 // What an extension moves: the last day for costs, or the last day for matching gifts.
 pub type Deadline = spending | gifts
 
