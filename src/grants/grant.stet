@@ -17,6 +17,10 @@ pub type Grant {
   pub readonly terminated_on: Date? = none,
 }
   claim @received >= 0 and @spent >= 0 and @matched >= 0
+  // Nothing after a termination ever counts, whatever is approved later.
+  claim if @terminated_on is some(end) {
+    @period.last <= end and (@own_gift_period else @period).last <= end
+  }
   claim cents_named(@terms) <= Int.max_value()
   claim every installment in @terms.installments {
     every name in installment.reports { @terms.reports.has(name) }

@@ -45,6 +45,7 @@ spec fn is_right(
   progress.amount == installment.amount
     and (earned == amount) == (cleared and matched)
     and progress.blockers.is_empty() == (cleared and matched)
+    and (every blocker in progress.blockers { is_true(blocker, grant, installment, taken, today) })
     and if cleared
         and not matched
         and installment.matching is some(matching)
@@ -53,6 +54,32 @@ spec fn is_right(
         } else {
           earned == amount or earned == 0
         }
+}
+
+// Whether a blocker tells the truth about an installment.
+spec fn is_true(
+  blocker: Blocker,
+  grant: Grant,
+  installment: Installment,
+  taken: Int,
+  today: Date,
+) -> Bool {
+  match blocker {
+    :not_open(opens) => installment.opens == opens and today < opens
+    :canceled =>
+      installment.opens is some(opens) and grant.terminated_on is some(end) and end < opens
+    :report(report) => installment.reports.has(report.name)
+      and grant.terms.reports.get(report.name) == report.due
+      and report.status == (grant.report_statuses.get(report.name) else :unsent)
+      and report.status is not :accepted | :waived
+    :match_short(amount, deadline) | :match_missed(amount, deadline) => installment.matching
+        is some(matching)
+      and not grant.is_match_waived
+      and amount > 0
+      and grant.matched.units + amount.units == taken + matching.target.units
+      and deadline == (grant.own_gift_period else grant.period).last
+      and (blocker is :match_missed(_, _)) == (today > deadline)
+  }
 }
 
 // Whether a list has the right progress for each of a grant's installments.
@@ -100,6 +127,10 @@ fn progress_of(grant: Grant, installment: Installment, taken: Money, today: Date
 fn blockers_besides_match(grant: Grant, installment: Installment, today: Date) -> List<Blocker> {
   proved require every name in installment.reports { grant.terms.reports.has(name) }
   claim result.is_empty() == is_cleared(grant, installment, today)
+  claim every blocker in result {
+    blocker is :not_open(_) | :canceled | :report(_)
+      and is_true(blocker, grant, installment, 0, today)
+  }
 
   var blockers = List<Blocker>()
   if installment.opens is some(opens) {

@@ -30,7 +30,9 @@ internal fn Standing.of(grant: Grant, today: Date) -> Standing {
 
   claim never panics
   claim (result.phase is :ended) == (grant.terminated_on is not none or today > grant.period.last)
+  claim (result.phase is :open) == is_open and result.period == grant.period
   claim result.received == grant.received and result.spent == grant.spent
+  claim result.matched == grant.matched
   claim installments.are_right(result.installments, grant, today)
   claim result.promised.units == grant.terms.installments.sum(each => each.amount.units)
   claim result.earned <= result.promised
@@ -52,6 +54,14 @@ internal fn Standing.of(grant: Grant, today: Date) -> Standing {
 
   // Each cent that was received is either released or would go back, and never both.
   claim result.returnable + min(result.released, result.received) == result.received
+
+  // The funder owes what's earned and unpaid, but after the end only if it was also spent.
+  claim result.receivable
+    == max(if result.phase is :ended { result.released } else { result.earned }, result.received)
+      - result.received
+
+  // What's held back is never negative, since all that's spendable would also go back.
+  claim result.spendable <= result.returnable <= result.received
 
   // The funder and the charity never both owe once the grant has ended.
   claim if result.phase is :ended { result.returnable == 0 or result.receivable == 0 }
