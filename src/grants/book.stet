@@ -1,5 +1,6 @@
 // A charity's book of grants. Record entries in order of date, and then ask for a standing.
 import time { Date }
+import ./allowed { is_allowed }
 import ./donation { Donation }
 import ./effects { cents_charged }
 import ./entry { Entry, Event, Refusal, new_cents }
@@ -118,6 +119,13 @@ pub fn Book.new() -> Book {
 // Adds an entry to the book, or fails with a Refusal.
 pub fn Book.record(edit self, entry: Entry) {
   claim never panics
+
+  // An entry is accepted exactly when it's in order, its money can be counted and the rules allow
+  // it.
+  claim succeeds
+    == (entry.date >= old @latest
+      and old @volume.units + new_cents(entry.event) <= Int.max_value()
+      and is_allowed(old self, entry.event))
 
   // `latest` is the date of the last entry, so Book.standing never counts an entry before its day.
   claim if succeeds { old @latest <= entry.date and @latest == entry.date }
@@ -260,7 +268,9 @@ fn Book.expense(self, name: Str) -> edit Expense fails Refusal {
 // Each of the four changes that bring in new money is given the volume that includes it.
 fn Book.award(edit self, name: Str, terms: Terms, volume: Money) {
   proved require volume.units == @volume.units + cents_named(terms)
-  claim if succeeds { effects.follows(self, old self, :award(name, terms)) }
+  spec event = Event.award(name, terms)
+  claim succeeds == is_allowed(old self, event)
+  claim if succeeds { effects.follows(self, old self, event) }
 
   if @grants.has(name) { fail Refusal.duplicate_grant(name) }
   @grants[name] = Grant.new(terms)
@@ -269,23 +279,27 @@ fn Book.award(edit self, name: Str, terms: Terms, volume: Money) {
 
 fn Book.receive(edit self, grant: Str, amount: Amount, volume: Money) {
   proved require volume.units == @volume.units + amount.units
-  claim if succeeds { effects.follows(self, old self, :receipt(grant, amount)) }
+  spec event = Event.receipt(grant, amount)
+  claim succeeds == is_allowed(old self, event)
+  claim if succeeds { effects.follows(self, old self, event) }
 
   @grant(grant).receive(amount)
   @volume = volume
 }
 
 fn Book.refund(edit self, grant: Str, amount: Amount) {
-  claim if succeeds { effects.follows(self, old self, :refund(grant, amount)) }
+  spec event = Event.refund(grant, amount)
+  claim succeeds == is_allowed(old self, event)
+  claim if succeeds { effects.follows(self, old self, event) }
 
   @grant(grant).refund(amount)
 }
 
 fn Book.add_expense(edit self, name: Str, date: Date, amount: Amount, purpose: Str, volume: Money) {
   proved require date >= @latest and volume.units == @volume.units + amount.units
-  claim if succeeds {
-    effects.follows(self, old self, :expense(name, amount, purpose))
-  }
+  spec event = Event.expense(name, amount, purpose)
+  claim succeeds == is_allowed(old self, event)
+  claim if succeeds { effects.follows(self, old self, event) }
 
   if @expenses.has(name) { fail Refusal.duplicate_expense(name) }
   @expenses[name] = Expense.new(date, amount, purpose)
@@ -294,9 +308,9 @@ fn Book.add_expense(edit self, name: Str, date: Date, amount: Amount, purpose: S
 }
 
 fn Book.charge(edit self, expense_name: Str, grant_name: Str, part: Amount?) {
-  claim if succeeds {
-    effects.follows(self, old self, :charge(expense_name, grant_name, part))
-  }
+  spec event = Event.charge(expense_name, grant_name, part)
+  claim succeeds == is_allowed(old self, event)
+  claim if succeeds { effects.follows(self, old self, event) }
 
   edit expense = @expenses.get(expense_name) else fail Refusal.unknown_expense(expense_name)
   edit grant = @grants.get(grant_name) else fail Refusal.unknown_grant(grant_name)
@@ -307,9 +321,9 @@ fn Book.charge(edit self, expense_name: Str, grant_name: Str, part: Amount?) {
 }
 
 fn Book.uncharge(edit self, expense_name: Str, grant_name: Str, part: Amount?) {
-  claim if succeeds {
-    effects.follows(self, old self, :uncharge(expense_name, grant_name, part))
-  }
+  spec event = Event.uncharge(expense_name, grant_name, part)
+  claim succeeds == is_allowed(old self, event)
+  claim if succeeds { effects.follows(self, old self, event) }
 
   edit expense = @expenses.get(expense_name) else fail Refusal.unknown_expense(expense_name)
   edit grant = @grants.get(grant_name) else fail Refusal.unknown_grant(grant_name)
@@ -317,25 +331,27 @@ fn Book.uncharge(edit self, expense_name: Str, grant_name: Str, part: Amount?) {
 }
 
 fn Book.disallow(edit self, expense: Str, grant: Str, part: Amount?) {
-  claim if succeeds {
-    effects.follows(self, old self, :disallow(expense, grant, part))
-  }
+  spec event = Event.disallow(expense, grant, part)
+  claim succeeds == is_allowed(old self, event)
+  claim if succeeds { effects.follows(self, old self, event) }
 
   @uncharge(expense, grant, part)
   @expense(expense).bar(grant)
 }
 
 fn Book.advance_report(edit self, grant: Str, report: Str, step: Step) {
-  claim if succeeds {
-    effects.follows(self, old self, :report(grant, report, step))
-  }
+  spec event = Event.report(grant, report, step)
+  claim succeeds == is_allowed(old self, event)
+  claim if succeeds { effects.follows(self, old self, event) }
 
   @grant(grant).advance_report(report, step)
 }
 
 fn Book.add_donation(edit self, name: Str, date: Date, amount: Amount, volume: Money) {
   proved require date >= @latest and volume.units == @volume.units + amount.units
-  claim if succeeds { effects.follows(self, old self, :donation(name, amount)) }
+  spec event = Event.donation(name, amount)
+  claim succeeds == is_allowed(old self, event)
+  claim if succeeds { effects.follows(self, old self, event) }
 
   if @donations.has(name) { fail Refusal.duplicate_donation(name) }
   @donations[name] = Donation.new(date, amount)
@@ -344,10 +360,9 @@ fn Book.add_donation(edit self, name: Str, date: Date, amount: Amount, volume: M
 }
 
 fn Book.match_gift(edit self, donation_name: Str, grant_name: Str) {
-  claim if succeeds {
-    effects.follows(self, old self, :match_gift(donation_name, grant_name))
-  }
-
+  spec event = Event.match_gift(donation_name, grant_name)
+  claim succeeds == is_allowed(old self, event)
+  claim if succeeds { effects.follows(self, old self, event) }
   claim keeps_donations(@donations, old @donations)
 
   edit donation = @donations.get(donation_name) else fail Refusal.unknown_donation(donation_name)
@@ -358,7 +373,9 @@ fn Book.match_gift(edit self, donation_name: Str, grant_name: Str) {
 }
 
 fn Book.reverse_gift(edit self, name: Str) {
-  claim if succeeds { effects.follows(self, old self, :reverse_gift(name)) }
+  spec event = Event.reverse_gift(name)
+  claim succeeds == is_allowed(old self, event)
+  claim if succeeds { effects.follows(self, old self, event) }
   claim keeps_donations(@donations, old @donations)
 
   edit donation = @donations.get(name) else fail Refusal.unknown_donation(name)
@@ -366,24 +383,26 @@ fn Book.reverse_gift(edit self, name: Str) {
 }
 
 fn Book.waive_match(edit self, grant: Str) {
-  claim if succeeds { effects.follows(self, old self, :waive_match(grant)) }
+  spec event = Event.waive_match(grant)
+  claim succeeds == is_allowed(old self, event)
+  claim if succeeds { effects.follows(self, old self, event) }
 
   @grant(grant).waive_match()
 }
 
 fn Book.request_extension(edit self, grant: Text, deadline: Deadline, until: Date) {
-  claim if succeeds {
-    effects.follows(self, old self, :request_extension(grant, deadline, until))
-  }
+  spec event = Event.request_extension(grant, deadline, until)
+  claim succeeds == is_allowed(old self, event)
+  claim if succeeds { effects.follows(self, old self, event) }
 
   @grant(grant).check_extension(deadline, until)
   @requests[(grant, deadline)] = until
 }
 
 fn Book.approve_extension(edit self, name: Text, deadline: Deadline, until: Date?) {
-  claim if succeeds {
-    effects.follows(self, old self, :approve_extension(name, deadline, until))
-  }
+  spec event = Event.approve_extension(name, deadline, until)
+  claim succeeds == is_allowed(old self, event)
+  claim if succeeds { effects.follows(self, old self, event) }
 
   edit grant = @grants.get(name) else fail Refusal.unknown_grant(name)
   requested = @requests.get((name, deadline)) else fail Refusal.not_requested
@@ -392,9 +411,9 @@ fn Book.approve_extension(edit self, name: Text, deadline: Deadline, until: Date
 }
 
 fn Book.deny_extension(edit self, grant: Text, deadline: Deadline) {
-  claim if succeeds {
-    effects.follows(self, old self, :deny_extension(grant, deadline))
-  }
+  spec event = Event.deny_extension(grant, deadline)
+  claim succeeds == is_allowed(old self, event)
+  claim if succeeds { effects.follows(self, old self, event) }
 
   if not @grants.has(grant) { fail Refusal.unknown_grant(grant) }
   if @requests.swap_remove((grant, deadline)) is none { fail Refusal.not_requested }
@@ -402,7 +421,9 @@ fn Book.deny_extension(edit self, grant: Text, deadline: Deadline) {
 
 fn Book.terminate(edit self, grant: Text, date: Date) {
   proved require date >= @latest
-  claim if succeeds { effects.follows(self, old self, :terminate(grant)) }
+  spec event = Event.terminate(grant)
+  claim succeeds == is_allowed(old self, event)
+  claim if succeeds { effects.follows(self, old self, event) }
   claim if succeeds {
     @grants.get(grant) is some(ended) and ended.terminated_on == date
   }

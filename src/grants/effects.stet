@@ -74,7 +74,7 @@ spec fn donations_follow(now: Map<Text, Donation>, was: Map<Text, Donation>, eve
     }
 }
 
-spec fn gift_dates(grant: Grant) -> Period { grant.own_gift_period else grant.period }
+pub spec fn gift_dates(grant: Grant) -> Period { grant.own_gift_period else grant.period }
 
 // The date that's requested for one deadline of a grant after an event, given the one before it.
 spec fn pending_after(event: Event, key: (Text, Deadline), before: Date?) -> Date? {

@@ -1,0 +1,83 @@
+// Which events a book accepts, for the claim on Book.record. A book that refused everything would
+// keep all the other rules. None of this runs, and it calls none of the code that it describes.
+import time { Date }
+import ./book { Book }
+import ./effects { cents_charged, gift_dates }
+import ./entry { Event }
+import ./expense { Expense }
+import ./grant { Grant }
+import ./reports { Step }
+import ./terms { Amount, Deadline, Terms }
+
+// This leaves aside the entry's date, and the limit on a book's volume.
+pub spec fn is_allowed(book: Book, event: Event) -> Bool {
+  opaque
+
+  match event {
+    :award(name, terms) => not book.grants.has(name) and are_sound(terms)
+    :receipt(name, _) => book.grants.has(name)
+    :refund(name, amount) => book.grants.get(name) is some(grant) and amount <= grant.received
+    :expense(name, _, _) => not book.expenses.has(name)
+    :charge(cost, name, part) => book.expenses.get(cost) is some(expense)
+      and book.grants.get(name) is some(grant)
+      and not expense.disallowed_by.has(name)
+      and may_pay(grant, expense, part)
+    :uncharge(cost, name, part) | :disallow(cost, name, part) => book.expenses.get(cost)
+        is some(expense)
+      and cents_charged(expense, name) >= if part is some(amount) { amount.units } else { 1 }
+    :report(name, report, step) =>
+      book.grants.get(name) is some(grant) and may_take(grant, report, step)
+    :donation(name, _) => not book.donations.has(name)
+    :match_gift(gift, name) => book.donations.get(gift) is some(donation)
+      and book.grants.get(name) is some(grant)
+      and donation.use is :unmatched
+      and has_match(grant)
+      and gift_dates(grant).first <= donation.date <= gift_dates(grant).last
+    :reverse_gift(gift) =>
+      book.donations.get(gift) is some(donation) and donation.use is not :reversed
+    :waive_match(name) => book.grants.get(name) is some(grant) and has_match(grant)
+    :request_extension(name, deadline, until) =>
+      book.grants.get(name) is some(grant) and may_extend(grant, deadline, until)
+    :approve_extension(name, deadline, granted) => book.grants.get(name) is some(grant)
+      and book.requests.get((name, deadline)) is some(requested)
+      and may_extend(grant, deadline, granted else requested)
+    :deny_extension(name, deadline) => book.grants.has(name) and book.requests.has((name, deadline))
+    :terminate(name) => book.grants.get(name) is some(grant) and grant.terminated_on is none
+  }
+}
+
+spec fn are_sound(terms: Terms) -> Bool {
+  terms.purposes.size > 0
+    and terms.installments.size > 0
+    and terms.period.first <= terms.period.last
+    and (terms.gift_period is not some(gifts) or gifts.first <= gifts.last)
+    and every installment in terms.installments {
+      every name in installment.reports { terms.reports.has(name) }
+    }
+}
+
+spec fn may_pay(grant: Grant, expense: Expense, part: Amount?) -> Bool {
+  cents = if part is some(amount) { amount.units } else { expense.uncharged.units }
+  0 < cents <= expense.uncharged.units
+    and grant.terms.purposes.has(expense.purpose)
+    and grant.period.first <= expense.date <= grant.period.last
+    and grant.spent.units + cents <= grant.terms.installments.sum(each => each.amount.units)
+}
+
+spec fn may_take(grant: Grant, report: Text, step: Step) -> Bool {
+  status = grant.report_statuses.get(report) else :unsent
+  grant.terms.reports.has(report)
+    and status is not :accepted | :waived
+    and (step is :submit | :waive or status is :submitted)
+}
+
+spec fn has_match(grant: Grant) -> Bool {
+  not grant.is_match_waived and grant.terms.installments.any(each => each.matching is not none)
+}
+
+spec fn may_extend(grant: Grant, deadline: Deadline, until: Date) -> Bool {
+  grant.terminated_on is none and match deadline {
+    :spending => until > grant.period.last
+    :gifts => until > gift_dates(grant).last and has_match(grant)
+  }
+}
