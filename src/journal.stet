@@ -11,6 +11,9 @@ data Numbered { line: Int, entry: Entry }
 
 // The entries are in order of date, and those of one day are in the order they were written.
 pub type Journal { entries: List<Numbered> }
+  claim every later in 0..@entries.size {
+    every earlier in 0..later { @entries[earlier].entry.date <= @entries[later].entry.date }
+  }
 
 pub fn Journal.parse(text: Str) -> Journal {
   var reader = Reader {}
@@ -44,7 +47,13 @@ pub fn Journal.parse(text: Str) -> Journal {
 // Returns the book as it stood at the end of a day. Later entries are checked too, so that a
 // journal is either sound or not, whichever day is asked about.
 pub fn Journal.book_on(self, today: Date) -> Book {
+  // Nothing that happens after that day is in the book.
+  claim if succeeds { result.latest <= today }
+
   known = @entries.size - @count_after(today)
+
+  // The entries that are recorded in it are just those up to that day.
+  prove every at, each in @entries { (at < known) == (each.entry.date <= today) }
   var book = Book.new()
   record_all(edit book, @entries[..known])
   if known < @entries.size {
@@ -60,7 +69,13 @@ pub fn Journal.count_after(self, today: Date) -> Size {
 }
 
 fn record_all(edit book: Book, entries: [Numbered]) {
-  for each in entries {
+  claim if succeeds {
+    book.latest == (entries.last()?.entry.date else old book.latest)
+  }
+
+  for at, each in entries {
+    invariant book.latest == if at == 0 { old book.latest } else { entries[at - 1].entry.date }
+
     book.record(each.entry) catch refusal {
       fail Mistake { line: each.line, message: refusal.text() }
     }

@@ -8,8 +8,9 @@ import ./grants/reports { Outstanding }
 import ./grants/standing { Standing }
 import ./grants/terms { Money }
 
-// `today` can't be before the book's last entry.
 pub fn write(book: Book, today: Date) -> Text {
+  proved require book.latest <= today
+
   var lines: List<Text> = ["Standing on {today}"], standings = List<Standing>()
   for name, grant in book.grants {
     standing = book.standing(name, today) catch refusal { panic("{refusal}") }

@@ -11,7 +11,7 @@ import ./standing { Standing }
 import ./terms { Amount, Deadline, Money, Terms, cents_named }
 
 pub type Book {
-  latest: Date = Date { year: 0, month: 1, day: 1 },  // The date of the last entry.
+  pub readonly latest: Date = Date { year: 0, month: 1, day: 1 },  // The date of the last entry.
   // All the amounts that were ever recorded. Since this fits in a Money, so does any other total.
   volume: Money = 0,
   pub readonly grants: Map<Text, Grant> = Map(),
@@ -110,6 +110,7 @@ proof fn effects_widen_nothing_else(now: Book, was: Book, event: Event) {
 }
 
 pub fn Book.new() -> Book {
+  claim result.latest == Date { year: 0, month: 1, day: 1 }
   claim result.grants.is_empty() and result.requests.is_empty()
   claim result.expenses.is_empty() and result.donations.is_empty()
 

@@ -3,7 +3,7 @@ import time { Date }
 import ./book { Book }
 import ./entry { Entry }
 import ./installments { Progress }
-import ./terms { Deadline }
+import ./terms { Amount, Deadline }
 
 // A request for an extension makes no difference to any grant's standing, on any later day.
 pub fn a_request_changes_no_standing(
@@ -31,4 +31,25 @@ pub fn termination_makes_the_returnable_due(edit book: Book, grant: Text, today:
   after = book.standing(grant, today)
   prove every index, each in after.installments { each.earned == before.installments[index].earned }
   after.due_back() == before.returnable
+}
+
+// A treasurer who spends what she's told is free is never left with the bill. The grant takes the
+// charge, and has then spent no more than it had received and earned.
+pub fn what_is_free_can_be_spent(
+  edit book: Book,
+  grant: Text,
+  today: Date,
+  cost: Text,
+  amount: Amount,
+  purpose: Text,
+) -> Bool {
+  claim if succeeds { result }
+
+  before = book.standing(grant, today)
+  if amount > before.spendable or not book.grants[grant].terms.purposes.has(purpose) { return true }
+  book.record(Entry { date: today, event: :expense(cost, amount, purpose) })
+  prove book.expenses[cost].uncharged == amount and not book.expenses[cost].disallowed_by.has(grant)
+  book.record(Entry { date: today, event: :charge(cost, grant, none) }) catch _ { return false }
+  prove book.grants[grant].spent == before.spent + amount
+  book.grants[grant].spent <= min(before.received, before.earned)
 }
