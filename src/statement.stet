@@ -10,9 +10,15 @@ import ./grants/terms { Money }
 
 pub fn write(book: Book, today: Date) -> Text {
   proved require book.latest <= today
+  claim never panics
 
   var lines: List<Text> = ["Standing on {today}"], standings = List<Standing>()
   for name, grant in book.grants {
+    invariant standings.sum(each => each.received.units)
+        + _rest.entry_list().sum(each => each.value.received.units)
+      == book.grants.values().sum(each => each.received.units)
+    invariant every each in standings { 0 <= each.spendable <= each.returnable <= each.received }
+
     standing = book.standing(name, today) catch refusal { panic("{refusal}") }
     lines += ["", "{name}, for {grant.terms.purposes.join(", ")}: {phase_text(grant, standing)}"]
     lines += figures(standing).map(figure => figure.line())
@@ -41,7 +47,29 @@ fn phase_text(grant: Grant, standing: Standing) -> Text {
 
 data Figure { label: Text, amount: Money }
 
+// The amount that belongs beside each of a grant's labels.
+spec fn cents_for(label: Text, standing: Standing) -> Int? {
+  match label {
+    "Promised" => standing.promised.units
+    "Earned" => standing.earned.units
+    "Received" => standing.received.units
+    "Spent" => standing.spent.units
+    "Released from restriction" => standing.released.units
+    "Free to spend" => standing.spendable.units
+    "Due to be returned" if standing.phase is :ended => standing.returnable.units
+    "Would go back if it ended today" if standing.phase is not :ended => standing.returnable.units
+    "In hand, but not yet usable" if standing.phase is not :ended =>
+      standing.returnable.units - standing.spendable.units
+    "Spent beyond what is earned" => standing.spent.units - standing.released.units
+    "Owed by the funder" => standing.receivable.units
+    "Raised toward the match" => standing.matched.units
+    else => none
+  }
+}
+
 fn figures(standing: Standing) -> List<Figure> {
+  claim every figure in result { cents_for(figure.label, standing) == figure.amount.units }
+
   has_ended = standing.phase is :ended
   var list: List<Figure> = [
     Figure { label: "Promised", amount: standing.promised },
@@ -70,7 +98,30 @@ fn figures(standing: Standing) -> List<Figure> {
   list
 }
 
+// The amount that belongs beside each label of the totals.
+spec fn total_cents_for(label: Text, book: Book, standings: [Standing]) -> Int? {
+  match label {
+    "Free to spend" => standings.sum(each => each.spendable.units)
+    "Would go back if all ended today" => standings.sum(each => each.returnable.units)
+    "Of that, due to be returned now" =>
+      standings.sum(each => if each.phase is :ended { each.returnable.units } else { 0 })
+    "Expenses not charged to a grant" => book.expenses.values().sum(each => each.uncharged.units)
+    "Donations not used for a match" => book.donations.values()
+      .sum(each => if each.use is :unmatched { each.amount.units } else { 0 })
+    else => none
+  }
+}
+
 fn totals(book: Book, standings: [Standing]) -> List<Figure> {
+  proved require standings.sum(each => each.received.units) <= Int.max_value()
+  proved require every each in standings { 0 <= each.spendable <= each.returnable <= each.received }
+  claim never panics
+  claim every figure in result {
+    total_cents_for(figure.label, book, standings) == figure.amount.units
+  }
+
+  prove standings.sum(each => each.returnable.units) <= Int.max_value()
+  prove standings.sum(each => each.spendable.units) <= Int.max_value()
   [
     Figure { label: "Free to spend", amount: standings.sum(each => each.spendable) },
     Figure {
