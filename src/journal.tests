@@ -59,3 +59,47 @@ test "a mistake gives its line" {
     message: "only the terms below an award may be indented",
   }
 }
+
+// Returns why a journal is refused, when these entries follow the award on one day.
+fn refusal_of(entries: Str) -> Text {
+  lines = entries.split(';').map(entry => "2026-02-01 {entry.trim()}\n")
+  _ = Journal.parse(award + lines.join("")).book_on(day("2026-02-01")) catch mistake {
+    return mistake.message
+  }
+
+  "nothing is refused"
+}
+
+test "a refusal gives the name, date or amount that the treasurer has to act on" {
+  expect refusal_of("receipt reading 7; refund reading 9")
+    == "only 7.00 has been received and not refunded"
+  expect refusal_of("receipt reading 92,233,720,368,547,000")
+    == "the book's amounts add up to more than can be counted"
+  expect refusal_of("charge e reading") == "no expense named e has occurred by this date"
+  expect refusal_of("expense e 7 books; expense e 9 books") == "there's already an expense named e"
+  expect refusal_of("expense e 7 tea charge reading") == "the grant is for books, and not tea"
+  expect refusal_of("expense e 7 books charge reading; charge e reading")
+    == "all of the expense is already charged"
+  expect refusal_of("expense e 7 books; charge e reading 2; charge e reading 6")
+    == "only 5.00 of the expense isn't charged yet"
+  expect refusal_of("expense e 7 books charge reading; expense f 994 books charge reading")
+    == "the grant has room for only 993.00 more in costs"
+  expect refusal_of("expense e 7 books; uncharge e reading")
+    == "none of the expense is charged to reading"
+  expect refusal_of("expense e 7 books; charge e reading 2; uncharge e reading 3")
+    == "only 2.00 of the expense is charged to that grant"
+  expect refusal_of("expense e 7 books charge reading; disallow e reading; charge e reading")
+    == "the funder of reading has disallowed this expense"
+  expect refusal_of("submit-report reading r") == "the grant has no report named r"
+  expect refusal_of("reverse d") == "no donation named d has been given by this date"
+  expect refusal_of("donation d 7; donation d 9") == "there's already a donation named d"
+  expect refusal_of("donation d 7; reverse d; reverse d") == "the donation has been reversed"
+  expect refusal_of("donation d 7 match reading")
+    == "the grant has no matching requirement, or it has been waived"
+  expect refusal_of("request-extension reading spending 2026-06-30")
+    == "an extension has to go beyond 2026-12-31"
+  expect refusal_of("approve-extension reading spending 2027-06-30")
+    == "no such extension is waiting for a decision"
+  expect refusal_of("terminate reading; terminate reading")
+    == "the grant was terminated on 2026-02-01"
+}

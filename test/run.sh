@@ -19,3 +19,11 @@ echo '2026-01-01 receipt roof 5' | "$PROGRAM" > out 2> err || code=$?
 [ "$code" = 1 ]
 [ ! -s out ]
 grep -qF 'line 1: no grant named roof' err
+
+# A statement that couldn't be written mustn't look like a success.
+if [ -w /dev/full ]; then
+  code=0
+  "$PROGRAM" "$project/examples/charity.journal" > /dev/full 2> err || code=$?
+  [ "$code" = 3 ]
+  grep -qF 'the output is incomplete' err
+fi
