@@ -100,6 +100,8 @@ test "a refusal gives the name, date or amount that the treasurer has to act on"
     == "an extension has to go beyond 2026-12-31"
   expect refusal_of("approve-extension reading spending 2027-06-30")
     == "no such extension is waiting for a decision"
+  expect refusal_of("deny-extension roof gifts")
+    == "no grant named roof has been awarded by this date"
   expect refusal_of("terminate reading; terminate reading")
     == "the grant was terminated on 2026-02-01"
 }

@@ -152,6 +152,15 @@ test "a charge that's taken back can go to another grant" {
   expect book.grants["reading"].spent == 0 and book.grants["library"].spent == 300
 }
 
+test "taking back part of a charge leaves the rest" {
+  var book = book_with_invoice("2026-02-01")
+  record(edit book, "2026-02-01", :charge("invoice", "reading", none))
+  record(edit book, "2026-03-01", :uncharge("invoice", "reading", 120))
+  expect book.expenses["invoice"].charged_to("reading") == 180
+  record(edit book, "2026-03-01", :uncharge("invoice", "reading", none))
+  expect book.grants["reading"].spent == 0 and book.uncharged_expenses() == 300
+}
+
 test "a disallowed cost can go to another grant, but not back to the same one" {
   var book = book_with_invoice("2026-02-01")
   record(edit book, "2026-02-01", :charge("invoice", "reading", none))
