@@ -73,9 +73,7 @@ fn record_all(edit book: Book, entries: [Numbered]) {
     book.latest == (entries.last()?.entry.date else old book.latest)
   }
 
-  for at, each in entries {
-    invariant book.latest == if at == 0 { old book.latest } else { entries[at - 1].entry.date }
-
+  for each in entries {
     book.record(each.entry) catch refusal {
       fail Mistake { line: each.line, message: refusal.text() }
     }

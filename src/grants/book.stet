@@ -103,12 +103,6 @@ spec fn only_approval_widens(
   }
 }
 
-proof fn effects_widen_nothing_else(now: Book, was: Book, event: Event) {
-  claim if identical(now, was) or effects.follows(now, was, event) {
-    only_approval_widens(now.grants, was.grants, event, was.requests)
-  }
-}
-
 pub fn Book.new() -> Book {
   claim result.latest == Date { year: 0, month: 1, day: 1 }
   claim result.grants.is_empty() and result.requests.is_empty()
@@ -170,9 +164,7 @@ pub fn Book.record(edit self, entry: Entry) {
       and grant.own_gift_period == terms.gift_period
   }
 
-  claim only_approval_widens(@grants, old @grants, entry.event, old @requests) by {
-    effects_widen_nothing_else(self, old self, entry.event)
-  }
+  claim only_approval_widens(@grants, old @grants, entry.event, old @requests)
 
   claim if succeeds and entry.event is :terminate(name) {
     @grants.get(name) is some(grant) and grant.terminated_on == entry.date
@@ -249,11 +241,7 @@ fn Book.volume_with(self, event: Event) -> Money? {
 
   amounts = event.amounts()
   var volume = @volume
-  for at, amount in amounts {
-    invariant volume.units == @volume.units + amounts[..at].sum(each => each.units)
-
-    volume = try volume.checked_add(amount)
-  }
+  for amount in amounts { volume = try volume.checked_add(amount) }
 
   volume
 }
