@@ -104,7 +104,7 @@ spec fn only_approval_widens(
 }
 
 pub fn Book.new() -> Book {
-  claim result.latest == Date { year: 0, month: 1, day: 1 }
+  claim result.latest == Date { year: 0, month: 1, day: 1 } and result.volume == 0
   claim result.grants.is_empty() and result.requests.is_empty()
   claim result.expenses.is_empty() and result.donations.is_empty()
 
@@ -121,6 +121,10 @@ pub fn Book.record(edit self, entry: Entry) {
     == (entry.date >= old @latest
       and old @volume.units + new_cents(entry.event) <= Int.max_value()
       and is_allowed(old self, entry.event))
+
+  // The volume grows by just the entry's money, so no entry is refused as too large before its
+  // time.
+  claim if succeeds { @volume.units == old @volume.units + new_cents(entry.event) }
 
   // `latest` is the date of the last entry, so Book.standing never counts an entry before its day.
   claim if succeeds { old @latest <= entry.date and @latest == entry.date }
