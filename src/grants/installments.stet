@@ -90,6 +90,22 @@ pub spec fn are_right(list: [Progress], grant: Grant, today: Date) -> Bool {
   }
 }
 
+// Ending a grant today changes nothing that it has earned by today.
+pub proof fn termination_keeps_earnings(
+  after: [Progress],
+  before: [Progress],
+  ended: Grant,
+  grant: Grant,
+  today: Date,
+) {
+  require are_right(after, ended, today) and are_right(before, grant, today)
+  require ended.terminated_on == today and grant.terminated_on is none
+  require identical(ended.terms, grant.terms)
+    and identical(ended.report_statuses, grant.report_statuses)
+  require ended.matched == grant.matched and ended.is_match_waived == grant.is_match_waived
+  claim every index, each in after { each.earned == before[index].earned }
+}
+
 // Returns the progress of each of a grant's installments, in order.
 internal fn progress(grant: Grant, today: Date) -> List<Progress> {
   claim are_right(result, grant, today)

@@ -29,7 +29,13 @@ pub fn termination_makes_the_returnable_due(edit book: Book, grant: Text, today:
   before = book.standing(grant, today)
   book.record(Entry { date: today, event: :terminate(grant) })
   after = book.standing(grant, today)
-  prove every index, each in after.installments { each.earned == before.installments[index].earned }
+  proof installments.termination_keeps_earnings(
+    after.installments,
+    before.installments,
+    book.grants[grant],
+    (old book).grants[grant],
+    today,
+  )
   after.due_back() == before.returnable
 }
 
