@@ -83,32 +83,50 @@ earns the same part of the installment, rounded down to a cent.
 
 ## The library
 It's in src/grants, and uses no files or clock. Make a `Book`, pass each `Entry` to `book.record` in
-order of date, and call `book.standing(name, today)`. [entry.stet](src/grants/entry.stet) lists the
-events and refusals, and [examples/demo.stet](examples/demo.stet) is a whole program:
+order of date, and call `book.standing(name, today)`. For a day before the last entry, make a book
+of just the entries up to that day. [entry.stet](src/grants/entry.stet) lists the events and
+refusals, and [examples/demo.stet](examples/demo.stet) is a whole program:
 
     stet build examples/demo.stet -o tmp/demo && tmp/demo
 
 ## What's proved, and what's tested
-These are proved of the library, for every call that returns:
+These are proved of the library:
 - An expense's charges never add up to more than the expense, and what a grant has spent is just the
   sum of the charges to it.
 - A donation counts toward one grant at most, and never moves to another. It counts only if it was
   given within that grant's dates for gifts.
 - Every charge fits its grant's purposes and current dates, and no more is released than is charged.
-- Requesting an extension changes no grant's standing. Only the approval of a pending request makes
-  a grant's dates wider.
-- Given the state of a grant's reports, donations and waiver, an installment is fully earned, and
-  has no blockers, exactly when its conditions are met. Short of that it earns nothing, or its pro
-  rata share if only the match is lacking.
-- Released, free to spend and would go back are as the table above says. What would go back is just
-  what falls due if the grant is terminated that day.
-- A refused entry changes nothing.
+- Requesting an extension changes no grant's standing, and only a request makes one pending. Only
+  the approval of a pending request makes a grant's dates wider. It moves just that deadline, to the
+  date that's granted or else was requested. A terminated grant's dates never pass its termination.
+- An entry is accepted exactly when it's in order of date, its money can be counted, and
+  [allowed.stet](src/grants/allowed.stet) allows it. It then does just what
+  [effects.stet](src/grants/effects.stet) says, so a receipt, a report's status, a waiver, a charge
+  or a match comes only from its own entry. A refused entry changes nothing.
+- An installment is fully earned, and has no blockers, exactly when its conditions are met. Short of
+  that it earns nothing, or its pro rata share if only the match is lacking. Each blocker that's
+  given is true, with the right date, status or shortfall.
+- Each figure is as the table above says. A new cost of today's, within the grant's purpose and
+  what's free to spend, can always be charged to it. What would go back is just what falls due if
+  the grant is terminated that day.
+- `book.standing` refuses a day before the book's last entry.
+- `book.record`, `book.standing` and the totals of what's uncharged and unmatched never overflow or
+  panic, short of running out of memory.
 
-The rest is only tested. Random histories are compared with a slow, separate model, to check that
-the right entries are accepted, that each has the right effect (a receipt's amount, a report's
-status, an approved date), and what the funder owes. Examples test what each blocker says, which
-installment is next, reading the journal, and the printed statement with its totals. A script runs
-a journal of 600,000 entries.
+These are proved of the command:
+- The book that it reports on has no entry from after the day that's asked about.
+- Given the grants' standings, each label in a grant's figures and under "In all" is paired with the
+  right amount. Writing the statement never overflows or panics.
 
-Amounts that would overflow are refused as they're recorded. That no later sum overflows is checked
-at run time, and isn't proved.
+The proofs stop there, and these are only tested:
+- Reading the journal, and keeping all of its entries up to the day, in the order they're written.
+- That an installment lists all of its blockers, which installment is next or has lapsed, and which
+  reports and pending extensions are listed.
+- That each grant is printed with its own standing, which lines appear, and their wording and digits.
+- Which reason a refusal gives, and the exit codes.
+
+For the first three, random histories are compared with a slow, separate model: in the library after
+each entry, and as journals, with every line of each day's statement. Examples cover the last. One
+script runs a journal of 600,000 entries, and another checks that a caller can't get round
+`book.standing` by the calls behind it. The indexes and counts in the code that reads the journal
+are checked at run time.
