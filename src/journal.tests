@@ -40,6 +40,12 @@ test "a file from Windows is read" {
   expect received_on(text, "2026-02-01") == "5.00"
 }
 
+test "a comment ends with its line, in a file whose lines end with a carriage return" {
+  text = "# Our grants\n{award}2026-02-01 receipt reading 5\n".replace("\n", "\r")
+  expect Journal.parse(text).book_on(day("2026-02-01")).grants.has("reading")
+  expect received_on(text, "2026-02-01") == "5.00"
+}
+
 test "a mistake gives its line" {
   expect Journal.parse("\n1/2/26 receipt reading 5") fails Mistake {
     line: 2,
