@@ -1,4 +1,7 @@
+import random
 import ./grants/samples { day }
+
+const example: [u8] = embed "../examples/charity.journal"
 
 const award = """
   2026-01-05 award reading
@@ -44,6 +47,30 @@ test "a comment ends with its line, in a file whose lines end with a carriage re
   text = "# Our grants\n{award}2026-02-01 receipt reading 5\n".replace("\n", "\r")
   expect Journal.parse(text).book_on(day("2026-02-01")).grants.has("reading")
   expect received_on(text, "2026-02-01") == "5.00"
+}
+
+// Every way to end a line that Unicode lists.
+const line_ends: List<Text> = [
+  "\n",
+  "\r\n",
+  "\r",
+  "\u{b}",
+  "\u{c}",
+  "\u{85}",
+  "\u{2028}",
+  "\u{2029}",
+]
+
+test "a journal has the same entries on the same lines, however each line ends" (seed: u64) {
+  var rng = random.new(seed), text = ""
+  plain = example.utf8_lossy()
+  for line in plain.lines() {
+    // Each line gets a tail, or a blank one could turn two line ends into one CR LF.
+    tail = if rng.below(2) == 0 { " # a comment" } else { " " }
+    text += "{line}{tail}{line_ends[rng.below(line_ends.size)]}"
+  }
+
+  expect Journal.parse(text).entries == Journal.parse(plain).entries
 }
 
 test "a mistake gives its line" {
