@@ -1,5 +1,6 @@
 // A treasurer's journal: a text file of dated entries, which folds into a Book.
 import time { Date }
+import unicode
 import ./grants/book { Book }
 import ./grants/entry { Entry }
 import ./syntax { Draft, Repeated }
@@ -17,7 +18,8 @@ pub type Journal { entries: List<Numbered> }
 
 pub fn Journal.parse(text: Str) -> Journal {
   var reader = Reader {}
-  for index, line in text.trim_prefix("\u{feff}").lines() {
+  plain = text.trim_prefix("\u{feff}").replace("\r\n", "\n")
+  for index, line in unicode.split_where(plain, is_line_end) {
     number = index + 1
     var words = Words.new(line)
     if words.is_done() { continue }
@@ -42,6 +44,12 @@ pub fn Journal.parse(text: Str) -> Journal {
   reader.finish_award()
   reader.entries.sort_by(each => each.entry.date)
   Journal { entries: take reader.entries }
+}
+
+// An editor may show any of these as a new line. If one were missed, a comment before it would hide
+// the entry after it.
+fn is_line_end(char: Char) -> Bool {
+  char is '\n' | '\r' | '\u{b}' | '\u{c}' | '\u{85}' | '\u{2028}' | '\u{2029}'
 }
 
 // Returns the book as it stood at the end of a day. Later entries are checked too, so that a
