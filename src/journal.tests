@@ -73,6 +73,18 @@ test "a journal has the same entries on the same lines, however each line ends" 
   expect Journal.parse(text).entries == Journal.parse(plain).entries
 }
 
+test "a comment after a no-break space adds no purposes" {
+  text = award.replace("purpose books", "purpose books tutoring\u{a0}# never travel")
+  book = Journal.parse(text).book_on(day("2026-02-01"))
+  expect book.grants["reading"].terms.purposes == ["books", "tutoring"]
+}
+
+test "a journal has the same entries, whichever kind of space it's written with" {
+  space: Text = each("\t", "\u{a0}", "\u{2003}", "\u{2009}", "\u{202f}", "\u{3000}")
+  plain = example.utf8_lossy()
+  expect Journal.parse(plain.replace(" ", space)).entries == Journal.parse(plain).entries
+}
+
 test "a mistake gives its line" {
   expect Journal.parse("\n1/2/26 receipt reading 5") fails Mistake {
     line: 2,
