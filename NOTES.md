@@ -28,6 +28,7 @@ The spec is silent on these. Each says what the program does until the owner dec
 - Names and purposes are compared exactly, so `Books` isn't `books`. A name can't be used for two
   grants, two expenses or two donations.
 - A journal's line ends with LF, CR LF, CR or any other of Unicode's line ends, even in a comment.
+  Any of Unicode's spaces, such as a no-break space, parts words or indents a term.
 - A charge outside a grant's purpose or dates is refused, though its expense can be recorded. The
   expense's date is what counts, so it can be charged later: after the award, after an extension is
   approved, or after the end. Donations are matched in the same way.

@@ -24,7 +24,8 @@ pub fn Journal.parse(text: Str) -> Journal {
     var words = Words.new(line)
     if words.is_done() { continue }
 
-    is_term = line[0].is_space()
+    (indent, _) = unicode.split_prefix_where(line, char => char.is_space())
+    is_term = not indent.is_empty()
     if not is_term { reader.finish_award() }
     (if is_term {
       reader.read_term(edit words)

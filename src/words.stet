@@ -1,5 +1,6 @@
 // Reads the words of one line of a journal, from left to right.
 import time { Date }
+import unicode
 import ./grants/terms { Amount, Money }
 
 // `found` is none at the end of the line.
@@ -17,7 +18,7 @@ pub type Words { all: List<Text>, at: Size = 0 }
 // A word that begins with # starts a comment.
 pub fn Words.new(line: Str) -> Words {
   var all = List<Text>()
-  for word in line.words() {
+  for word in unicode.words(line) {
     if word.starts_with("#") { break }
     all.push(word)
   }
