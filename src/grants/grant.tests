@@ -84,6 +84,16 @@ test "more time to raise the match isn't more time to spend" {
   expect spend(edit book, "2027-01-10", 1) fails :outside_dates(_, _)
 }
 
+test "a funder may extend both deadlines to one day, with spending first" {
+  var book = book_of(match_terms())
+  for deadline in [Deadline.spending, :gifts] { request(edit book, deadline, "2027-03-31") }
+  record(edit book, "2026-12-10", :approve_extension("reading", :spending, none))
+  record(edit book, "2026-12-15", :approve_extension("reading", :gifts, none))
+  expect book.pending_extensions("reading").is_empty()
+  expect standing_on(book, "2027-03-31").installments[0].blockers
+    == [:match_short(500, day("2027-03-31"))]
+}
+
 test "on termination, what would have gone back is due" {
   later = Installment { amount: 400, opens: day("2026-07-01") }
   var book = book_of(terms_of([Installment { amount: 600 }, later]))
