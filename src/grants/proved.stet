@@ -59,3 +59,31 @@ pub fn what_is_free_can_be_spent(
   prove book.grants[grant].spent == before.spent + amount
   book.grants[grant].spent <= min(before.received, before.earned)
 }
+
+// A funder who's asked for both extensions may grant both to any later day, in either order.
+pub fn both_deadlines_can_be_extended(
+  edit book: Book,
+  grant: Text,
+  today: Date,
+  asked: Date,
+  until: Date,
+  first: Deadline,
+  second: Deadline,
+) -> Bool {
+  claim if succeeds { result }
+
+  book.record(Entry { date: today, event: :request_extension(grant, first, asked) })
+  book.record(Entry { date: today, event: :request_extension(grant, second, asked) })
+  latest = max(book.grants[grant].period.last, book.grants[grant].gift_period().last)
+  if first == second or until <= latest { return true }
+
+  book.record(Entry { date: today, event: :approve_extension(grant, first, until) }) catch _ {
+    return false
+  }
+
+  book.record(Entry { date: today, event: :approve_extension(grant, second, until) }) catch _ {
+    return false
+  }
+
+  book.grants[grant].period.last == until and book.grants[grant].gift_period().last == until
+}
