@@ -47,6 +47,8 @@ The spec is silent on these. Each says what the program does until the owner dec
 - An extension may be requested or approved after the deadline has passed, and then covers the gap.
   A new request replaces a pending one. Extending `spending` also extends gifts, unless those have
   dates of their own, from the award or from an extension.
+- An extension has to go beyond the deadline that's in force. But if `spending` has carried the gifts
+  to a day, `gifts` may be extended to that same day, so the two approvals can come in either order.
 - Termination keeps that day's costs and gifts, drops pending requests, and rules out extensions.
 - Entries after the day that's asked about are left out of the figures, but a mistake in one still
   stops the command.

@@ -78,6 +78,8 @@ spec fn has_match(grant: Grant) -> Bool {
 spec fn may_extend(grant: Grant, deadline: Deadline, until: Date) -> Bool {
   grant.terminated_on is none and match deadline {
     :spending => until > grant.period.last
-    :gifts => until > gift_dates(grant).last and has_match(grant)
+    :gifts => has_match(grant)
+      and until >= gift_dates(grant).last
+      and until > (grant.own_gift_period else grant.terms.period).last
   }
 }

@@ -93,7 +93,7 @@ spec fn is_extended(after: Grant, before: Grant, deadline: Deadline, until: Date
     :spending => until > before.period.last
       and after.period == Period { ..before.period, last: until }
       and after.own_gift_period == before.own_gift_period
-    :gifts => until > gift_dates(before).last
+    :gifts => until >= gift_dates(before).last
       and after.own_gift_period == Period { ..gift_dates(before), last: until }
       and after.period == before.period
   }

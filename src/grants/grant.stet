@@ -21,6 +21,8 @@ pub type Grant {
   claim if @terminated_on is some(end) {
     @period.last <= end and (@own_gift_period else @period).last <= end
   }
+  // Only a termination takes away days that were awarded.
+  claim if @terminated_on is none { @period.last >= @terms.period.last }
   claim cents_named(@terms) <= Int.max_value()
   claim every installment in @terms.installments {
     every name in installment.reports { @terms.reports.has(name) }
@@ -110,7 +112,9 @@ internal fn Grant.check_extension(self, deadline: Deadline, until: Date) {
     :gifts => @gift_period().last
   }
 
-  if until <= current { fail Refusal.not_later(current) }
+  // If more time to spend has carried the gifts to a day, the funder may still grant them that day.
+  is_carried = deadline is :gifts and @own_gift_period is none and current > @terms.period.last
+  if until < current or (until == current and not is_carried) { fail Refusal.not_later(current) }
 }
 
 internal fn Grant.extend(edit self, deadline: Deadline, until: Date) {

@@ -1,4 +1,5 @@
 import ./book { Book }
+import ./entry { Event }
 import ./samples { book_of, day, plain_book, raise, record, spend, standing_on, terms_of }
 import ./terms { Installment, Match, Period, Terms }
 
@@ -92,6 +93,17 @@ test "a funder may extend both deadlines to one day, with spending first" {
   expect book.pending_extensions("reading").is_empty()
   expect standing_on(book, "2027-03-31").installments[0].blockers
     == [:match_short(500, day("2027-03-31"))]
+}
+
+test "an extension for gifts has to add a day to their own, and take none away" {
+  var book = book_of(match_terms())
+  expect request(edit book, :gifts, "2026-12-31") fails :not_later(_)
+  for deadline in Deadline.all { request(edit book, deadline, "2027-03-31") }
+  record(edit book, "2026-12-01", :approve_extension("reading", :spending, none))
+  earlier = Event.approve_extension("reading", :gifts, day("2027-03-30"))
+  expect record(edit book, "2026-12-01", earlier) fails :not_later(_)
+  record(edit book, "2026-12-01", :approve_extension("reading", :gifts, none))
+  expect request(edit book, each(Deadline.all), "2027-03-31") fails :not_later(_)
 }
 
 test "on termination, what would have gone back is due" {

@@ -56,13 +56,21 @@ pub fn Model.terminated(self, grant: Text) -> Date? {
   @last<Date>(entry => if entry.event == :terminate(grant) { entry.date } else { none })
 }
 
-fn Model.last_day(self, grant: Text, terms: Terms, deadline: Deadline) -> Date {
-  approved = @last<Date>(entry => match entry.event {
+fn Model.approved(self, grant: Text, deadline: Deadline) -> Date? {
+  @last<Date>(entry => match entry.event {
     :approve_extension(g, d, until) if g == grant and d == deadline => until
     else => none
   })
+}
 
-  agreed = approved else match deadline {
+fn Model.are_gifts_carried_to(self, grant: Text, terms: Terms, until: Date) -> Bool {
+  terms.gift_period is none
+    and @approved(grant, :gifts) is none
+    and @approved(grant, :spending) == until
+}
+
+fn Model.last_day(self, grant: Text, terms: Terms, deadline: Deadline) -> Date {
+  agreed = @approved(grant, deadline) else match deadline {
     :spending => terms.period.last
     :gifts => terms.gift_period?.last else @last_day(grant, terms, :spending)
   }
@@ -110,7 +118,8 @@ fn Model.needs_match(self, grant: Text) -> Bool {
 fn Model.may_extend(self, grant: Text, deadline: Deadline, until: Date) -> Bool {
   @terms(grant) is some(terms)
     and @terminated(grant) is none
-    and until > @last_day(grant, terms, deadline)
+    and (until > @last_day(grant, terms, deadline)
+      or (deadline == :gifts and @are_gifts_carried_to(grant, terms, until)))
     and (deadline == :spending or @needs_match(grant))
 }
 

@@ -81,6 +81,16 @@ pub fn both_deadlines_can_be_extended(
     return false
   }
 
+  prove book.requests.get((grant, second)) == asked
+  prove book.grants[grant].terminated_on is none and book.grants[grant].needs_match()
+  prove book.grants[grant].terms.period.last < until
+  prove if first is :spending {
+    book.grants[grant].period.last == until
+      and (book.grants[grant].own_gift_period is not some(gifts) or gifts.last < until)
+  } else {
+    book.grants[grant].period.last < until and book.grants[grant].own_gift_period?.last == until
+  }
+
   book.record(Entry { date: today, event: :approve_extension(grant, second, until) }) catch _ {
     return false
   }
