@@ -75,6 +75,17 @@ test "every kind of term is read" {
   }
 }
 
+test "purposes and awaited reports add up" {
+  terms = terms_of([
+    "purpose books",
+    "purpose tutoring",
+    "period 2026-01-01 2026-12-31",
+    "installment 10 after midyear after audit after midyear",
+  ])
+  expect terms?.purposes == ["books", "tutoring"]
+  expect terms?.installments == [Installment { amount: 10, reports: ["midyear", "audit"] }]
+}
+
 test "a term can't be given twice" {
   line = each("period 2026-01-01 2026-12-31", "gifts 2026-01-01 2026-12-31", "report r 2026-01-01")
   expect terms_of([line, line]) fails Repeated { .. }

@@ -28,11 +28,17 @@ fn Dice.period(edit self) -> Period {
   Period { first: Date.from_day_number(first), last: Date.from_day_number(first + @rng.below(14)) }
 }
 
+fn Dice.awaited_reports(edit self) -> List<Text> {
+  var names = List<Text>()
+  while @one_in(3) { names.push_unique(@name("report", 2)) }
+  names
+}
+
 fn Dice.installment(edit self) -> Installment {
   Installment {
     amount: @amount(),
     opens: @maybe_date(),
-    reports: if @one_in(3) { [@name("report", 2)] } else { [] },
+    reports: @awaited_reports(),
     matching: if @one_in(2) { Match { target: @amount(), is_pro_rata: @one_in(2) } } else { none },
   }
 }
