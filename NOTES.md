@@ -3,15 +3,30 @@
 ## Open questions
 The spec is silent on these. Each says what the program does until the owner decides.
 
+- **Should more time to spend also be more time to raise the match?** It is, unless gifts have dates
+  of their own. So later gifts earn money even if the funder *denied* an extension for gifts. And
+  once `spending` is extended, a shorter extension for `gifts` is refused, though it's accepted if
+  it comes first. The alternative is that only an approval for `gifts` moves their deadline. Until
+  then, a `gifts` line in the award has that effect.
 - **Who picks the grant that pays for a cost?** The treasurer does, by charging it. An eligible
-  expense that she hasn't charged releases nothing. Donations are matched by her in the same way.
+  expense that she hasn't charged releases nothing, and its money still shows as free to spend.
+  Donations are matched by her in the same way. The alternative is to charge a cost that fits just
+  one grant automatically.
 - **Is a grant's match one requirement, or one for each installment?** One. A donation goes whole to
   one grant, and the grant's donations fill its installments' shares in order. So a large donation
-  can help two installments of the same grant, though no cent of it counts twice.
+  can help two installments of the same grant, though no cent of it counts twice. An installment
+  that a termination canceled still takes its share first, which can leave a later one short. The
+  alternatives are to match each donation to one installment, or to skip a canceled one.
 - **Does a report count when it's sent, or when it's accepted?** When the funder accepts or waives
   it, even late. A late report doesn't lock again what was already earned.
 - **Can a grant still be earned after it ends?** Yes, as when a final report is accepted. That
-  releases costs that fell within its dates, and so lowers what is due back.
+  releases costs that fell within its dates, and so lowers what is due back. An installment that
+  opens after the end is due back until it opens. The alternative is to fix the figures at the end.
+- **Does a refund give up the money for good?** No. If she refunds 300 that's earned while the grant
+  is open, the funder is shown as owing 300 again. The alternative is that it lowers the award.
+- **Does a `#` inside a word start a comment?** No, so that `cheque#7` can be a name. But then
+  `purpose books# never travel` allows `books#`, `never` and `travel`, and only the statement's
+  heading shows it. The alternative is to refuse a purpose that has a `#` in it.
 
 ## Rules that must always hold
 1. No cent of an expense is charged to two grants.
@@ -33,15 +48,16 @@ The spec is silent on these. Each says what the program does until the owner dec
   expense's date is what counts, so it can be charged later: after the award, after an extension is
   approved, or after the end. Donations are matched in the same way.
 - Costs may be charged before the money is earned or received, but not beyond the whole award.
-- Once a funder disallows any of an expense, no more of it can be charged to that grant.
+- Once a funder disallows any of an expense, no more of it can be charged to that grant. It can
+  disallow only what's charged at the time.
 - A receipt beyond the award is recorded, and is returnable. A refund can't exceed what's received.
 - A match can't be taken back. A reversed donation stops counting, which can lock an installment
   again, and it can't be matched afterward.
 - Donations beyond a match's target are accepted, and are used up. A grant with no match, or a waived
-  one, takes none.
+  one, takes none. After a waiver, a pending request for `gifts` can be denied, but not approved.
 - Installments unlock independently, apart from taking donations in order. One has lapsed if its
   match closed short, or the grant was terminated before it opened. The next installment is the
-  first that's locked and hasn't lapsed.
+  first that's locked and hasn't lapsed. One that a termination canceled lists no reports as blockers.
 - A report is accepted or rejected only after it's submitted. A rejected one can be submitted again,
   and acceptance or a waiver is final.
 - An extension may be requested or approved after the deadline has passed, and then covers the gap.

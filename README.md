@@ -26,7 +26,7 @@ reading, for tutoring, books: open through 2026-12-31
 ```
 
 The command reads a journal, or standard input, and changes no file. Without `--on` it uses today's
-local date. It exits with 1 at the first mistake in the journal, giving the line and no figures,
+local date. It exits with 1 for a mistake in the journal, giving one line's number and no figures,
 with 2 for a wrong option or input that it can't read, and with 3 if output was lost.
 
 ## The figures
@@ -97,8 +97,10 @@ These are proved of the library:
   given within that grant's dates for gifts.
 - Every charge fits its grant's purposes and current dates, and no more is released than is charged.
 - Requesting an extension changes no grant's standing, and only a request makes one pending. Only
-  the approval of a pending request makes a grant's dates wider. It moves just that deadline, to the
-  date that's granted or else was requested. A terminated grant's dates never pass its termination.
+  the approval of a pending request makes a grant's dates wider. It moves that deadline to the date
+  that's granted or else was requested. Nothing else moves, except that gifts with no dates of their
+  own follow the deadline for spending. A terminated grant's dates never pass its termination.
+- If both extensions are requested and then granted to one later day, either approval may come first.
 - An entry is accepted exactly when it's in order of date, its money can be counted, and
   [allowed.stet](src/grants/allowed.stet) allows it. It then does just what
   [effects.stet](src/grants/effects.stet) says, so a receipt, a report's status, a waiver, a charge
