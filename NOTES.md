@@ -57,7 +57,7 @@ The spec is silent on these. Each says what the program does until the owner dec
   one, takes none. After a waiver, a pending request for `gifts` can be denied, but not approved.
 - Installments unlock independently, apart from taking donations in order. One has lapsed if its
   match closed short, or the grant was terminated before it opened. The next installment is the
-  first that's locked and hasn't lapsed. One that a termination canceled lists no reports as blockers.
+  first that's locked and hasn't lapsed. A canceled one lists no reports as blockers.
 - A report is accepted or rejected only after it's submitted. A rejected one can be submitted again,
   and acceptance or a waiver is final.
 - An extension may be requested or approved after the deadline has passed, and then covers the gap.
