@@ -8,7 +8,7 @@ import ./expense { Expense }
 import ./grant { Grant }
 import ./reports { Step }
 import ./standing { Standing }
-import ./terms { Amount, Deadline, Money, Terms, cents_named }
+import ./terms { Amount, Deadline, Money, Period, Terms, cents_named }
 
 pub type Book {
   pub readonly latest: Date = Date { year: 0, month: 1, day: 1 },  // The date of the last entry.
@@ -75,19 +75,18 @@ spec fn keeps_donations(now: Map<Text, Donation>, was: Map<Text, Donation>) -> B
   }
 }
 
-spec fn is_no_wider(after: Grant, before: Grant) -> Bool {
-  gifts_after = after.own_gift_period else after.period
-  gifts_before = before.own_gift_period else before.period
-  after.period.first == before.period.first
-    and after.period.last <= before.period.last
-    and gifts_after.first == gifts_before.first
-    and gifts_after.last <= gifts_before.last
+spec fn is_no_wider(after: Period, before: Period) -> Bool {
+  after.first == before.first and after.last <= before.last
 }
 
-spec fn approves_request(event: Event, grant: Text, requests: Map<(Text, Deadline), Date>) -> Bool {
-  event is :approve_extension(name, deadline, _)
-    and name == grant
-    and requests.has((name, deadline))
+spec fn approves_request(
+  event: Event,
+  request: (Text, Deadline),
+  requests: Map<(Text, Deadline), Date>,
+) -> Bool {
+  event is :approve_extension(grant, deadline, _)
+    and (grant, deadline) == request
+    and requests.has(request)
 }
 
 spec fn only_approval_widens(
@@ -99,7 +98,10 @@ spec fn only_approval_widens(
   every name, before in was {
     now.get(name) is some(after)
       and identical(after.terms, before.terms)
-      and (is_no_wider(after, before) or approves_request(event, name, requests))
+      and (is_no_wider(after.period, before.period)
+        or approves_request(event, (name, :spending), requests))
+      and (is_no_wider(after.gift_period(), before.gift_period())
+        or approves_request(event, (name, :gifts), requests))
   }
 }
 
@@ -160,7 +162,7 @@ pub fn Book.record(edit self, entry: Entry) {
     identical(@grants, old @grants)
   }
 
-  // A grant starts on the terms of its award, and only the approval of a request widens them.
+  // A grant starts on the terms of its award.
   claim if succeeds and entry.event is :award(name, terms) {
     @grants.get(name) is some(grant)
       and identical(grant.terms, terms)
@@ -168,6 +170,7 @@ pub fn Book.record(edit self, entry: Entry) {
       and grant.own_gift_period == terms.gift_period
   }
 
+  // Each deadline gets later only when the funder approves a request for that very deadline.
   claim only_approval_widens(@grants, old @grants, entry.event, old @requests)
 
   claim if succeeds and entry.event is :terminate(name) {

@@ -63,16 +63,10 @@ fn Model.approved(self, grant: Text, deadline: Deadline) -> Date? {
   })
 }
 
-fn Model.are_gifts_carried_to(self, grant: Text, terms: Terms, until: Date) -> Bool {
-  terms.gift_period is none
-    and @approved(grant, :gifts) is none
-    and @approved(grant, :spending) == until
-}
-
 fn Model.last_day(self, grant: Text, terms: Terms, deadline: Deadline) -> Date {
   agreed = @approved(grant, deadline) else match deadline {
     :spending => terms.period.last
-    :gifts => terms.gift_period?.last else @last_day(grant, terms, :spending)
+    :gifts => terms.gift_period?.last else terms.period.last
   }
 
   min(agreed, @terminated(grant) else agreed)
@@ -118,8 +112,7 @@ fn Model.needs_match(self, grant: Text) -> Bool {
 fn Model.may_extend(self, grant: Text, deadline: Deadline, until: Date) -> Bool {
   @terms(grant) is some(terms)
     and @terminated(grant) is none
-    and (until > @last_day(grant, terms, deadline)
-      or (deadline == :gifts and @are_gifts_carried_to(grant, terms, until)))
+    and until > @last_day(grant, terms, deadline)
     and (deadline == :spending or @needs_match(grant))
 }
 

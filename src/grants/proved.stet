@@ -3,6 +3,7 @@ import time { Date }
 import ./book { Book }
 import ./entry { Entry }
 import ./installments { Progress }
+import ./standing { Standing }
 import ./terms { Amount, Deadline }
 
 // A request for an extension makes no difference to any grant's standing, on any later day.
@@ -96,4 +97,38 @@ pub fn both_deadlines_can_be_extended(
   }
 
   book.grants[grant].period.last == until and book.grants[grant].gift_period().last == until
+}
+
+// Two approvals of one day are accepted in both orders or in neither, and give the same standing.
+pub fn approvals_can_come_in_either_order(
+  book: Book,
+  grant: Text,
+  date: Date,
+  spending_until: Date?,
+  gifts_until: Date?,
+  today: Date,
+) -> Bool {
+  claim result
+
+  spending = Entry { date, event: :approve_extension(grant, :spending, spending_until) }
+  gifts = Entry { date, event: :approve_extension(grant, :gifts, gifts_until) }
+  standing_after(book, spending, gifts, grant, today)
+    == standing_after(book, gifts, spending, grant, today)
+}
+
+// Returns none if the book refuses either entry, or the day.
+fn standing_after(
+  take book: Book,
+  first: Entry,
+  second: Entry,
+  grant: Text,
+  today: Date,
+) -> Standing? {
+  {
+    book.record(first)
+    book.record(second)
+    book.standing(grant, today)
+  } catch _ {
+    none
+  }
 }
