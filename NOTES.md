@@ -3,11 +3,6 @@
 ## Open questions
 The spec is silent on these. Each says what the program does until the owner decides.
 
-- **Should more time to spend also be more time to raise the match?** It is, unless gifts have dates
-  of their own. So later gifts earn money even if the funder *denied* an extension for gifts. And
-  once `spending` is extended, a shorter extension for `gifts` is refused, though it's accepted if
-  it comes first. The alternative is that only an approval for `gifts` moves their deadline. Until
-  then, a `gifts` line in the award has that effect.
 - **Who picks the grant that pays for a cost?** The treasurer does, by charging it. An eligible
   expense that she hasn't charged releases nothing, and its money still shows as free to spend.
   Donations are matched by her in the same way. The alternative is to charge a cost that fits just
@@ -36,6 +31,10 @@ The spec is silent on these. Each says what the program does until the owner dec
 5. I'm never told that I may spend money that hasn't arrived, isn't earned or is already spent.
 6. Every cent that I hold is either released by a cost or would go back if the grant ended today.
 7. An installment is earned exactly when its conditions are met, and until then I'm told why not.
+8. The deadline for gifts gets later only when the funder approves an extension for gifts, and the
+   deadline for spending only when it approves one for spending.
+9. Approving both extensions on one day gives the same standing in either order, whatever their two
+   dates.
 
 ## Other rules
 - There's one currency, with two decimal places. Amounts are above zero, and all that a book records
@@ -61,10 +60,9 @@ The spec is silent on these. Each says what the program does until the owner dec
 - A report is accepted or rejected only after it's submitted. A rejected one can be submitted again,
   and acceptance or a waiver is final.
 - An extension may be requested or approved after the deadline has passed, and then covers the gap.
-  A new request replaces a pending one. Extending `spending` also extends gifts, unless those have
-  dates of their own, from the award or from an extension.
-- An extension has to go beyond the deadline that's in force. But if `spending` has carried the gifts
-  to a day, `gifts` may be extended to that same day, so the two approvals can come in either order.
-- Termination keeps that day's costs and gifts, drops pending requests, and rules out extensions.
+  A new request replaces a pending one.
+- An extension has to go beyond its own deadline in force, wherever the other deadline is.
+- Termination cuts both deadlines short, and never makes one later. It keeps that day's costs and
+  gifts if their deadlines hadn't passed, drops pending requests, and rules out extensions.
 - Entries after the day that's asked about are left out of the figures, but a mistake in one still
   stops the command.

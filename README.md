@@ -50,7 +50,7 @@ that begins with `#` starts a comment. An award's terms are indented below it.
 2026-01-05 award reading
   purpose tutoring books          # the kinds of cost that it pays for
   period 2026-01-01 2026-12-31    # when those costs may occur
-  gifts 2026-01-01 2026-09-30     # when matching gifts count, if not throughout the period
+  gifts 2026-01-01 2026-09-30     # when matching gifts count, if not throughout the period as awarded
   report midyear 2026-07-31       # a report, and when it's due
   installment 20,000
   installment 15,000 opens 2026-07-01 after midyear match 10,000
@@ -81,6 +81,14 @@ earns the same part of the installment, rounded down to a cent.
 | `deny-extension GRANT DEADLINE` | The funder refuses |
 | `terminate GRANT` | The grant ends that day, for good |
 
+The deadlines for `spending` and for `gifts` are separate, even in an award with no `gifts` line.
+More time to spend isn't more time for the match, which needs its own request and approval:
+
+```
+2026-09-01 request-extension reading gifts 2026-11-30
+2026-09-15 approve-extension reading gifts
+```
+
 ## The library
 It's in src/grants, and uses no files or clock. Make a `Book`, pass each `Entry` to `book.record` in
 order of date, and call `book.standing(name, today)`. For a day before the last entry, make a book
@@ -96,11 +104,14 @@ These are proved of the library:
 - A donation counts toward one grant at most, and never moves to another. It counts only if it was
   given within that grant's dates for gifts.
 - Every charge fits its grant's purposes and current dates, and no more is released than is charged.
-- Requesting an extension changes no grant's standing, and only a request makes one pending. Only
-  the approval of a pending request makes a grant's dates wider. It moves that deadline to the date
-  that's granted or else was requested. Nothing else moves, except that gifts with no dates of their
-  own follow the deadline for spending. A terminated grant's dates never pass its termination.
-- If both extensions are requested and then granted to one later day, either approval may come first.
+- Requesting an extension changes no grant's standing, and only a request makes one pending.
+- A grant starts with the dates of its award, which are the same for gifts as for spending unless
+  it says otherwise. Each of the two deadlines gets later only when a pending request for that very
+  deadline is approved. It moves to the date that's granted or else was requested, and no other date
+  moves. A termination cuts both short, and makes neither later.
+- Two approvals of one day, for spending and for gifts, are accepted in both orders or in neither,
+  and give the same standing, whatever their dates. If both are granted to one later day, they're
+  accepted.
 - An entry is accepted exactly when it's in order of date, its money can be counted, and
   [allowed.stet](src/grants/allowed.stet) allows it. It then does just what
   [effects.stet](src/grants/effects.stet) says, so a receipt, a report's status, a waiver, a charge

@@ -2,7 +2,7 @@
 // keep all the other rules. None of this runs, and it calls none of the code that it describes.
 import time { Date }
 import ./book { Book }
-import ./effects { cents_charged, gift_dates }
+import ./effects { cents_charged }
 import ./entry { Event }
 import ./expense { Expense }
 import ./grant { Grant }
@@ -32,7 +32,7 @@ pub spec fn is_allowed(book: Book, event: Event) -> Bool {
       and book.grants.get(name) is some(grant)
       and donation.use is :unmatched
       and has_match(grant)
-      and gift_dates(grant).first <= donation.date <= gift_dates(grant).last
+      and grant.gift_period.first <= donation.date <= grant.gift_period.last
     :reverse_gift(gift) =>
       book.donations.get(gift) is some(donation) and donation.use is not :reversed
     :waive_match(name) => book.grants.get(name) is some(grant) and has_match(grant)
@@ -78,8 +78,6 @@ spec fn has_match(grant: Grant) -> Bool {
 spec fn may_extend(grant: Grant, deadline: Deadline, until: Date) -> Bool {
   grant.terminated_on is none and match deadline {
     :spending => until > grant.period.last
-    :gifts => has_match(grant)
-      and until >= gift_dates(grant).last
-      and until > (grant.own_gift_period else grant.terms.period).last
+    :gifts => has_match(grant) and until > grant.gift_period.last
   }
 }

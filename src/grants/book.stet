@@ -62,8 +62,7 @@ spec fn cents_matched(donation: Donation, grant: Text) -> Int {
 }
 
 spec fn counts(grant: Grant, donation: Donation) -> Bool {
-  period = grant.own_gift_period else grant.period
-  period.first <= donation.date <= period.last
+  grant.gift_period.first <= donation.date <= grant.gift_period.last
 }
 
 spec fn keeps_donations(now: Map<Text, Donation>, was: Map<Text, Donation>) -> Bool {
@@ -100,7 +99,7 @@ spec fn only_approval_widens(
       and identical(after.terms, before.terms)
       and (is_no_wider(after.period, before.period)
         or approves_request(event, (name, :spending), requests))
-      and (is_no_wider(after.gift_period(), before.gift_period())
+      and (is_no_wider(after.gift_period, before.gift_period)
         or approves_request(event, (name, :gifts), requests))
   }
 }
@@ -167,7 +166,7 @@ pub fn Book.record(edit self, entry: Entry) {
     @grants.get(name) is some(grant)
       and identical(grant.terms, terms)
       and grant.period == terms.period
-      and grant.own_gift_period == terms.gift_period
+      and grant.gift_period == (terms.gift_period else terms.period)
   }
 
   // Each deadline gets later only when the funder approves a request for that very deadline.

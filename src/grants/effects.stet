@@ -74,8 +74,6 @@ spec fn donations_follow(now: Map<Text, Donation>, was: Map<Text, Donation>, eve
     }
 }
 
-pub spec fn gift_dates(grant: Grant) -> Period { grant.own_gift_period else grant.period }
-
 // The date that's requested for one deadline of a grant after an event, given the one before it.
 spec fn pending_after(event: Event, key: (Text, Deadline), before: Date?) -> Date? {
   match event {
@@ -92,9 +90,9 @@ spec fn is_extended(after: Grant, before: Grant, deadline: Deadline, until: Date
   match deadline {
     :spending => until > before.period.last
       and after.period == Period { ..before.period, last: until }
-      and after.own_gift_period == before.own_gift_period
-    :gifts => until >= gift_dates(before).last
-      and after.own_gift_period == Period { ..gift_dates(before), last: until }
+      and after.gift_period == before.gift_period
+    :gifts => until > before.gift_period.last
+      and after.gift_period == Period { ..before.gift_period, last: until }
       and after.period == before.period
   }
 }
@@ -117,9 +115,8 @@ spec fn has_dates(
       and is_extended(after, before, deadline, granted else requested)
     :terminate(grant) if grant == name => after.terminated_on is some(end)
       and after.period == cut_short(before.period, end)
-      and gift_dates(after) == cut_short(gift_dates(before), end)
-      and (after.own_gift_period is none) == (before.own_gift_period is none)
-    else => after.period == before.period and after.own_gift_period == before.own_gift_period
+      and after.gift_period == cut_short(before.gift_period, end)
+    else => after.period == before.period and after.gift_period == before.gift_period
   }
 }
 

@@ -6,9 +6,8 @@ import ./terms { Amount, Deadline, Money, Period, Terms, cents_named }
 
 pub type Grant {
   pub readonly terms: Terms,  // As they were awarded.
-  // The dates that are in force. Gifts follow `period` unless they have dates of their own.
-  pub readonly period: Period,
-  pub readonly own_gift_period: Period?,
+  pub readonly period: Period,  // The dates that are in force for costs.
+  pub readonly gift_period: Period,  // The dates that are in force for matching gifts.
   pub readonly received: Money = 0,  // Receipts less refunds.
   pub readonly spent: Money = 0,  // The costs that are charged to it.
   pub readonly report_statuses: Map<Text, Status> = Map(),  // An unsent report isn't here.
@@ -18,9 +17,7 @@ pub type Grant {
 }
   claim @received >= 0 and @spent >= 0 and @matched >= 0
   // Nothing after a termination ever counts, whatever is approved later.
-  claim if @terminated_on is some(end) {
-    @period.last <= end and (@own_gift_period else @period).last <= end
-  }
+  claim if @terminated_on is some(end) { @period.last <= end and @gift_period.last <= end }
   // Only a termination takes away days that were awarded.
   claim if @terminated_on is none { @period.last >= @terms.period.last }
   claim cents_named(@terms) <= Int.max_value()
@@ -32,7 +29,7 @@ internal fn Grant.new(take terms: Terms) -> Grant {
   proved require cents_named(terms) <= Int.max_value()
 
   if terms.flaw() is some(flaw) { fail Refusal.flawed_terms(flaw) }
-  Grant { period: terms.period, own_gift_period: terms.gift_period, terms }
+  Grant { period: terms.period, gift_period: terms.gift_period else terms.period, terms }
 }
 
 pub fn Grant.promised(self) -> Money { @terms.installments.sum(installment => installment.amount) }
@@ -80,8 +77,6 @@ internal fn Grant.outstanding(self, name: Str) -> Outstanding? {
   Outstanding { name, due, status }
 }
 
-pub fn Grant.gift_period(self) -> Period { @own_gift_period else @period }
-
 pub fn Grant.needs_match(self) -> Bool {
   not @is_match_waived and @terms.installments.any(installment => installment.matching is not none)
 }
@@ -89,7 +84,7 @@ pub fn Grant.needs_match(self) -> Bool {
 // Fails unless a gift that was given on this date may count toward the match.
 internal fn Grant.check_gift(self, date: Date) {
   if not @needs_match() { fail Refusal.no_match_required }
-  if not @gift_period().has(date) { fail Refusal.outside_gift_dates(date, @gift_period()) }
+  if not @gift_period.has(date) { fail Refusal.outside_gift_dates(date, @gift_period) }
 }
 
 internal fn Grant.add_matched(edit self, change: Money) {
@@ -109,19 +104,17 @@ internal fn Grant.check_extension(self, deadline: Deadline, until: Date) {
   if deadline is :gifts and not @needs_match() { fail Refusal.no_match_required }
   current = match deadline {
     :spending => @period.last
-    :gifts => @gift_period().last
+    :gifts => @gift_period.last
   }
 
-  // If more time to spend has carried the gifts to a day, the funder may still grant them that day.
-  is_carried = deadline is :gifts and @own_gift_period is none and current > @terms.period.last
-  if until < current or (until == current and not is_carried) { fail Refusal.not_later(current) }
+  if until <= current { fail Refusal.not_later(current) }
 }
 
 internal fn Grant.extend(edit self, deadline: Deadline, until: Date) {
   @check_extension(deadline, until)
   match deadline {
     :spending => @period.last = until
-    :gifts => @own_gift_period = Period { first: @gift_period().first, last: until }
+    :gifts => @gift_period.last = until
   }
 }
 
@@ -129,5 +122,5 @@ internal fn Grant.terminate(edit self, today: Date) {
   if @terminated_on is some(date) { fail Refusal.terminated(date) }
   @terminated_on = today
   @period.last = min(@period.last, today)
-  if edit @own_gift_period is some(gifts) { gifts.last = min(gifts.last, today) }
+  @gift_period.last = min(@gift_period.last, today)
 }

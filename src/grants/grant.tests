@@ -66,13 +66,14 @@ fn match_terms() -> Terms {
   terms_of([Installment { amount: 500, matching: Match { target: 500 } }])
 }
 
-test "more time to spend is more time to raise the match, unless that has its own dates" {
+test "more time to spend isn't more time to raise the match" {
   has_own_dates = each(false, true)
   gift_period: Period? = if has_own_dates { match_terms().period } else { none }
   var book = book_of(Terms { ..match_terms(), gift_period })
   request(edit book, :spending, "2027-03-31")
   record(edit book, "2026-12-10", :approve_extension("reading", :spending, none))
-  expect standing_on(book, "2027-01-01").installments[0].has_lapsed() == has_own_dates
+  expect standing_on(book, "2027-01-01").installments[0].blockers
+    == [:match_missed(500, day("2026-12-31"))]
 }
 
 test "more time to raise the match isn't more time to spend" {
@@ -95,15 +96,18 @@ test "a funder may extend both deadlines to one day, with spending first" {
     == [:match_short(500, day("2027-03-31"))]
 }
 
-test "an extension for gifts has to add a day to their own, and take none away" {
+test "an extension has to go beyond its own deadline, wherever the other one is" {
+  (first, second) = each((Deadline.spending, Deadline.gifts), (Deadline.gifts, Deadline.spending))
   var book = book_of(match_terms())
-  expect request(edit book, :gifts, "2026-12-31") fails :not_later(_)
+  expect request(edit book, second, "2026-12-31") fails :not_later(_)
   for deadline in Deadline.all { request(edit book, deadline, "2027-03-31") }
-  record(edit book, "2026-12-01", :approve_extension("reading", :spending, none))
-  earlier = Event.approve_extension("reading", :gifts, day("2027-03-30"))
-  expect record(edit book, "2026-12-01", earlier) fails :not_later(_)
-  record(edit book, "2026-12-01", :approve_extension("reading", :gifts, none))
-  expect request(edit book, each(Deadline.all), "2027-03-31") fails :not_later(_)
+  record(edit book, "2026-12-01", :approve_extension("reading", first, none))
+  expect request(edit book, first, "2027-03-31") fails :not_later(_)
+
+  no_later = Event.approve_extension("reading", second, day("2026-12-31"))
+  expect record(edit book, "2026-12-01", no_later) fails Refusal.not_later(day("2026-12-31"))
+  record(edit book, "2026-12-01", :approve_extension("reading", second, day("2027-01-01")))
+  expect request(edit book, second, "2027-01-01") fails Refusal.not_later(day("2027-01-01"))
 }
 
 test "on termination, what would have gone back is due" {

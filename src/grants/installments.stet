@@ -77,7 +77,7 @@ spec fn is_true(
       and not grant.is_match_waived
       and amount > 0
       and grant.matched.units + amount.units == taken + matching.target.units
-      and deadline == (grant.own_gift_period else grant.period).last
+      and deadline == grant.gift_period.last
       and (blocker is :match_missed(_, _)) == (today > deadline)
   }
 }
@@ -134,7 +134,7 @@ fn progress_of(grant: Grant, installment: Installment, taken: Money, today: Date
   if installment.matching is some(matching) and shortfall > 0 and not grant.is_match_waived {
     raised = max(grant.matched - taken, 0)
     earned = if matching.is_pro_rata { share(earned, raised, matching.target) } else { 0 }
-    blockers.push(match_blocker(shortfall, grant.gift_period().last, today))
+    blockers.push(match_blocker(shortfall, grant.gift_period.last, today))
   }
 
   Progress { amount, earned, blockers }

@@ -75,7 +75,7 @@ pub fn both_deadlines_can_be_extended(
 
   book.record(Entry { date: today, event: :request_extension(grant, first, asked) })
   book.record(Entry { date: today, event: :request_extension(grant, second, asked) })
-  latest = max(book.grants[grant].period.last, book.grants[grant].gift_period().last)
+  latest = max(book.grants[grant].period.last, book.grants[grant].gift_period.last)
   if first == second or until <= latest { return true }
 
   book.record(Entry { date: today, event: :approve_extension(grant, first, until) }) catch _ {
@@ -84,19 +84,17 @@ pub fn both_deadlines_can_be_extended(
 
   prove book.requests.get((grant, second)) == asked
   prove book.grants[grant].terminated_on is none and book.grants[grant].needs_match()
-  prove book.grants[grant].terms.period.last < until
   prove if first is :spending {
-    book.grants[grant].period.last == until
-      and (book.grants[grant].own_gift_period is not some(gifts) or gifts.last < until)
+    book.grants[grant].period.last == until and book.grants[grant].gift_period.last < until
   } else {
-    book.grants[grant].period.last < until and book.grants[grant].own_gift_period?.last == until
+    book.grants[grant].period.last < until and book.grants[grant].gift_period.last == until
   }
 
   book.record(Entry { date: today, event: :approve_extension(grant, second, until) }) catch _ {
     return false
   }
 
-  book.grants[grant].period.last == until and book.grants[grant].gift_period().last == until
+  book.grants[grant].period.last == until and book.grants[grant].gift_period.last == until
 }
 
 // Two approvals of one day are accepted in both orders or in neither, and give the same standing.
