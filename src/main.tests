@@ -260,3 +260,44 @@ test "a termination doesn't reopen a match that has closed" {
     expect run_in_september(entries) == CommandResult { stdout: expected }
   })
 }
+
+// A grant that has been paid, whose award has these words on its second line.
+fn paid_grant(purposes: Str) -> Text {
+  """
+    2026-01-05 award reading
+      purpose {purposes}
+      period 2026-01-01 2026-12-31
+      installment 10,000
+    2026-01-20 receipt reading 10,000
+
+    """
+}
+
+test "a comment with no space before it doesn't become a grant's purposes" {
+  flight = "2026-03-01 expense flight 900 travel charge reading\n"
+  with_tool(() => {
+    expect run_in_september(paid_grant("books# never travel") + flight) == CommandResult {
+      exit_code: 1,
+      stderr: "grant-standing: line 2: \"books#\" can't be a purpose: a comment needs a space before its #\n",
+    }
+  })
+}
+
+test "purposes that are parted by a comma are a mistake" {
+  with_tool(() => {
+    expect run_in_september(paid_grant("books, tutoring")) == CommandResult {
+      exit_code: 1,
+      stderr: "grant-standing: line 2: \"books,\" can't be a purpose: purposes are parted by spaces\n",
+    }
+  })
+}
+
+test "a comment with no space before it doesn't become part of an expense's purpose" {
+  shelves = "2026-03-01 expense shelves 900 books#paid\n"
+  with_tool(() => {
+    expect run_in_september(paid_grant("books") + shelves) == CommandResult {
+      exit_code: 1,
+      stderr: "grant-standing: line 6: \"books#paid\" can't be a purpose: a comment needs a space before its #\n",
+    }
+  })
+}
