@@ -85,6 +85,67 @@ test "a journal has the same entries, whichever kind of space it's written with"
   expect Journal.parse(plain.replace(" ", space)).entries == Journal.parse(plain).entries
 }
 
+// The purposes of all of a journal's awards and expenses.
+fn purposes_in(journal: Journal) -> List<Text> {
+  var purposes = List<Text>()
+  for each in journal.entries {
+    if each.entry.event is :award(_, terms) { purposes += terms.purposes }
+    if each.entry.event is :expense(_, _, purpose) { purposes.push(purpose) }
+  }
+
+  purposes
+}
+
+test "a comma or a comment, typed anywhere, never gives a journal a purpose that wasn't meant" {
+  slip: Text = each(",", ", ", "#", "# never travel\n")
+  plain = example.utf8_lossy()
+  meant = Set.of(purposes_in(Journal.parse(plain)))
+  for at in 0..=plain.size {
+    journal = Journal.parse(plain[..at] + slip + plain[at..]) catch _ { continue }
+    expect purposes_in(journal).filter(purpose => not meant.has(purpose)) == []
+  }
+}
+
+test "a slip anywhere in a purpose is shown with its line, and how to mend it" {
+  line: Text = each(
+    "  purpose WORD",
+    "  purpose tutoring WORD rent # and, perhaps, more",
+    "2026-02-01 expense e 5 WORD",
+    "2026-02-01 expense e 5 WORD charge reading",
+  )
+  (sign, advice) = each(
+    (",", "purposes are parted by spaces"),
+    ("#", "a comment needs a space before its #"),
+    (",#", "purposes are parted by spaces, and a comment needs a space before its #"),
+  )
+
+  // A # at the start of a word is no slip, since it begins a comment.
+  first = if sign == "#" { 1 } else { 0 }
+  for at in first..=5 {
+    word = "{"books"[..at]}{sign}{"books"[at..]}"
+    expect Journal.parse(award + line.replace("WORD", word)) fails Mistake {
+      line: 7,
+      message: "\"{word}\" can't be a purpose: {advice}",
+    }
+  }
+}
+
+test "any other name may hold a # or a comma, and so may a comment after a purpose" {
+  text = """
+    2026-01-05 award fund#1,a
+      purpose books #never, travel
+      period 2026-01-01 2026-12-31
+      report q#1,2 2026-07-31
+      installment 1,000 after q#1,2 match 5
+    2026-02-01 expense invoice#1,2 7 books charge fund#1,a
+    2026-02-01 donation cheque#7,8 5 match fund#1,a
+    2026-02-01 waive-report fund#1,a q#1,2
+    """
+  journal = Journal.parse(text)
+  expect purposes_in(journal) == ["books", "books"]
+  expect journal.book_on(day("2026-02-01")).standing("fund#1,a", day("2026-02-01")).released == 7
+}
+
 test "a mistake gives its line" {
   expect Journal.parse("\n1/2/26 receipt reading 5") fails Mistake {
     line: 2,
