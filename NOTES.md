@@ -19,9 +19,6 @@ The spec is silent on these. Each says what the program does until the owner dec
   opens after the end is due back until it opens. The alternative is to fix the figures at the end.
 - **Does a refund give up the money for good?** No. If she refunds 300 that's earned while the grant
   is open, the funder is shown as owing 300 again. The alternative is that it lowers the award.
-- **Does a `#` inside a word start a comment?** No, so that `cheque#7` can be a name. But then
-  `purpose books# never travel` allows `books#`, `never` and `travel`, and only the statement's
-  heading shows it. The alternative is to refuse a purpose that has a `#` in it.
 
 ## Rules that must always hold
 1. No cent of an expense is charged to two grants.
@@ -41,6 +38,8 @@ The spec is silent on these. Each says what the program does until the owner dec
   has to add up to less than about 92 quadrillion.
 - Names and purposes are compared exactly, so `Books` isn't `books`. A name can't be used for two
   grants, two expenses or two donations.
+- A purpose that holds both a comma and a `#` gets the advice for both. Only the plain `,` and `#`
+  count, and only in a journal: the library takes any text as a purpose.
 - A journal's line ends with LF, CR LF, CR or any other of Unicode's line ends, even in a comment.
   Any of Unicode's spaces, such as a no-break space, parts words or indents a term.
 - A charge outside a grant's purpose or dates is refused, though its expense can be recorded. The

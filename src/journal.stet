@@ -3,7 +3,7 @@ import time { Date }
 import unicode
 import ./grants/book { Book }
 import ./grants/entry { Entry }
-import ./syntax { Draft, Repeated }
+import ./syntax { BadPurpose, Draft, Repeated }
 import ./words { Unexpected, Words }
 
 pub data Mistake { line: Int, message: Text }
@@ -34,6 +34,7 @@ pub fn Journal.parse(text: Str) -> Journal {
     }) catch problem {
       message = match problem {
         Unexpected(unexpected) => unexpected.text()
+        BadPurpose(bad) => "\"{bad.word}\" can't be a purpose: {bad.advice}"
         Repeated(repeated) => "{repeated.term} is given twice"
         StrayTerm(_) => "only the terms below an award may be indented"
       }

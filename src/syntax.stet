@@ -24,7 +24,7 @@ fn read_event(edit words: Words) -> Event {
   match kind {
     "receipt" => :receipt(words.name("a grant"), words.amount())
     "refund" => :refund(words.name("a grant"), words.amount())
-    "expense" => :expense(words.name("an expense"), words.amount(), words.name("a purpose"))
+    "expense" => :expense(words.name("an expense"), words.amount(), read_purpose(edit words))
     "charge" => :charge(words.name("an expense"), words.name("a grant"), read_part(edit words))
     "uncharge" => :uncharge(words.name("an expense"), words.name("a grant"), read_part(edit words))
     "disallow" => :disallow(words.name("an expense"), words.name("a grant"), read_part(edit words))
@@ -44,6 +44,19 @@ fn read_event(edit words: Words) -> Event {
     "terminate" => :terminate(words.name("a grant"))
     else => fail Unexpected { expected: "a kind of entry, such as receipt or expense", found: kind }
   }
+}
+
+// A word that can't be a purpose, and how to mend it.
+pub data BadPurpose { word: Text, advice: Text }
+
+// A purpose decides what a grant pays for, so unlike other names it can't hold a comma or a #.
+fn read_purpose(edit words: Words) -> Text {
+  word = words.name("a purpose")
+  var advice = List<Text>()
+  if word.has(',') { advice.push("purposes are parted by spaces") }
+  if word.has('#') { advice.push("a comment needs a space before its #") }
+  if not advice.is_empty() { fail BadPurpose { word, advice: advice.join(", and ") } }
+  word
 }
 
 fn read_report(edit words: Words, step: Step) -> Event {
@@ -78,8 +91,8 @@ pub fn Draft.new() -> Draft { Draft {} }
 
 pub fn Draft.read_term(edit self, edit words: Words) {
   if words.accept("purpose") {
-    @purposes.push(words.name("a purpose"))
-    while not words.is_done() { @purposes.push(words.name("a purpose")) }
+    @purposes.push(read_purpose(edit words))
+    while not words.is_done() { @purposes.push(read_purpose(edit words)) }
   } else if words.accept("period") {
     set_once(edit @period, "period", read_period(edit words))
   } else if words.accept("gifts") {
