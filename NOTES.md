@@ -1,24 +1,7 @@
 # Notes
 
 ## Open questions
-The spec is silent on these. Each says what the program does until the owner decides.
-
-- **Who picks the grant that pays for a cost?** The treasurer does, by charging it. An eligible
-  expense that she hasn't charged releases nothing, and its money still shows as free to spend.
-  Donations are matched by her in the same way. The alternative is to charge a cost that fits just
-  one grant automatically.
-- **Is a grant's match one requirement, or one for each installment?** One. A donation goes whole to
-  one grant, and the grant's donations fill its installments' shares in order. So a large donation
-  can help two installments of the same grant, though no cent of it counts twice. An installment
-  that a termination canceled still takes its share first, which can leave a later one short. The
-  alternatives are to match each donation to one installment, or to skip a canceled one.
-- **Does a report count when it's sent, or when it's accepted?** When the funder accepts or waives
-  it, even late. A late report doesn't lock again what was already earned.
-- **Can a grant still be earned after it ends?** Yes, as when a final report is accepted. That
-  releases costs that fell within its dates, and so lowers what is due back. An installment that
-  opens after the end is due back until it opens. The alternative is to fix the figures at the end.
-- **Does a refund give up the money for good?** No. If she refunds 300 that's earned while the grant
-  is open, the funder is shown as owing 300 again. The alternative is that it lowers the award.
+None.
 
 ## Rules that must always hold
 1. No cent of an expense is charged to two grants.
@@ -42,6 +25,8 @@ The spec is silent on these. Each says what the program does until the owner dec
   count, and only in a journal: the library takes any text as a purpose.
 - A journal's line ends with LF, CR LF, CR or any other of Unicode's line ends, even in a comment.
   Any of Unicode's spaces, such as a no-break space, parts words or indents a term.
+- The treasurer picks the grant for each cost and donation, by charging or matching it. An eligible
+  expense that she hasn't charged releases nothing, and its money still shows as free to spend.
 - A charge outside a grant's purpose or dates is refused, though its expense can be recorded. The
   expense's date is what counts, so it can be charged later: after the award, after an extension is
   approved, or after the end. Donations are matched in the same way.
@@ -49,6 +34,12 @@ The spec is silent on these. Each says what the program does until the owner dec
 - Once a funder disallows any of an expense, no more of it can be charged to that grant. It can
   disallow only what's charged at the time.
 - A receipt beyond the award is recorded, and is returnable. A refund can't exceed what's received.
+- A refund doesn't lower the award. If 300 that's earned is refunded while the grant is open, the
+  funder is shown as owing 300 again.
+- A grant has one matching requirement. A donation goes whole to one grant, and the grant's
+  donations fill its installments' shares in order, so a large one can help two installments.
+- An installment that a termination canceled keeps its share of the donations, even if that leaves a
+  later one short, since ending a grant shouldn't earn anything.
 - A match can't be taken back. A reversed donation stops counting, which can lock an installment
   again, and it can't be matched afterward.
 - Donations beyond a match's target are accepted, and are used up. A grant with no match, or a waived
@@ -58,6 +49,11 @@ The spec is silent on these. Each says what the program does until the owner dec
   first that's locked and hasn't lapsed. A canceled one lists no reports as blockers.
 - A report is accepted or rejected only after it's submitted. A rejected one can be submitted again,
   and acceptance or a waiver is final.
+- A report counts when the funder accepts or waives it, even late. A late report doesn't lock again
+  what was already earned.
+- Conditions can be met after the end, as when a final report is accepted. That releases costs that
+  fell within the grant's dates, and so lowers what is due back. An installment that opens after
+  the end is due back until it opens.
 - An extension may be requested or approved after the deadline has passed, and then covers the gap.
   A new request replaces a pending one.
 - An extension has to go beyond its own deadline in force, wherever the other deadline is.
