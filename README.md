@@ -52,7 +52,7 @@ below it.
 2026-01-05 award reading
   purpose tutoring books          # the kinds of cost that it pays for
   period 2026-01-01 2026-12-31    # when those costs may occur
-  gifts 2026-01-01 2026-09-30     # when matching gifts count, if not throughout the period as awarded
+  gifts 2026-01-01 2026-09-30     # when matching gifts count, if not in the period as awarded
   report midyear 2026-07-31       # a report, and when it's due
   installment 20,000
   installment 15,000 opens 2026-07-01 after midyear match 10,000
@@ -112,8 +112,8 @@ These are proved of the library:
   deadline is approved. It moves to the date that's granted or else was requested, and no other date
   moves. A termination cuts both short, and makes neither later.
 - Two approvals of one day, for spending and for gifts, are accepted in both orders or in neither,
-  and give the same standing, whatever their dates. If both are granted to one later day, they're
-  accepted.
+  and give the same standing, whatever their dates. Once both have just been requested, for one
+  date, they can be granted to any one day that's beyond both deadlines.
 - An entry is accepted exactly when it's in order of date, its money can be counted, and
   [allowed.stet](src/grants/allowed.stet) allows it. It then does just what
   [effects.stet](src/grants/effects.stet) says, so a receipt, a report's status, a waiver, a charge
