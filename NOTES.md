@@ -15,6 +15,11 @@ None.
    deadline for spending only when it approves one for spending.
 9. Approving both extensions on one day gives the same standing in either order, whatever their two
    dates.
+10. A grant never pays more for a purpose than its limit, and its budgets always add up to what's
+    promised.
+11. A requested rebudget changes no figure, limit or purpose until it's approved.
+12. A new cost of today's, within what I'm told is free to spend on its purpose, can always be
+    charged.
 
 ## Other rules
 - There's one currency, with two decimal places. Amounts are above zero, and all that a book records
@@ -30,7 +35,11 @@ None.
 - A charge outside a grant's purpose or dates is refused, though its expense can be recorded. The
   expense's date is what counts, so it can be charged later: after the award, after an extension is
   approved, or after the end. Donations are matched in the same way.
-- Costs may be charged before the money is earned or received, but not beyond the whole award.
+- Costs may be charged before the money is earned or received, but not beyond the whole award, or
+  beyond their purpose's limit. A charge that's beyond both is refused with the purpose's room.
+- A budget in an award is above zero, like any amount. Only a rebudget can bring one to zero.
+- A purpose that an award lists twice has one budget and one row, though the heading repeats it.
+- Budgets and limits go by what's promised, so an installment that lapses lowers none of them.
 - Once a funder disallows any of an expense, no more of it can be charged to that grant. It can
   disallow only what's charged at the time.
 - A receipt beyond the award is recorded, and is returnable. A refund can't exceed what's received.
@@ -57,7 +66,10 @@ None.
 - An extension may be requested or approved after the deadline has passed, and then covers the gap.
   A new request replaces a pending one.
 - An extension has to go beyond its own deadline in force, wherever the other deadline is.
+- A funder may approve more of a rebudget than was requested, or less. The amount that's approved is
+  tested against that day's budget and spending. A request that no longer fits stays pending.
 - Termination cuts both deadlines short, and never makes one later. It keeps that day's costs and
-  gifts if their deadlines hadn't passed, drops pending requests, and rules out extensions.
+  gifts if their deadlines hadn't passed, drops pending requests, and rules out extensions and
+  rebudgets.
 - Entries after the day that's asked about are left out of the figures, but a mistake in one still
   stops the command.
