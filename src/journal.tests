@@ -110,6 +110,7 @@ test "a slip anywhere in a purpose is shown with its line, and how to mend it" {
   line: Text = each(
     "  purpose WORD",
     "  purpose tutoring WORD rent # and, perhaps, more",
+    "  budget WORD 5",
     "2026-02-01 expense e 5 WORD",
     "2026-02-01 expense e 5 WORD charge reading",
   )
@@ -210,4 +211,40 @@ test "a refusal gives the name, date or amount that the treasurer has to act on"
     == "no grant named roof has been awarded by this date"
   expect refusal_of("terminate reading; terminate reading")
     == "the grant was terminated on 2026-02-01"
+}
+
+// Returns the mistake in a journal, when these terms follow those of the award.
+fn mistake_in_terms(terms: Str) -> Text {
+  lines = terms.split(';').map(term => "  {term.trim()}\n")
+  _ = Journal.parse(award + lines.join("")).book_on(day("2026-02-01")) catch mistake {
+    return "{mistake.line}: {mistake.message}"
+  }
+
+  "none"
+}
+
+test "a budget that doesn't fit its award is a mistake at the award's line" {
+  expect mistake_in_terms("leeway {each(0, 10)}%") == "1: leeway needs a budget"
+  expect mistake_in_terms("purpose rent; budget books 1,000") == "1: the purpose rent has no budget"
+  expect mistake_in_terms("budget books 900; budget rent 100")
+    == "1: rent has a budget, but isn't one of the grant's purposes"
+  expect mistake_in_terms("budget books 1,000.01")
+    == "1: the budgets add up to 1000.01, but 1000.00 is promised"
+  huge = "90,000,000,000,000,000"
+  expect mistake_in_terms("purpose rent; budget books {huge}; budget rent {huge}")
+    == "1: the grant's amounts add up to more than can be counted"
+}
+
+test "a budget or a leeway that's repeated or malformed is a mistake at its own line" {
+  expect mistake_in_terms("budget books 500; budget books 500") == "8: budget books is given twice"
+  expect mistake_in_terms("leeway 0%; budget books 1,000; leeway 0%") == "9: leeway is given twice"
+  expect mistake_in_terms("budget books 1,000; leeway 101%")
+    == "8: expected a whole percentage from 0% to 100%, but found \"101%\""
+  malformed = each("budget books", "budget books 0", "budget books 1 000", "leeway", "leeway 10 %")
+  expect mistake_in_terms(malformed).starts_with("7: expected ")
+}
+
+test "terms may come in any order, and a purpose that's listed twice has one budget" {
+  terms = "leeway 5%; budget rent 500; purpose books rent; budget books 600; installment 100"
+  expect mistake_in_terms(terms) == "none"
 }

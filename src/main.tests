@@ -301,3 +301,21 @@ test "a comment with no space before it doesn't become part of an expense's purp
     }
   })
 }
+
+test "budgets that are a cent short of what's promised are a mistake at the award's line" {
+  text = """
+    2026-01-05 award reading
+      purpose tutoring books
+      period 2026-01-01 2026-12-31
+      budget tutoring 6,000.00
+      budget books 3,999.99
+      installment 10,000.00
+
+    """
+  with_tool(() => {
+    expect run_command("--on 2026-05-01", input: text) == CommandResult {
+      exit_code: 1,
+      stderr: "grant-standing: line 1: the budgets add up to 9999.99, but 10000.00 is promised\n",
+    }
+  })
+}

@@ -2,7 +2,7 @@
 import time { Date }
 import ./grants/entry { Event }
 import ./grants/reports { Step }
-import ./grants/terms { Amount, Deadline, Installment, Match, Period, Terms }
+import ./grants/terms { Amount, Deadline, Installment, Match, Percent, Period, Terms }
 import ./words { Unexpected, Words }
 
 // Reads what follows the date, in any entry but an award. A line that also charges its expense or
@@ -82,6 +82,8 @@ pub type Draft {
   gift_period: Period? = none,
   installments: List<Installment> = [],
   reports: Map<Text, Date> = Map(),
+  budgets: Map<Text, Amount> = Map(),
+  leeway: Percent? = none,
 }
 
 // A term that was given twice. To let the later one win would hide a mistake.
@@ -103,8 +105,14 @@ pub fn Draft.read_term(edit self, edit words: Words) {
     @reports[name] = words.date()
   } else if words.accept("installment") {
     @installments.push(read_installment(edit words))
+  } else if words.accept("budget") {
+    purpose = read_purpose(edit words)
+    if @budgets.has(purpose) { fail Repeated { term: "budget {purpose}" } }
+    @budgets[purpose] = words.amount()
+  } else if words.accept("leeway") {
+    set_once(edit @leeway, "leeway", words.percent())
   } else {
-    fail words.unexpected("purpose, period, gifts, report or installment")
+    fail words.unexpected("purpose, period, gifts, report, installment, budget or leeway")
   }
 
   words.finish()
@@ -112,8 +120,8 @@ pub fn Draft.read_term(edit self, edit words: Words) {
 
 // Returns none if there was no period.
 pub fn Draft.finish(take self) -> Terms? {
-  Draft { purposes, period, gift_period, installments, reports } = take self
-  Terms { purposes, period: try period, gift_period, installments, reports }
+  Draft { purposes, period, gift_period, installments, reports, budgets, leeway } = take self
+  Terms { purposes, period: try period, gift_period, installments, reports, budgets, leeway }
 }
 
 fn read_period(edit words: Words) -> Period { Period { first: words.date(), last: words.date() } }

@@ -57,12 +57,17 @@ test "every kind of term is read" {
     "report midyear 2026-07-31",
     "installment 10 match 5",
     "installment 20 match 7 pro-rata after midyear opens 2026-07-01",
+    "budget tutoring 12",
+    "budget books 18",
+    "leeway 15%",
   ])
   expect terms == Terms {
     purposes: ["books", "tutoring"],
     period: Period { first: day("2026-01-01"), last: day("2026-12-31") },
     gift_period: Period { first: day("2025-11-01"), last: day("2026-03-31") },
     reports: Map.of_pairs<Text, Date>([("midyear", day("2026-07-31"))]),
+    budgets: Map.of_pairs<Text, Amount>([("books", 18), ("tutoring", 12)]),
+    leeway: 15,
     installments: [
       Installment { amount: 10, matching: Match { target: 5 } },
       Installment {
@@ -93,5 +98,5 @@ test "a term can't be given twice" {
 }
 
 test "an unknown term or condition is refused" {
-  expect terms_of([each("budget 5", "installment 10 unless")]) fails Unexpected { .. }
+  expect terms_of([each("overhead 5", "budget 5", "installment 10 unless")]) fails Unexpected { .. }
 }

@@ -1,7 +1,7 @@
 // Reads the words of one line of a journal, from left to right.
 import time { Date }
 import unicode
-import ./grants/terms { Amount, Money }
+import ./grants/terms { Amount, Money, Percent }
 
 // `found` is none at the end of the line.
 pub data Unexpected { expected: Text, found: Text? }
@@ -61,6 +61,15 @@ pub fn Words.amount(edit self) -> Amount {
   @next<Amount>("an amount above 0 such as 1,250.00", parse_amount)
 }
 
+pub fn Words.percent(edit self) -> Percent {
+  @next<Percent>("a whole percentage from 0% to 100%", parse_percent)
+}
+
+fn parse_percent(word: Str) -> Percent? {
+  digits = try word.strip_suffix("%")
+  if is_digits(digits) { Percent.of(try digits.to_int()) } else { none }
+}
+
 // Only one spelling of the separators is accepted, or "1,50" and "1.500" could be misread a
 // hundredfold or a thousandfold.
 fn parse_amount(word: Str) -> Amount? {
@@ -87,6 +96,13 @@ test "an amount that's unclear, or isn't above zero, is refused" {
   expect parse_amount(each("1,50", "1.500", "0,500", "1.234,50", ",100", "1e3", "5.", ".5", "$5"))
     is none
   expect parse_amount(each("", "0", "0.00", "-5", "+5", "100000000000000000")) is none
+}
+
+test "a percentage is a whole number from 0 to 100, with its sign" {
+  expect parse_percent("0%") == 0 and parse_percent("10%") == 10 and parse_percent("100%") == 100
+  expect parse_percent(
+    each("10", "%", "101%", "-0%", "+5%", "2.5%", "5%%", "99999999999999999999%")
+  ) is none
 }
 
 test "words are read in order, up to a comment" {

@@ -51,9 +51,18 @@ spec fn are_sound(terms: Terms) -> Bool {
     and terms.installments.size > 0
     and terms.period.first <= terms.period.last
     and (terms.gift_period is not some(gifts) or gifts.first <= gifts.last)
+    and is_budget_sound(terms)
     and every installment in terms.installments {
       every name in installment.reports { terms.reports.has(name) }
     }
+}
+
+spec fn is_budget_sound(terms: Terms) -> Bool {
+  if terms.budgets.is_empty() { return terms.leeway is none }
+  (every purpose in terms.purposes { terms.budgets.has(purpose) })
+    and (every purpose, _ in terms.budgets { terms.purposes.has(purpose) })
+    and terms.budgets.values().sum(each => each.units)
+      == terms.installments.sum(each => each.amount.units)
 }
 
 spec fn may_pay(grant: Grant, expense: Expense, part: Amount?) -> Bool {

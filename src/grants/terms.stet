@@ -7,6 +7,8 @@ pub type Money = Decimal(2)
 // The amount of one payment, cost or gift.
 pub type Amount = Money where it > 0
 
+pub type Percent = Int where 0 <= it <= 100
+
 // A span of days that includes both of its ends.
 pub data Period { first: Date, last: Date }
 
@@ -36,8 +38,10 @@ pub data Terms {
   purposes: List<Text>,  // The kinds of cost that the grant may pay for.
   period: Period,        // The days on which those costs may occur.
   installments: List<Installment>,
-  reports: Map<Text, Date> = Map(),  // When each report is due, by its name.
-  gift_period: Period? = none,       // When matching gifts may be given, if that isn't `period`.
+  reports: Map<Text, Date> = Map(),    // When each report is due, by its name.
+  gift_period: Period? = none,         // When matching gifts may be given, if that isn't `period`.
+  budgets: Map<Text, Amount> = Map(),  // By purpose. It's empty if the grant has no budget.
+  leeway: Percent? = none,             // How far beyond its budget a purpose may go.
 }
 
 // All the money that a grant's terms name: its installments, and what has to be raised for them.
@@ -58,6 +62,11 @@ pub type Flaw =
   | ends_before_start
   | gifts_end_before_start
   | unlisted_report(Text)
+  | leeway_without_budget
+  | unbudgeted_purpose(Text)
+  | unlisted_purpose(Text)
+  | uncountable
+  | unbalanced_budget(budgeted: Money, promised: Money)
 
 Flaw is Shown {
   fn text(self) -> Text {
@@ -67,6 +76,12 @@ Flaw is Shown {
       :ends_before_start => "the grant ends before it starts"
       :gifts_end_before_start => "the period for gifts ends before it starts"
       :unlisted_report(name) => "an installment waits for the report {name}, which has no due date"
+      :leeway_without_budget => "leeway needs a budget"
+      :unbudgeted_purpose(purpose) => "the purpose {purpose} has no budget"
+      :unlisted_purpose(purpose) => "{purpose} has a budget, but isn't one of the grant's purposes"
+      :uncountable => "the grant's amounts add up to more than can be counted"
+      :unbalanced_budget(budgeted, promised) =>
+        "the budgets add up to {budgeted}, but {promised} is promised"
     }
   }
 }
@@ -83,5 +98,31 @@ pub fn Terms.flaw(self) -> Flaw? {
     }
   }
 
-  none
+  @budget_flaw()
+}
+
+fn Terms.budget_flaw(self) -> Flaw? {
+  if @budgets.is_empty() {
+    return if @leeway is none { none } else { :leeway_without_budget }
+  }
+
+  for purpose in @purposes {
+    if not @budgets.has(purpose) { return :unbudgeted_purpose(purpose) }
+  }
+
+  listed = Set.of(@purposes)
+  for purpose, _ in @budgets {
+    if not listed.has(purpose) { return :unlisted_purpose(purpose) }
+  }
+
+  budgeted = checked_sum(@budgets.values()) else return :uncountable
+  promised = checked_sum(@installments.map(each => each.amount)) else return :uncountable
+  if budgeted == promised { none } else { :unbalanced_budget(budgeted, promised) }
+}
+
+fn checked_sum(amounts: [Amount]) -> Money? {
+  var sum: Money = 0
+  for amount in amounts { sum = try sum.checked_add(amount) }
+
+  sum
 }
