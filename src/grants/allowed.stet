@@ -2,6 +2,7 @@
 // keep all the other rules. None of this runs, and it calls none of the code that it describes.
 import time { Date }
 import ./book { Book }
+import ./budget { limit_cents }
 import ./effects { cents_charged }
 import ./entry { Event }
 import ./expense { Expense }
@@ -71,6 +72,9 @@ spec fn may_pay(grant: Grant, expense: Expense, part: Amount?) -> Bool {
     and grant.terms.purposes.has(expense.purpose)
     and grant.period.first <= expense.date <= grant.period.last
     and grant.spent.units + cents <= grant.terms.installments.sum(each => each.amount.units)
+    and (grant.budget is not some(budget)
+      or (budget.lines.get(expense.purpose) is some(line)
+        and line.spent.units + cents <= limit_cents(budget, line.amount.units)))
 }
 
 spec fn may_take(grant: Grant, report: Text, step: Step) -> Bool {

@@ -312,7 +312,7 @@ fn Book.charge(edit self, expense_name: Str, grant_name: Str, part: Amount?) {
   amount = part else Amount.of(expense.uncharged) else fail Refusal.fully_charged
   grant.check_cost(expense.date, expense.purpose, amount)
   expense.charge(grant_name, amount)
-  grant.add_spending(amount)
+  grant.add_spending(expense.purpose, amount)
 }
 
 fn Book.uncharge(edit self, expense_name: Str, grant_name: Str, part: Amount?) {
@@ -322,7 +322,8 @@ fn Book.uncharge(edit self, expense_name: Str, grant_name: Str, part: Amount?) {
 
   edit expense = @expenses.get(expense_name) else fail Refusal.unknown_expense(expense_name)
   edit grant = @grants.get(grant_name) else fail Refusal.unknown_grant(grant_name)
-  grant.add_spending(-expense.uncharge(grant_name, part))
+  amount = expense.uncharge(grant_name, part)
+  grant.add_spending(expense.purpose, -amount)
 }
 
 fn Book.disallow(edit self, expense: Str, grant: Str, part: Amount?) {

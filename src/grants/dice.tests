@@ -3,7 +3,7 @@ import random
 import time { Date }
 import ./entry { Event }
 import ./reports { Step }
-import ./terms { Amount, Deadline, Installment, Match, Money, Period, Terms }
+import ./terms { Amount, Deadline, Installment, Match, Money, Percent, Period, Terms }
 
 pub data Dice { rng: random.Rng }
 
@@ -52,6 +52,34 @@ fn Dice.terms(edit self) -> Terms {
     installments,
     reports: Map.of_pairs<Text, Date>([("report0", @date()), ("report1", @date())]),
     gift_period: if @one_in(2) { @period() } else { none },
+  }
+}
+
+// Terms whose award is dealt out among their purposes, a cent at a time.
+fn Dice.budgeted_terms(edit self) -> Terms {
+  var terms = @terms()
+  for _ in 0..terms.installments.sum(each => each.amount.units) {
+    purpose = terms.purposes[@rng.below(2)]
+    terms.budgets[purpose] = Money(terms.budgets.get(purpose) else 0) + 0.01
+  }
+
+  if not @one_in(4) { terms.leeway = Percent.of(@rng.below(101)) }
+
+  // Now and then there's a slip.
+  if @one_in(8) { terms.budgets[@name("purpose", 3)] = @amount() }
+  if @one_in(16) { terms.budgets.clear() }
+  terms
+}
+
+// The events of a history that's mostly about one grant's budget.
+pub fn Dice.budget_event(edit self) -> Event {
+  (grant, expense) = ("grant0", @name("expense", 12))
+  match @rng.below(20) {
+    0..=2 => :award(@name("grant", 2), @budgeted_terms())
+    3..=5 => :expense(expense, @amount(), @name("purpose", 3))
+    6..=10 => :charge(expense, grant, @part())
+    11 | 12 => :uncharge(expense, grant, @part())
+    else => @event()
   }
 }
 

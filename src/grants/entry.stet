@@ -41,6 +41,7 @@ pub type Refusal =
   | fully_charged
   | exceeds_uncharged(uncharged: Money)
   | exceeds_grant(room: Money)
+  | exceeds_purpose(purpose: Text, room: Money)
   | disallowed(grant: Text)
   | not_charged(grant: Text)
   | exceeds_charge(charged: Money)
@@ -73,6 +74,7 @@ pub Refusal is Shown {
       :fully_charged => "all of the expense is already charged"
       :exceeds_uncharged(uncharged) => "only {uncharged} of the expense isn't charged yet"
       :exceeds_grant(room) => "the grant has room for only {room} more in costs"
+      :exceeds_purpose(purpose, room) => "the budget for {purpose} has room for only {room} more"
       :disallowed(grant) => "the funder of {grant} has disallowed this expense"
       :not_charged(grant) => "none of the expense is charged to {grant}"
       :exceeds_charge(charged) => "only {charged} of the expense is charged to that grant"

@@ -1,5 +1,6 @@
 // One grant's terms, and what has happened to it since it was awarded.
 import time { Date }
+import ./budget { Budget }
 import ./entry { Refusal }
 import ./reports { Outstanding, Status, Step }
 import ./terms { Amount, Deadline, Money, Period, Terms, cents_named }
@@ -8,6 +9,7 @@ pub type Grant {
   pub readonly terms: Terms,  // As they were awarded.
   pub readonly period: Period,  // The dates that are in force for costs.
   pub readonly gift_period: Period,  // The dates that are in force for matching gifts.
+  pub readonly budget: Budget? = none,  // The one that's in force, if the award has one.
   pub readonly received: Money = 0,  // Receipts less refunds.
   pub readonly spent: Money = 0,  // The costs that are charged to it.
   pub readonly report_statuses: Map<Text, Status> = Map(),  // An unsent report isn't here.
@@ -29,10 +31,15 @@ internal fn Grant.new(take terms: Terms) -> Grant {
   proved require cents_named(terms) <= Int.max_value()
 
   if terms.flaw() is some(flaw) { fail Refusal.flawed_terms(flaw) }
-  Grant { period: terms.period, gift_period: terms.gift_period else terms.period, terms }
+  Grant {
+    period: terms.period,
+    gift_period: terms.gift_period else terms.period,
+    budget: Budget.of(terms),
+    terms,
+  }
 }
 
-pub fn Grant.promised(self) -> Money { @terms.installments.sum(installment => installment.amount) }
+pub fn Grant.promised(self) -> Money { @terms.promised() }
 
 // An overpayment is recorded like any other. It's never earned, so it shows as money to return.
 internal fn Grant.receive(edit self, amount: Amount) { @received += amount }
@@ -46,16 +53,20 @@ internal fn Grant.refund(edit self, amount: Amount) {
 internal fn Grant.check_cost(self, date: Date, purpose: Str, amount: Amount) {
   if not @terms.purposes.has(purpose) { fail Refusal.outside_purpose(purpose, @terms.purposes) }
   if not @period.has(date) { fail Refusal.outside_dates(date, @period) }
+  if @budget?.room(purpose) is some(left) and amount > left {
+    fail Refusal.exceeds_purpose(purpose, left)
+  }
 
   // A charge beyond the award could never release anything, and another grant might have used it.
   room = @promised() - @spent
   if amount > room { fail Refusal.exceeds_grant(room) }
 }
 
-internal fn Grant.add_spending(edit self, change: Money) {
+internal fn Grant.add_spending(edit self, purpose: Str, change: Money) {
   require @spent + change >= 0
 
   @spent += change
+  if edit @budget is some(budget) { budget.add_spending(purpose, change) }
 }
 
 pub fn Grant.report_status(self, name: Str) -> Status { @report_statuses.get(name) else :unsent }

@@ -125,6 +125,29 @@ fn Model.origin(self, name: Text) -> Entry? {
   })
 }
 
+fn promised(terms: Terms) -> Money { terms.installments.sum(each => Money(each.amount)) }
+
+fn is_budget_sound(terms: Terms) -> Bool {
+  if terms.budgets.is_empty() { return terms.leeway is none }
+  Set.of(terms.budgets.keys()) == Set.of(terms.purposes)
+    and terms.budgets.values().sum(each => Money(each)) == promised(terms)
+}
+
+fn limit(terms: Terms, budget: Money) -> Money {
+  min(budget + Money.units(budget.units * (terms.leeway else 0) / 100), promised(terms))
+}
+
+fn Model.spent_on(self, grant: Text, purpose: Text) -> Money {
+  @charged((e, g) => g == grant and @origin(e)?.event is some(:expense(_, _, p)) and p == purpose)
+}
+
+// Whether a grant could pay this much more for a purpose.
+fn Model.has_room(self, grant: Text, terms: Terms, purpose: Text, amount: Money) -> Bool {
+  @charged((_, g) => g == grant) + amount <= promised(terms)
+    and (terms.budgets.is_empty()
+      or @spent_on(grant, purpose) + amount <= limit(terms, terms.budgets[purpose]))
+}
+
 fn Model.allowed_charge(self, expense: Text, grant: Text, part: Amount?) -> Amount? {
   terms = try @terms(grant)
   origin = try @origin(expense)
@@ -134,8 +157,7 @@ fn Model.allowed_charge(self, expense: Text, grant: Text, part: Amount?) -> Amou
   is_allowed = amount <= left
     and terms.purposes.has(purpose)
     and terms.period.first <= origin.date <= @last_day(grant, terms, :spending)
-    and @charged((_, g) => g == grant) + amount
-      <= terms.installments.sum(each => Money(each.amount))
+    and @has_room(grant, terms, purpose, amount)
     and not @history.any(entry => entry.event is :disallow(e, g, _) and e == expense and g == grant)
   if is_allowed { amount } else { none }
 }
@@ -161,7 +183,7 @@ fn Model.allowed(self, event: Event) -> Event? {
         none
       }
     }
-    :award(g, _) => @terms(g) is none
+    :award(g, terms) => @terms(g) is none and is_budget_sound(terms)
     :receipt(g, _) => @terms(g) is not none
     :refund(g, amount) => amount <= @received(g)
     :expense(name, _, _) | :donation(name, _) => @origin(name) is none
@@ -268,7 +290,7 @@ pub fn Model.expected(self, grant: Text, terms: Terms, today: Date) -> Expected 
     standing: Standing {
       phase: if has_ended { :ended } else if is_open { :open } else { :not_started },
       period,
-      promised: terms.installments.sum(each => Money(each.amount)),
+      promised: promised(terms),
       earned,
       received,
       spent,
@@ -316,10 +338,10 @@ fn is_recorded(edit book: Book, entry: Entry) -> Bool {
   true
 }
 
-test "a book accepts the same entries as the model, and gives the same figures" (seed: u64) {
+fn compare_history(seed: u64, draw: fn(edit Dice) -> Event) {
   var dice = Dice { rng: random.new(seed) }, book = Book.new(), model = Model {}
   for step in 0..240 {
-    entry = Entry { date: Date.from_day_number(step / 12), event: dice.event() }
+    entry = Entry { date: Date.from_day_number(step / 12), event: draw(edit dice) }
     is_allowed = model.record(entry)
     expect is_recorded(edit book, entry) == is_allowed
     if not is_allowed { continue }
@@ -330,4 +352,12 @@ test "a book accepts the same entries as the model, and gives the same figures" 
       compare(book, model, grant, max(entry.date, dice.date()))
     }
   }
+}
+
+test "a book accepts the same entries as the model, and gives the same figures" (seed: u64) {
+  compare_history(seed, dice => dice.event())
+}
+
+test "it does so for grants with budgets too" (seed: u64) {
+  compare_history(seed, dice => dice.budget_event())
 }

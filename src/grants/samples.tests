@@ -3,7 +3,7 @@ import time { Date }
 import ./book { Book }
 import ./entry { Entry, Event }
 import ./standing { Standing }
-import ./terms { Amount, Installment, Period, Terms }
+import ./terms { Amount, Installment, Percent, Period, Terms }
 
 pub fn day(text: Str) -> Date { Date.parse(text) else panic("a test's dates are valid") }
 
@@ -14,6 +14,12 @@ pub fn terms_of(installments: [Installment]) -> Terms {
     period: Period { first: day("2026-01-01"), last: day("2026-12-31") },
     installments: copy installments,
   }
+}
+
+// The same, with a budget for each purpose and one installment that pays for both.
+pub fn budget_terms(books: Amount, tutoring: Amount, leeway: Percent? = none) -> Terms {
+  budgets = Map.of_pairs<Text, Amount>([("tutoring", tutoring), ("books", books)])
+  Terms { ..terms_of([Installment { amount: books + tutoring }]), budgets, leeway }
 }
 
 pub fn record(edit book: Book, date: Str, event: Event) {

@@ -44,6 +44,8 @@ pub data Terms {
   leeway: Percent? = none,             // How far beyond its budget a purpose may go.
 }
 
+internal fn Terms.promised(self) -> Money { @installments.sum(installment => installment.amount) }
+
 // All the money that a grant's terms name: its installments, and what has to be raised for them.
 pub spec fn cents_named(terms: Terms) -> Int {
   terms.installments.sum(each => each.amount.units) + terms.installments.sum(target_cents)

@@ -1,0 +1,49 @@
+// How a grant's award is divided among its purposes, and what each has spent.
+import ./terms { Money, Percent, Terms }
+
+// One purpose's part of a budget.
+pub data Line { amount: Money, spent: Money = 0 }
+
+pub type Budget {
+  pub readonly promised: Money,
+  pub readonly leeway: Percent,
+  pub readonly lines: Map<Text, Line>,  // By purpose, in the order that the grant lists them.
+}
+  claim @lines.values().sum(line => line.amount.units) == @promised.units
+  // No purpose has spent more than its limit.
+  claim every _, line in @lines {
+    line.amount >= 0 and 0 <= line.spent.units <= limit_cents(self, line.amount.units)
+  }
+
+// The most that a purpose with a budget of this many cents may spend.
+pub spec fn limit_cents(budget: Budget, cents: Int) -> Int {
+  min(cents * (100 + budget.leeway) / 100, budget.promised.units)
+}
+
+// Returns none for terms that have no budget. They have to be sound.
+internal fn Budget.of(terms: Terms) -> Budget? {
+  if terms.budgets.is_empty() { return none }
+  var lines = Map<Text, Line>()
+  for purpose in terms.purposes { lines[purpose] = Line { amount: terms.budgets[purpose] } }
+
+  Budget { promised: terms.promised(), leeway: terms.leeway else 0, lines }
+}
+
+// The most that a purpose with this much budget may spend.
+internal fn Budget.limit_for(self, amount: Money) -> Money {
+  proved require 0 <= amount <= @promised
+  claim result.units == limit_cents(self, amount.units)
+
+  extra = amount.mul_div(@leeway, 100, :floor) else panic("leeway is at most the whole")
+  amount + min(extra, @promised - amount)
+}
+
+// How much more one of the budget's purposes may spend before it reaches its limit.
+internal fn Budget.room(self, purpose: Str) -> Money {
+  line = @lines[purpose]
+  @limit_for(line.amount) - line.spent
+}
+
+internal fn Budget.add_spending(edit self, purpose: Str, change: Money) {
+  @lines[purpose].spent += change
+}
