@@ -22,6 +22,7 @@ pub fn write(book: Book, today: Date) -> Text {
     standing = book.standing(name, today) catch refusal { panic("{refusal}") }
     lines += ["", "{name}, for {grant.terms.purposes.join(", ")}: {phase_text(grant, standing)}"]
     lines += figures(standing).map(figure => figure.line())
+    lines += budget_lines(standing)
     lines += installment_lines(standing, today)
     lines += other_report_lines(standing, today)
     for (deadline, until) in book.pending_extensions(name) {
@@ -138,6 +139,27 @@ fn totals(book: Book, standings: [Standing]) -> List<Figure> {
 }
 
 fn Figure.line(self) -> Text { "  {@label.pad_end(32)} {money(@amount).pad_start(14)}" }
+
+fn budget_lines(standing: Standing) -> List<Text> {
+  if standing.by_purpose.is_empty() { return [] }
+  var lines: List<Text> = [
+    table_line("  By purpose", ["Budget", "Limit", "Spent", "Free to spend"]),
+  ]
+  for row in standing.by_purpose {
+    amounts = [row.budget, row.limit, row.spent, row.spendable]
+    lines.push(table_line("    {row.purpose}", amounts.map(money)))
+  }
+
+  if standing.do_purposes_compete() {
+    lines.push("  Together, these purposes may spend only {money(standing.spendable)}.")
+  }
+
+  lines
+}
+
+fn table_line(first: Str, cells: [Text]) -> Text {
+  first.pad_end(19) + cells.map(cell => " {cell.pad_start(14)}").join("")
+}
 
 fn installment_lines(standing: Standing, today: Date) -> List<Text> {
   next = standing.next_installment()

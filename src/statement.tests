@@ -27,6 +27,8 @@ fn written_terms(terms: Terms) -> Text {
   if terms.gift_period is some(gifts) { lines.push("  gifts {gifts.first} {gifts.last}") }
   lines += terms.reports.map((name, due) => "  report {name} {due}")
   lines += terms.installments.map(written_installment)
+  lines += terms.budgets.map((purpose, amount) => "  budget {purpose} {amount}")
+  if terms.leeway is some(leeway) { lines.push("  leeway {leeway}%") }
   lines.join("\n")
 }
 
@@ -84,6 +86,20 @@ fn expected_figures(expected: Expected) -> List<Text> {
   lines
 }
 
+fn expected_table(standing: Standing) -> List<Text> {
+  rows = standing.by_purpose
+  var lines = rows.map(row => "{row.purpose} {row.budget} {row.limit} {row.spent} {row.spendable}")
+  if rows.size > 0 {
+    lines.insert(0, "By purpose Budget Limit Spent Free to spend")
+  }
+
+  if rows.sum(row => row.spendable) > standing.spendable {
+    lines.push("Together, these purposes may spend only {standing.spendable}.")
+  }
+
+  lines
+}
+
 fn expected_report(report: Outstanding, today: Date) -> Text {
   state = match (report.status, today <= report.due) {
     (:submitted, _) => "is waiting for the funder"
@@ -135,6 +151,7 @@ fn expected_grant(model: Model, grant: Text, terms: Terms, today: Date) -> List<
 
   var lines: List<Text> = ["", "{grant}, for {terms.purposes.join(", ")}: {state}"]
   lines += expected_figures(expected)
+  lines += expected_table(expected.standing)
   lines += expected_installments(expected.standing.installments, today)
   for report in expected.standing.reports {
     text = expected_report(report, today)
@@ -169,14 +186,14 @@ fn expected_statement(model: Model, today: Date) -> List<Text> {
   ]
 }
 
-test "on each day of a journal, the statement says what the model does" (seed: u64) {
+fn compare_statements(seed: u64, draw: fn(edit Dice) -> Event) {
   var dice = Dice { rng: random.new(seed) }, model = Model {}
   var days = List<Text>(), statements = List<List<Text>>()
   for number in 0..20 {
     date = Date.from_day_number(number)
     var lines = ""
     for _ in 0..12 {
-      event = dice.event()
+      event = draw(edit dice)
       if model.record(Entry { date, event }) { lines += "{date} {written(event)}\n" }
     }
 
@@ -192,4 +209,36 @@ test "on each day of a journal, the statement says what the model does" (seed: u
     printed = write(journal.book_on(today), today)
     expect printed.lines().map(line => line.words().list().join(" ")) == expected
   }
+}
+
+test "on each day of a journal, the statement says what the model does" (seed: u64) {
+  compare_statements(seed, dice => dice.event())
+}
+
+test "it does so for grants with budgets too" (seed: u64) {
+  compare_statements(seed, dice => dice.budget_event())
+}
+
+test "the table cuts nothing, even where its last column adds up to more than can be counted" {
+  text = """
+    2026-01-05 award vast
+      purpose école community-outreach-events rent école
+      period 2026-01-01 2026-12-31
+      budget rent 18,000,000,000,000,000
+      budget community-outreach-events 18,000,000,000,000,000
+      budget école 18,000,000,000,000,000
+      leeway 100%
+      installment 54,000,000,000,000,000
+    2026-01-20 receipt vast 35,000,000,000,000,000
+    """
+  cells =
+    "18,000,000,000,000,000.00 36,000,000,000,000,000.00           0.00 35,000,000,000,000,000.00"
+  today = Date { year: 2026, month: 5, day: 1 }
+  expect write(Journal.parse(text).book_on(today), today).contains("""
+      By purpose                Budget          Limit          Spent  Free to spend
+        école           {cells}
+        community-outreach-events {cells}
+        rent            {cells}
+      Together, these purposes may spend only 35,000,000,000,000,000.00.
+    """)
 }

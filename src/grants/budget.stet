@@ -44,6 +44,23 @@ internal fn Budget.room(self, purpose: Str) -> Money {
   @limit_for(line.amount) - line.spent
 }
 
+// Where one purpose of a budgeted grant stands.
+pub data Row { purpose: Text, budget: Money, limit: Money, spent: Money, spendable: Money }
+
+// `spendable` is what the whole grant is free to spend.
+internal fn Budget.rows(self, spendable: Money) -> List<Row> {
+  @lines.map((purpose, line) => {
+    limit = @limit_for(line.amount)
+    Row {
+      purpose,
+      budget: line.amount,
+      limit,
+      spent: line.spent,
+      spendable: min(limit - line.spent, spendable),
+    }
+  })
+}
+
 internal fn Budget.add_spending(edit self, purpose: Str, change: Money) {
   @lines[purpose].spent += change
 }

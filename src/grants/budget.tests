@@ -1,5 +1,5 @@
 import ./book { Book }
-import ./samples { book_of, budget_terms, record, spend }
+import ./samples { book_of, budget_terms, record, spend, standing_on }
 import ./terms { Amount }
 
 // Records an expense for tutoring, and charges all of it to "reading".
@@ -34,7 +34,7 @@ test "a limit is never more than what's promised, even for the largest award" {
   terms = budget_terms(books: 60_000_000_000_000_000, tutoring: 0.01, leeway: 100)
   var book = Book.new()
   record(edit book, "2026-01-01", :award("reading", terms))
-  expect book.grants["reading"].budget?.room("books") == 60_000_000_000_000_000.01
+  expect standing_on(book, "2026-01-01").by_purpose[0].limit == 60_000_000_000_000_000.01
 }
 
 test "a charge that's taken back or disallowed gives its purpose room again" {
@@ -44,4 +44,17 @@ test "a charge that's taken back or disallowed gives its purpose room again" {
   record(edit book, "2026-02-01", :disallow("invoice-0", "reading", 20))
   expect spend(edit book, "2026-02-01", 50.01) fails :exceeds_purpose("books", 50)
   expect pay_tutor(edit book, 600.01) fails :exceeds_purpose("tutoring", 600)
+}
+
+test "a purpose is free to spend its room, but no more than the grant is" {
+  var book = book_of(budget_terms(books: 400, tutoring: 600, leeway: 10))
+  record(edit book, "2026-01-10", :receipt("reading", 700))
+  spend(edit book, "2026-02-01", 150)
+  standing = standing_on(book, "2026-12-31")
+  expect standing.do_purposes_compete()
+    and standing.by_purpose == [
+      Row { purpose: "books", budget: 400, limit: 440, spent: 150, spendable: 290 },
+      Row { purpose: "tutoring", budget: 600, limit: 660, spent: 0, spendable: 550 },
+    ]
+  expect standing_on(book, "2027-01-01").by_purpose.all(row => row.spendable == 0)
 }

@@ -79,6 +79,7 @@ pub fn Dice.budget_event(edit self) -> Event {
     3..=5 => :expense(expense, @amount(), @name("purpose", 3))
     6..=10 => :charge(expense, grant, @part())
     11 | 12 => :uncharge(expense, grant, @part())
+    13 => :receipt(grant, @amount())
     else => @event()
   }
 }

@@ -3,6 +3,7 @@
 import random
 import time { Date }
 import ./book { Book }
+import ./budget { Row }
 import ./dice { Dice }
 import ./entry { Entry, Event }
 import ./installments { Blocker, Progress }
@@ -274,6 +275,23 @@ fn count_cents(limit: Money, passes: fn(Money) -> Bool) -> Money {
   Money.units(count)
 }
 
+fn Model.rows(self, grant: Text, terms: Terms, spendable: Money) -> List<Row> {
+  var rows = List<Row>()
+  for purpose in terms.purposes {
+    budget = terms.budgets.get(purpose) else continue
+    spent = @spent_on(grant, purpose)
+    rows.push_unique(Row {
+      purpose,
+      budget,
+      limit: limit(terms, budget),
+      spent,
+      spendable: count_cents(spendable, n => spent + n <= limit(terms, budget)),
+    })
+  }
+
+  rows
+}
+
 pub fn Model.expected(self, grant: Text, terms: Terms, today: Date) -> Expected {
   installments = @installments(grant, terms, today)
   earned = installments.sum(each => each.earned)
@@ -286,6 +304,7 @@ pub fn Model.expected(self, grant: Text, terms: Terms, today: Date) -> Expected 
   // Cent number n of a grant is received, earned or spent if that total reaches n.
   released = count_cents(earned, n => n <= spent)
   returnable = count_cents(received, n => n > earned or n > spent)
+  spendable = count_cents(received, n => is_open and n <= earned and n > spent)
   Expected {
     standing: Standing {
       phase: if has_ended { :ended } else if is_open { :open } else { :not_started },
@@ -295,10 +314,11 @@ pub fn Model.expected(self, grant: Text, terms: Terms, today: Date) -> Expected 
       received,
       spent,
       released,
-      spendable: count_cents(received, n => is_open and n <= earned and n > spent),
+      spendable,
       returnable,
       receivable: count_cents(earned, n => n > received and (n <= spent or not has_ended)),
       matched: @matched(grant),
+      by_purpose: @rows(grant, terms, spendable),
       installments,
       reports: terms.reports.filter_map((name, _) => @outstanding(grant, terms, name)),
     },

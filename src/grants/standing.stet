@@ -1,5 +1,6 @@
 // Where a grant stands on one day.
 import time { Date }
+import ./budget { Row }
 import ./grant { Grant }
 import ./installments { Progress }
 import ./reports { Outstanding }
@@ -10,15 +11,16 @@ pub type Phase = not_started | open | ended
 pub data Standing {
   phase: Phase,
   period: Period,
-  promised: Money,    // The whole award.
-  earned: Money,      // The part of it whose conditions are met.
-  received: Money,    // Receipts less refunds.
-  spent: Money,       // The eligible costs that are charged to the grant.
-  released: Money,    // The earned money whose restriction those costs have lifted.
-  spendable: Money,   // What is received, earned and unspent, while the grant is open.
-  returnable: Money,  // What would go back if the grant ended today. Once it has, this is due.
-  receivable: Money,  // What the funder owes.
-  matched: Money,     // The donations that count toward the match.
+  promised: Money,        // The whole award.
+  earned: Money,          // The part of it whose conditions are met.
+  received: Money,        // Receipts less refunds.
+  spent: Money,           // The eligible costs that are charged to the grant.
+  released: Money,        // The earned money whose restriction those costs have lifted.
+  spendable: Money,       // What is received, earned and unspent, while the grant is open.
+  returnable: Money,      // What would go back if the grant ended today. Once it has, this is due.
+  receivable: Money,      // What the funder owes.
+  matched: Money,         // The donations that count toward the match.
+  by_purpose: List<Row>,  // It's empty if the grant has no budget.
   installments: List<Progress>,
   reports: List<Outstanding>,
 }
@@ -76,6 +78,7 @@ internal fn Standing.of(grant: Grant, today: Date) -> Standing {
 
   // When a grant ends, the charity loses its right to what it earned but didn't spend.
   entitlement = if phase is :ended { released } else { earned }
+  spendable = if phase is :open { excess(min(grant.received, earned), grant.spent) } else { 0 }
   Standing {
     phase,
     period: grant.period,
@@ -84,10 +87,11 @@ internal fn Standing.of(grant: Grant, today: Date) -> Standing {
     received: grant.received,
     spent: grant.spent,
     released,
-    spendable: if phase is :open { excess(min(grant.received, earned), grant.spent) } else { 0 },
+    spendable,
     returnable: excess(grant.received, released),
     receivable: excess(entitlement, grant.received),
     matched: grant.matched,
+    by_purpose: grant.budget?.rows(spendable) else [],
     installments: progress,
     reports: grant.terms.reports.filter_map((name, _) => grant.outstanding(name)),
   }
@@ -102,6 +106,12 @@ pub fn Standing.spent_ahead(self) -> Money { @spent - @released }
 // Money that has to go back now.
 pub fn Standing.due_back(self) -> Money {
   if @phase is :ended { @returnable } else { 0 }
+}
+
+// Whether the purposes, if each spent all that it's free to, would spend more than the grant may.
+pub fn Standing.do_purposes_compete(self) -> Bool {
+  // With leeway, this sum can be too large for a Money.
+  @by_purpose.sum(row => i128(row.spendable.units)) > @spendable.units
 }
 
 // The position of the first installment that's still blocked, and hasn't lapsed.
