@@ -319,3 +319,62 @@ test "budgets that are a cent short of what's promised are a mistake at the awar
     }
   })
 }
+
+test "max charges what fits, with a budget or without, and later room doesn't enlarge it" {
+  text = """
+    2026-01-05 award reading
+      purpose tutoring books
+      period 2026-01-01 2026-12-31
+      budget tutoring 6,666.61
+      budget books 3,333.39
+      leeway 10%
+      installment 10,000.00
+    2026-01-05 award van
+      purpose books
+      period 2026-01-01 2026-12-31
+      installment 1,000.00
+    2026-01-20 receipt reading 10,000.00
+    2026-01-20 receipt van 1,000.00
+    2026-02-01 expense novels 5,000.00 books charge reading max
+    2026-02-02 charge novels van max
+    2026-03-01 expense pay 7,000.00 tutoring charge reading max
+    2026-04-01 disallow novels reading 200.00
+
+    """
+  expected = """
+    Standing on 2026-05-01
+
+    reading, for tutoring, books: open through 2026-12-31
+      Promised                              10,000.00
+      Earned                                10,000.00
+      Received                              10,000.00
+      Spent                                  9,800.00
+      Released from restriction              9,800.00
+      Free to spend                            200.00
+      Would go back if it ended today          200.00
+      By purpose                Budget          Limit          Spent  Free to spend
+        tutoring              6,666.61       7,333.27       6,333.28         200.00
+        books                 3,333.39       3,666.72       3,466.72         200.00
+      Together, these purposes may spend only 200.00.
+
+    van, for books: open through 2026-12-31
+      Promised                               1,000.00
+      Earned                                 1,000.00
+      Received                               1,000.00
+      Spent                                  1,000.00
+      Released from restriction              1,000.00
+      Free to spend                              0.00
+      Would go back if it ended today            0.00
+
+    In all
+      Free to spend                            200.00
+      Would go back if all ended today         200.00
+      Of that, due to be returned now            0.00
+      Expenses not charged to a grant        1,200.00
+      Donations not used for a match             0.00
+
+    """
+  with_tool(() => {
+    expect run_command("--on 2026-05-01", input: text) == CommandResult { stdout: expected }
+  })
+}

@@ -43,6 +43,7 @@ fn written(event: Event) -> Text {
     :refund(g, amount) => "refund {g} {amount}"
     :expense(e, amount, purpose) => "expense {e} {amount} {purpose}"
     :charge(e, g, part) => "charge {e} {g}{optional(part)}"
+    :charge_max(e, g) => "charge {e} {g} max"
     :uncharge(e, g, part) => "uncharge {e} {g}{optional(part)}"
     :disallow(e, g, part) => "disallow {e} {g}{optional(part)}"
     :report(g, report, step) => "{step.name}-report {g} {report}"

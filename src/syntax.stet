@@ -10,7 +10,10 @@ import ./words { Unexpected, Words }
 pub fn read_events(edit words: Words) -> List<Event> {
   var events: List<Event> = [read_event(edit words)]
   if events[0] is :expense(name, _, _) and words.accept("charge") {
-    events.push(:charge(name, words.name("a grant"), none))
+    grant = words.name("a grant")
+    events.push(
+      if words.accept("max") { :charge_max(name, grant) } else { :charge(name, grant, none) }
+    )
   } else if events[0] is :donation(name, _) and words.accept("match") {
     events.push(:match_gift(name, words.name("a grant")))
   }
@@ -25,7 +28,7 @@ fn read_event(edit words: Words) -> Event {
     "receipt" => :receipt(words.name("a grant"), words.amount())
     "refund" => :refund(words.name("a grant"), words.amount())
     "expense" => :expense(words.name("an expense"), words.amount(), read_purpose(edit words))
-    "charge" => :charge(words.name("an expense"), words.name("a grant"), read_part(edit words))
+    "charge" => read_charge(edit words)
     "uncharge" => :uncharge(words.name("an expense"), words.name("a grant"), read_part(edit words))
     "disallow" => :disallow(words.name("an expense"), words.name("a grant"), read_part(edit words))
     "donation" => :donation(words.name("a donation"), words.amount())
@@ -57,6 +60,12 @@ fn read_purpose(edit words: Words) -> Text {
   if word.has('#') { advice.push("a comment needs a space before its #") }
   if not advice.is_empty() { fail BadPurpose { word, advice: advice.join(", and ") } }
   word
+}
+
+fn read_charge(edit words: Words) -> Event {
+  (expense, grant) = (words.name("an expense"), words.name("a grant"))
+  if words.accept("max") { return :charge_max(expense, grant) }
+  :charge(expense, grant, read_part(edit words))
 }
 
 fn read_report(edit words: Words, step: Step) -> Event {

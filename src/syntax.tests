@@ -21,6 +21,10 @@ test events_of {
   "expense e 5 books"                    => [:expense("e", 5, "books")]
   "expense e 5 books charge g"           => [:expense("e", 5, "books"), :charge("e", "g", none)]
   "charge e g 2"                         => [:charge("e", "g", 2)]
+  "charge e g max"                       => [:charge_max("e", "g")]
+  "charge e max"                         => [:charge("e", "max", none)]
+  "expense e 5 books charge g max"       => [:expense("e", 5, "books"), :charge_max("e", "g")]
+  "expense e 5 books charge max"         => [:expense("e", 5, "books"), :charge("e", "max", none)]
   "uncharge e g"                         => [:uncharge("e", "g", none)]
   "disallow e g 2"                       => [:disallow("e", "g", 2)]
   "donation d 5 match g"                 => [:donation("d", 5), :match_gift("d", "g")]
@@ -42,6 +46,8 @@ test "a word that's wrong, missing or left over is refused" {
   expect events_of("reciept g 5") fails Unexpected { found: some("reciept"), .. }
   expect events_of("receipt g") fails Unexpected { found: none, .. }
   expect events_of("receipt g 5 000") fails Unexpected { found: some("000"), .. }
+  expect events_of("uncharge e g max") fails Unexpected { found: some("max"), .. }
+  expect events_of("charge e g max 5") fails Unexpected { found: some("5"), .. }
   expect events_of("donation d 5 match g h") fails Unexpected { found: some("h"), .. }
   expect events_of("request-extension g gifts 2027-02-30") fails Unexpected {
     found: some("2027-02-30"),

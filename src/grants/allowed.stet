@@ -23,6 +23,10 @@ pub spec fn is_allowed(book: Book, event: Event) -> Bool {
       and book.grants.get(name) is some(grant)
       and not expense.disallowed_by.has(name)
       and may_pay(grant, expense, part)
+    :charge_max(cost, name) => book.expenses.get(cost) is some(expense)
+      and book.grants.get(name) is some(grant)
+      and not expense.disallowed_by.has(name)
+      and may_pay(grant, expense, 0.01)
     :uncharge(cost, name, part) | :disallow(cost, name, part) => book.expenses.get(cost)
         is some(expense)
       and cents_charged(expense, name) >= if part is some(amount) { amount.units } else { 1 }

@@ -184,6 +184,7 @@ pub fn Book.record(edit self, entry: Entry) {
     :refund(grant, amount) => @refund(grant, amount)
     :expense(name, amount, purpose) => @add_expense(name, entry.date, amount, purpose, volume)
     :charge(expense, grant, amount) => @charge(expense, grant, amount)
+    :charge_max(expense, grant) => @charge_max(expense, grant)
     :uncharge(expense, grant, amount) => @uncharge(expense, grant, amount)
     :disallow(expense, grant, amount) => @disallow(expense, grant, amount)
     :report(grant, report, step) => @advance_report(grant, report, step)
@@ -313,6 +314,18 @@ fn Book.charge(edit self, expense_name: Str, grant_name: Str, part: Amount?) {
   grant.check_cost(expense.date, expense.purpose, amount)
   expense.charge(grant_name, amount)
   grant.add_spending(expense.purpose, amount)
+}
+
+fn Book.charge_max(edit self, expense_name: Str, grant_name: Str) {
+  spec event = Event.charge_max(expense_name, grant_name)
+  claim succeeds == is_allowed(old self, event)
+  claim if succeeds { effects.follows(self, old self, event) }
+
+  expense = @expense(expense_name)
+  room = @grant(grant_name).room_for(expense.purpose)
+
+  // If there's no room, one cent is tried, so that the refusal says what's in the way.
+  @charge(expense_name, grant_name, Amount.of(min(expense.uncharged, max(room, 0.01))))
 }
 
 fn Book.uncharge(edit self, expense_name: Str, grant_name: Str, part: Amount?) {

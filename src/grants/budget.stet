@@ -38,9 +38,9 @@ internal fn Budget.limit_for(self, amount: Money) -> Money {
   amount + min(extra, @promised - amount)
 }
 
-// How much more one of the budget's purposes may spend before it reaches its limit.
+// How much more a purpose may spend before it reaches its limit. One with no budget has no room.
 internal fn Budget.room(self, purpose: Str) -> Money {
-  line = @lines[purpose]
+  line = @lines.get(purpose) else return 0
   @limit_for(line.amount) - line.spent
 }
 

@@ -77,7 +77,8 @@ pub fn Dice.budget_event(edit self) -> Event {
   match @rng.below(20) {
     0..=2 => :award(@name("grant", 2), @budgeted_terms())
     3..=5 => :expense(expense, @amount(), @name("purpose", 3))
-    6..=10 => :charge(expense, grant, @part())
+    6..=8 => :charge(expense, grant, @part())
+    9 | 10 => :charge_max(expense, @name("grant", 2))
     11 | 12 => :uncharge(expense, grant, @part())
     13 => :receipt(grant, @amount())
     else => @event()

@@ -2,6 +2,7 @@
 // calls none of the code that it describes.
 import time { Date }
 import ./book { Book }
+import ./budget { limit_cents }
 import ./donation { Donation, Use }
 import ./entry { Event }
 import ./expense { Expense }
@@ -16,7 +17,7 @@ type Requests = Map<(Text, Deadline), Date>
 pub spec fn follows(now: Book, was: Book, event: Event) -> Bool {
   grants_follow(now.grants, was.grants, event, was.requests)
     and requests_follow(now.requests, was.requests, event)
-    and expenses_follow(now.expenses, was.expenses, event)
+    and expenses_follow(now.expenses, was.expenses, event, was.grants)
     and donations_follow(now.donations, was.donations, event)
 }
 
@@ -47,11 +48,16 @@ spec fn requests_follow(now: Requests, was: Requests, event: Event) -> Bool {
   every key: (Text, Deadline) { now.get(key) == pending_after(event, key, was.get(key)) }
 }
 
-spec fn expenses_follow(now: Map<Text, Expense>, was: Map<Text, Expense>, event: Event) -> Bool {
+spec fn expenses_follow(
+  now: Map<Text, Expense>,
+  was: Map<Text, Expense>,
+  event: Event,
+  grants: Map<Text, Grant>,
+) -> Bool {
   opaque
 
   (every name, before in was {
-    now.get(name) is some(after) and has_charges(after, before, name, event)
+    now.get(name) is some(after) and has_charges(after, before, name, event, grants)
   })
     and every name, expense in now {
       was.has(name)
@@ -167,12 +173,31 @@ pub spec fn cents_charged(expense: Expense, grant: Text) -> Int {
   if expense.charges.get(grant) is some(amount) { amount.units } else { 0 }
 }
 
+// The least of what's uncharged of an expense, its purpose's room and the award's room.
+spec fn cents_that_fit(expense: Expense, grant: Grant) -> Int {
+  room = grant.terms.installments.sum(each => each.amount.units) - grant.spent.units
+  cents = min(expense.uncharged.units, room)
+  if grant.budget is some(budget) and budget.lines.get(expense.purpose) is some(line) {
+    min(cents, limit_cents(budget, line.amount.units) - line.spent.units)
+  } else {
+    cents
+  }
+}
+
 // How many cents of an expense are charged to a grant after an event.
-spec fn cents_charged_after(event: Event, name: Text, before: Expense, grant: Text) -> Int {
+spec fn cents_charged_after(
+  event: Event,
+  name: Text,
+  before: Expense,
+  grant: Text,
+  grants: Map<Text, Grant>,
+) -> Int {
   charged = cents_charged(before, grant)
   match event {
     :charge(expense, payer, part) if expense == name and payer == grant => charged
       + if part is some(amount) { amount.units } else { before.uncharged.units }
+    :charge_max(expense, payer) if expense == name and payer == grant => charged
+      + if grants.get(grant) is some(paying) { cents_that_fit(before, paying) } else { 0 }
     :uncharge(expense, payer, part) | :disallow(expense, payer, part)
       if expense == name and payer == grant => if part is some(amount) {
         charged - amount.units
@@ -184,9 +209,15 @@ spec fn cents_charged_after(event: Event, name: Text, before: Expense, grant: Te
 }
 
 // Whether an expense has the right charges after an event, and is barred from the right grants.
-spec fn has_charges(after: Expense, before: Expense, name: Text, event: Event) -> Bool {
+spec fn has_charges(
+  after: Expense,
+  before: Expense,
+  name: Text,
+  event: Event,
+  grants: Map<Text, Grant>,
+) -> Bool {
   every grant: Text {
-    cents_charged(after, grant) == cents_charged_after(event, name, before, grant)
+    cents_charged(after, grant) == cents_charged_after(event, name, before, grant, grants)
       and after.disallowed_by.has(grant)
         == (before.disallowed_by.has(grant)
           or (event is :disallow(expense, funder, _) and expense == name and funder == grant))

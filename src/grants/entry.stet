@@ -12,6 +12,8 @@ pub type Event =
   | expense(expense: Text, amount: Amount, purpose: Text)
   // With no amount, a charge takes all of the expense that isn't charged yet.
   | charge(expense: Text, grant: Text, amount: Amount?)
+  // Charges as much of the expense as its purpose and the grant have room for now.
+  | charge_max(expense: Text, grant: Text)
   // The treasurer takes a charge back. With no amount, that's all of it.
   | uncharge(expense: Text, grant: Text, amount: Amount?)
   // The funder does so, and then no more of that expense can be charged to its grant.

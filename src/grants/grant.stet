@@ -62,6 +62,12 @@ internal fn Grant.check_cost(self, date: Date, purpose: Str, amount: Amount) {
   if amount > room { fail Refusal.exceeds_grant(room) }
 }
 
+// The most that could be charged for a purpose, as far as its limit and the whole award go.
+internal fn Grant.room_for(self, purpose: Str) -> Money {
+  room = @promised() - @spent
+  if @budget is some(budget) { min(room, budget.room(purpose)) } else { room }
+}
+
 internal fn Grant.add_spending(edit self, purpose: Str, change: Money) {
   require @spent + change >= 0
 

@@ -163,6 +163,16 @@ fn Model.allowed_charge(self, expense: Text, grant: Text, part: Amount?) -> Amou
   if is_allowed { amount } else { none }
 }
 
+// Tries each amount, from the whole expense down to a cent.
+fn Model.largest_charge(self, expense: Text, grant: Text) -> Amount? {
+  :expense(_, cost, _) = (try @origin(expense)).event else return none
+  for cents in reverse 1..=cost.units {
+    if @allowed_charge(expense, grant, Money.units(cents)) is some(amount) { return amount }
+  }
+
+  none
+}
+
 fn Model.allowed_reversal(self, expense: Text, grant: Text, part: Amount?) -> Amount? {
   charged = @charged((e, g) => e == expense and g == grant)
   amount = try Amount.of(part else charged)
@@ -173,6 +183,7 @@ fn Model.allowed_reversal(self, expense: Text, grant: Text, part: Amount?) -> Am
 fn Model.allowed(self, event: Event) -> Event? {
   is_allowed = match event {
     :charge(e, g, part) => return :charge(e, g, try @allowed_charge(e, g, part))
+    :charge_max(e, g) => return :charge(e, g, try @largest_charge(e, g))
     :uncharge(e, g, part) => return :uncharge(e, g, try @allowed_reversal(e, g, part))
     :disallow(e, g, part) => return :disallow(e, g, try @allowed_reversal(e, g, part))
     :approve_extension(g, deadline, granted) => {
