@@ -113,6 +113,8 @@ test "a slip anywhere in a purpose is shown with its line, and how to mend it" {
     "  budget WORD 5",
     "2026-02-01 expense e 5 WORD",
     "2026-02-01 expense e 5 WORD charge reading",
+    "2026-02-01 request-rebudget reading books WORD 5",
+    "2026-02-01 deny-rebudget reading WORD books",
   )
   (sign, advice) = each(
     (",", "purposes are parted by spaces"),

@@ -4,6 +4,7 @@ import time { Date }
 import ./grants/book { Book }
 import ./grants/grant { Grant }
 import ./grants/installments { Blocker }
+import ./grants/rebudgets { Rebudget }
 import ./grants/reports { Outstanding }
 import ./grants/standing { Standing }
 import ./grants/terms { Money }
@@ -29,6 +30,7 @@ pub fn write(book: Book, today: Date) -> Text {
       lines.push("  An extension for {deadline.name} to {until} is requested, but not approved.")
     }
 
+    lines += book.pending_rebudgets(name).map(rebudget_line)
     standings.push(standing)
   }
 
@@ -159,6 +161,11 @@ fn budget_lines(standing: Standing) -> List<Text> {
 
 fn table_line(first: Str, cells: [Text]) -> Text {
   first.pad_end(19) + cells.map(cell => " {cell.pad_start(14)}").join("")
+}
+
+fn rebudget_line(request: Rebudget) -> Text {
+  change = "{money(request.amount)} from {request.from} to {request.to}"
+  "  A rebudget of {change} is requested, but not approved."
 }
 
 fn installment_lines(standing: Standing, today: Date) -> List<Text> {

@@ -55,6 +55,8 @@ fn written(event: Event) -> Text {
     :approve_extension(g, deadline, until) =>
       "approve-extension {g} {deadline.name}{optional(until)}"
     :deny_extension(g, deadline) => "deny-extension {g} {deadline.name}"
+    :request_rebudget(g, from, to, amount) => "request-rebudget {g} {from} {to} {amount}"
+    :deny_rebudget(g, from, to) => "deny-rebudget {g} {from} {to}"
     :terminate(g) => "terminate {g}"
   }
 }
@@ -163,6 +165,12 @@ fn expected_grant(model: Model, grant: Text, terms: Terms, today: Date) -> List<
     if model.requested(grant, deadline) is some(until) {
       lines.push("An extension for {deadline.name} to {until} is requested, but not approved.")
     }
+  }
+
+  for each in model.rebudgets(grant) {
+    lines.push(
+      "A rebudget of {each.amount} from {each.from} to {each.to} is requested, but not approved."
+    )
   }
 
   lines

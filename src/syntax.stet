@@ -44,6 +44,14 @@ fn read_event(edit words: Words) -> Event {
     "approve-extension" =>
       :approve_extension(words.name("a grant"), read_deadline(edit words), read_until(edit words))
     "deny-extension" => :deny_extension(words.name("a grant"), read_deadline(edit words))
+    "request-rebudget" => {
+      (grant, from, to) = read_move(edit words)
+      :request_rebudget(grant, from, to, words.amount())
+    }
+    "deny-rebudget" => {
+      (grant, from, to) = read_move(edit words)
+      :deny_rebudget(grant, from, to)
+    }
     "terminate" => :terminate(words.name("a grant"))
     else => fail Unexpected { expected: "a kind of entry, such as receipt or expense", found: kind }
   }
@@ -66,6 +74,11 @@ fn read_charge(edit words: Words) -> Event {
   (expense, grant) = (words.name("an expense"), words.name("a grant"))
   if words.accept("max") { return :charge_max(expense, grant) }
   :charge(expense, grant, read_part(edit words))
+}
+
+// Reads a rebudget's grant, and the purposes that it's from and to.
+fn read_move(edit words: Words) -> (Text, Text, Text) {
+  (words.name("a grant"), read_purpose(edit words), read_purpose(edit words))
 }
 
 fn read_report(edit words: Words, step: Step) -> Event {

@@ -39,6 +39,8 @@ test events_of {
   "approve-extension g spending"         => [:approve_extension("g", :spending, none)]
   "approve-extension g gifts 2027-01-31" => [:approve_extension("g", :gifts, day("2027-01-31"))]
   "deny-extension g spending"            => [:deny_extension("g", :spending)]
+  "request-rebudget g books rent 5"      => [:request_rebudget("g", "books", "rent", 5)]
+  "deny-rebudget g books rent"           => [:deny_rebudget("g", "books", "rent")]
   "terminate g"                          => [:terminate("g")]
 }
 

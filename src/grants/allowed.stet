@@ -3,7 +3,7 @@
 import time { Date }
 import ./book { Book }
 import ./budget { limit_cents }
-import ./effects { cents_charged }
+import ./effects { cents_charged, requested_amount }
 import ./entry { Event }
 import ./expense { Expense }
 import ./grant { Grant }
@@ -47,6 +47,10 @@ pub spec fn is_allowed(book: Book, event: Event) -> Bool {
       and book.requests.get((name, deadline)) is some(requested)
       and may_extend(grant, deadline, granted else requested)
     :deny_extension(name, deadline) => book.grants.has(name) and book.requests.has((name, deadline))
+    :request_rebudget(name, from, to, amount) =>
+      book.grants.get(name) is some(grant) and may_move(grant, from, to, amount)
+    :deny_rebudget(name, from, to) =>
+      book.grants.has(name) and requested_amount(book.rebudgets, name, from, to) is not none
     :terminate(name) => book.grants.get(name) is some(grant) and grant.terminated_on is none
   }
 }
@@ -97,4 +101,13 @@ spec fn may_extend(grant: Grant, deadline: Deadline, until: Date) -> Bool {
     :spending => until > grant.period.last
     :gifts => has_match(grant) and until > grant.gift_period.last
   }
+}
+
+spec fn may_move(grant: Grant, from: Text, to: Text, amount: Amount) -> Bool {
+  grant.terminated_on is none
+    and from != to
+    and grant.budget is some(budget)
+    and budget.lines.get(from) is some(line)
+    and amount <= line.amount
+    and line.spent.units <= limit_cents(budget, line.amount.units - amount.units)
 }

@@ -6,6 +6,7 @@ import ./effects { cents_charged }
 import ./entry { Entry, Event, Refusal, new_cents }
 import ./expense { Expense }
 import ./grant { Grant }
+import ./rebudgets { Pending, Rebudget }
 import ./reports { Step }
 import ./standing { Standing }
 import ./terms { Amount, Deadline, Money, Period, Terms, cents_named }
@@ -19,6 +20,7 @@ pub type Book {
   pub readonly donations: Map<Text, Donation> = Map(),
   // Extensions that wait for a decision. They're kept out of Grant so that no figure can read them.
   pub readonly requests: Map<(Text, Deadline), Date> = Map(),
+  pub readonly rebudgets: Map<Text, Pending> = Map(),  // So are these, which are by grant.
 }
   // What a grant has spent is just what's charged to it.
   claim every name, grant in @grants {
@@ -106,7 +108,7 @@ spec fn only_approval_widens(
 
 pub fn Book.new() -> Book {
   claim result.latest == Date { year: 0, month: 1, day: 1 } and result.volume == 0
-  claim result.grants.is_empty() and result.requests.is_empty()
+  claim result.grants.is_empty() and result.requests.is_empty() and result.rebudgets.is_empty()
   claim result.expenses.is_empty() and result.donations.is_empty()
 
   Book {}
@@ -161,6 +163,11 @@ pub fn Book.record(edit self, entry: Entry) {
     identical(@grants, old @grants)
   }
 
+  // So does asking for a rebudget, or being denied one.
+  claim if entry.event is :request_rebudget(_, _, _, _) | :deny_rebudget(_, _, _) {
+    identical(@grants, old @grants)
+  }
+
   // A grant starts on the terms of its award.
   claim if succeeds and entry.event is :award(name, terms) {
     @grants.get(name) is some(grant)
@@ -195,6 +202,8 @@ pub fn Book.record(edit self, entry: Entry) {
     :request_extension(grant, deadline, until) => @request_extension(grant, deadline, until)
     :approve_extension(grant, deadline, until) => @approve_extension(grant, deadline, until)
     :deny_extension(grant, deadline) => @deny_extension(grant, deadline)
+    :request_rebudget(grant, from, to, amount) => @request_rebudget(grant, from, to, amount)
+    :deny_rebudget(grant, from, to) => @deny_rebudget(grant, from, to)
     :terminate(grant) => @terminate(grant, entry.date)
   }
 
@@ -214,6 +223,11 @@ pub fn Book.standing(self, name: Str, today: Date) -> Standing {
 // The extensions that a grant's funder has yet to decide on.
 pub fn Book.pending_extensions(self, grant: Text) -> List<(Deadline, Date)> {
   Deadline.all.filter_map(deadline => (deadline, try @requests.get((grant, deadline))))
+}
+
+// The rebudgets that a grant's funder has yet to decide on, oldest first.
+pub fn Book.pending_rebudgets(self, grant: Str) -> List<Rebudget> {
+  @rebudgets.get(grant)?.oldest_first() else []
 }
 
 // The costs that no grant has been charged for, and that so release nothing.
@@ -428,6 +442,26 @@ fn Book.deny_extension(edit self, grant: Text, deadline: Deadline) {
   if @requests.swap_remove((grant, deadline)) is none { fail Refusal.not_requested }
 }
 
+fn Book.request_rebudget(edit self, grant: Text, from: Text, to: Text, amount: Amount) {
+  spec event = Event.request_rebudget(grant, from, to, amount)
+  claim succeeds == is_allowed(old self, event)
+  claim if succeeds { effects.follows(self, old self, event) }
+
+  @grant(grant).check_rebudget(from, to, amount)
+  @rebudgets.get_or_insert(grant, Pending.new()).add(from, to, amount)
+}
+
+fn Book.deny_rebudget(edit self, grant: Text, from: Text, to: Text) {
+  spec event = Event.deny_rebudget(grant, from, to)
+  claim succeeds == is_allowed(old self, event)
+  claim if succeeds { effects.follows(self, old self, event) }
+
+  if not @grants.has(grant) { fail Refusal.unknown_grant(grant) }
+  edit pending = @rebudgets.get(grant) else fail Refusal.rebudget_not_requested
+  if not pending.amounts.has((from, to)) { fail Refusal.rebudget_not_requested }
+  pending.remove(from, to)
+}
+
 fn Book.terminate(edit self, grant: Text, date: Date) {
   proved require date >= @latest
   spec event = Event.terminate(grant)
@@ -439,4 +473,5 @@ fn Book.terminate(edit self, grant: Text, date: Date) {
 
   @grant(grant).terminate(date)
   for deadline in Deadline.all { _ = @requests.swap_remove((grant, deadline)) }
+  _ = @rebudgets.swap_remove(grant)
 }

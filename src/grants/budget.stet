@@ -1,5 +1,6 @@
 // How a grant's award is divided among its purposes, and what each has spent.
-import ./terms { Money, Percent, Terms }
+import ./entry { Refusal }
+import ./terms { Amount, Money, Percent, Terms }
 
 // One purpose's part of a budget.
 pub data Line { amount: Money, spent: Money = 0 }
@@ -63,4 +64,13 @@ internal fn Budget.rows(self, spendable: Money) -> List<Row> {
 
 internal fn Budget.add_spending(edit self, purpose: Str, change: Money) {
   @lines[purpose].spent += change
+}
+
+// Fails unless this much budget could be moved from one purpose to another.
+internal fn Budget.check_move(self, from: Str, to: Str, amount: Amount) {
+  if from == to { fail Refusal.same_purpose }
+  line = @lines.get(from) else fail Refusal.exceeds_budget(from, 0)
+  if amount > line.amount { fail Refusal.exceeds_budget(from, line.amount) }
+  limit = @limit_for(line.amount - amount)
+  if line.spent > limit { fail Refusal.already_spent(from, line.spent, limit) }
 }

@@ -7,16 +7,19 @@ import ./donation { Donation, Use }
 import ./entry { Event }
 import ./expense { Expense }
 import ./grant { Grant }
+import ./rebudgets { Pending }
 import ./reports { Status }
-import ./terms { Deadline, Period }
+import ./terms { Amount, Deadline, Period }
 
 type Requests = Map<(Text, Deadline), Date>
+type Rebudgets = Map<Text, Pending>
 
-// Each change in book.stet claims this for its own event. The four parts are opaque so that the
+// Each change in book.stet claims this for its own event. The five parts are opaque so that the
 // proof of Book.record just passes those claims on, and doesn't search through every case again.
 pub spec fn follows(now: Book, was: Book, event: Event) -> Bool {
   grants_follow(now.grants, was.grants, event, was.requests)
     and requests_follow(now.requests, was.requests, event)
+    and rebudgets_follow(now.rebudgets, was.rebudgets, event)
     and expenses_follow(now.expenses, was.expenses, event, was.grants)
     and donations_follow(now.donations, was.donations, event)
 }
@@ -46,6 +49,16 @@ spec fn requests_follow(now: Requests, was: Requests, event: Event) -> Bool {
   opaque
 
   every key: (Text, Deadline) { now.get(key) == pending_after(event, key, was.get(key)) }
+}
+
+// The same goes for a rebudget.
+spec fn rebudgets_follow(now: Rebudgets, was: Rebudgets, event: Event) -> Bool {
+  opaque
+
+  every name: Text, from: Text, to: Text {
+    requested_amount(now, name, from, to)
+      == requested_after(event, (name, from, to), requested_amount(was, name, from, to))
+  }
 }
 
 spec fn expenses_follow(
@@ -86,6 +99,20 @@ spec fn pending_after(event: Event, key: (Text, Deadline), before: Date?) -> Dat
     :request_extension(grant, deadline, until) if (grant, deadline) == key => until
     :approve_extension(grant, deadline, _) | :deny_extension(grant, deadline)
       if (grant, deadline) == key => none
+    :terminate(grant) if grant == key.0 => none
+    else => before
+  }
+}
+
+pub spec fn requested_amount(rebudgets: Rebudgets, grant: Text, from: Text, to: Text) -> Amount? {
+  if rebudgets.get(grant) is some(pending) { pending.amounts.get((from, to)) } else { none }
+}
+
+// The amount that's requested for one move of budget after an event, given the one before it.
+spec fn requested_after(event: Event, key: (Text, Text, Text), before: Amount?) -> Amount? {
+  match event {
+    :request_rebudget(grant, from, to, amount) if (grant, from, to) == key => amount
+    :deny_rebudget(grant, from, to) if (grant, from, to) == key => none
     :terminate(grant) if grant == key.0 => none
     else => before
   }

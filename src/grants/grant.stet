@@ -135,6 +135,13 @@ internal fn Grant.extend(edit self, deadline: Deadline, until: Date) {
   }
 }
 
+// Fails unless the funder could move this much budget from one purpose to another.
+internal fn Grant.check_rebudget(self, from: Str, to: Str, amount: Amount) {
+  if @terminated_on is some(date) { fail Refusal.terminated(date) }
+  budget = @budget else fail Refusal.no_budget
+  budget.check_move(from, to, amount)
+}
+
 internal fn Grant.terminate(edit self, today: Date) {
   if @terminated_on is some(date) { fail Refusal.terminated(date) }
   @terminated_on = today

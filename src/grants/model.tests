@@ -7,6 +7,7 @@ import ./budget { Row }
 import ./dice { Dice }
 import ./entry { Entry, Event }
 import ./installments { Blocker, Progress }
+import ./rebudgets { Rebudget }
 import ./reports { Outstanding, Step }
 import ./standing { Standing }
 import ./terms { Amount, Deadline, Money, Period, Terms }
@@ -149,6 +150,37 @@ fn Model.has_room(self, grant: Text, terms: Terms, purpose: Text, amount: Money)
       or @spent_on(grant, purpose) + amount <= limit(terms, terms.budgets[purpose]))
 }
 
+pub fn Model.rebudgets(self, grant: Text) -> List<Rebudget> {
+  var pending = List<Rebudget>()
+  for entry in @history {
+    match entry.event {
+      :request_rebudget(g, from, to, amount) if g == grant => {
+        pending.retain(each => (each.from, each.to) != (from, to))
+        pending.push(Rebudget { from, to, amount })
+      }
+      :deny_rebudget(g, from, to) if g == grant =>
+        pending.retain(each => (each.from, each.to) != (from, to))
+      :terminate(g) if g == grant => pending.clear()
+      else => {}
+    }
+  }
+
+  pending
+}
+
+fn Model.requested_move(self, grant: Text, from: Text, to: Text) -> Amount? {
+  @rebudgets(grant).first_where(each => each.from == from and each.to == to)?.amount
+}
+
+fn Model.may_move(self, grant: Text, from: Text, to: Text, amount: Amount) -> Bool {
+  terms = @terms(grant) else return false
+  left = Money(terms.budgets.get(from) else 0) - amount
+  @terminated(grant) is none
+    and from != to
+    and left >= 0
+    and @spent_on(grant, from) <= limit(terms, left)
+}
+
 fn Model.allowed_charge(self, expense: Text, grant: Text, part: Amount?) -> Amount? {
   terms = try @terms(grant)
   origin = try @origin(expense)
@@ -213,6 +245,8 @@ fn Model.allowed(self, event: Event) -> Event? {
     :waive_match(g) => @needs_match(g)
     :request_extension(g, deadline, until) => @may_extend(g, deadline, until)
     :deny_extension(g, deadline) => @requested(g, deadline) is not none
+    :request_rebudget(g, from, to, amount) => @may_move(g, from, to, amount)
+    :deny_rebudget(g, from, to) => @requested_move(g, from, to) is not none
     :terminate(g) => @terms(g) is not none and not @has(event)
   }
 
@@ -362,6 +396,8 @@ fn compare(book: Book, model: Model, grant: Text, today: Date) {
     expect Map.of_pairs(book.pending_extensions(grant)).get(deadline)
       == model.requested(grant, deadline)
   }
+
+  expect book.pending_rebudgets(grant) == model.rebudgets(grant)
 }
 
 fn is_recorded(edit book: Book, entry: Entry) -> Bool {
