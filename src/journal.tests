@@ -170,9 +170,9 @@ test "a mistake gives its line" {
 }
 
 // Returns why a journal is refused, when these entries follow the award on one day.
-fn refusal_of(entries: Str) -> Text {
+fn refusal_of(entries: Str, more_terms: Str = "") -> Text {
   lines = entries.split(';').map(entry => "2026-02-01 {entry.trim()}\n")
-  _ = Journal.parse(award + lines.join("")).book_on(day("2026-02-01")) catch mistake {
+  _ = Journal.parse(award + more_terms + lines.join("")).book_on(day("2026-02-01")) catch mistake {
     return mistake.message
   }
 
@@ -249,4 +249,18 @@ test "a budget or a leeway that's repeated or malformed is a mistake at its own 
 test "terms may come in any order, and a purpose that's listed twice has one budget" {
   terms = "leeway 5%; budget rent 500; purpose books rent; budget books 600; installment 100"
   expect mistake_in_terms(terms) == "none"
+}
+
+test "a rebudget that's refused says why" {
+  expect refusal_of("request-rebudget reading books rent 5") == "the grant has no budget"
+  expect refusal_of("{each("approve", "deny")}-rebudget reading books rent")
+    == "no such rebudget is waiting for a decision"
+  expect refusal_of("{each("request", "approve")}-rebudget roof books rent 5")
+    == "no grant named roof has been awarded by this date"
+
+  budget = "  budget books 1,000\n"
+  expect refusal_of("request-rebudget reading books books 5", budget)
+    == "a rebudget has to be between two different purposes"
+  expect refusal_of("request-rebudget reading books rent 1,001", budget)
+    == "the budget for books is only 1000.00"
 }

@@ -21,7 +21,7 @@ pub fn write(book: Book, today: Date) -> Text {
     invariant every each in standings { 0 <= each.spendable <= each.returnable <= each.received }
 
     standing = book.standing(name, today) catch refusal { panic("{refusal}") }
-    lines += ["", "{name}, for {grant.terms.purposes.join(", ")}: {phase_text(grant, standing)}"]
+    lines += ["", "{name}, for {grant.purposes.join(", ")}: {phase_text(grant, standing)}"]
     lines += figures(standing).map(figure => figure.line())
     lines += budget_lines(standing)
     lines += installment_lines(standing, today)

@@ -56,6 +56,7 @@ fn written(event: Event) -> Text {
       "approve-extension {g} {deadline.name}{optional(until)}"
     :deny_extension(g, deadline) => "deny-extension {g} {deadline.name}"
     :request_rebudget(g, from, to, amount) => "request-rebudget {g} {from} {to} {amount}"
+    :approve_rebudget(g, from, to, part) => "approve-rebudget {g} {from} {to}{optional(part)}"
     :deny_rebudget(g, from, to) => "deny-rebudget {g} {from} {to}"
     :terminate(g) => "terminate {g}"
   }
@@ -152,7 +153,7 @@ fn expected_grant(model: Model, grant: Text, terms: Terms, today: Date) -> List<
     "ended on {period.last}"
   }
 
-  var lines: List<Text> = ["", "{grant}, for {terms.purposes.join(", ")}: {state}"]
+  var lines: List<Text> = ["", "{grant}, for {model.purposes(grant, terms).join(", ")}: {state}"]
   lines += expected_figures(expected)
   lines += expected_table(expected.standing)
   lines += expected_installments(expected.standing.installments, today)

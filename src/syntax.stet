@@ -48,6 +48,10 @@ fn read_event(edit words: Words) -> Event {
       (grant, from, to) = read_move(edit words)
       :request_rebudget(grant, from, to, words.amount())
     }
+    "approve-rebudget" => {
+      (grant, from, to) = read_move(edit words)
+      :approve_rebudget(grant, from, to, read_part(edit words))
+    }
     "deny-rebudget" => {
       (grant, from, to) = read_move(edit words)
       :deny_rebudget(grant, from, to)

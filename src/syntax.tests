@@ -40,6 +40,8 @@ test events_of {
   "approve-extension g gifts 2027-01-31" => [:approve_extension("g", :gifts, day("2027-01-31"))]
   "deny-extension g spending"            => [:deny_extension("g", :spending)]
   "request-rebudget g books rent 5"      => [:request_rebudget("g", "books", "rent", 5)]
+  "approve-rebudget g books rent"        => [:approve_rebudget("g", "books", "rent", none)]
+  "approve-rebudget g books rent 2"      => [:approve_rebudget("g", "books", "rent", 2)]
   "deny-rebudget g books rent"           => [:deny_rebudget("g", "books", "rent")]
   "terminate g"                          => [:terminate("g")]
 }

@@ -49,6 +49,9 @@ pub spec fn is_allowed(book: Book, event: Event) -> Bool {
     :deny_extension(name, deadline) => book.grants.has(name) and book.requests.has((name, deadline))
     :request_rebudget(name, from, to, amount) =>
       book.grants.get(name) is some(grant) and may_move(grant, from, to, amount)
+    :approve_rebudget(name, from, to, granted) => book.grants.get(name) is some(grant)
+      and requested_amount(book.rebudgets, name, from, to) is some(requested)
+      and may_move(grant, from, to, granted else requested)
     :deny_rebudget(name, from, to) =>
       book.grants.has(name) and requested_amount(book.rebudgets, name, from, to) is not none
     :terminate(name) => book.grants.get(name) is some(grant) and grant.terminated_on is none
@@ -77,7 +80,7 @@ spec fn is_budget_sound(terms: Terms) -> Bool {
 spec fn may_pay(grant: Grant, expense: Expense, part: Amount?) -> Bool {
   cents = if part is some(amount) { amount.units } else { expense.uncharged.units }
   0 < cents <= expense.uncharged.units
-    and grant.terms.purposes.has(expense.purpose)
+    and grant.purposes.has(expense.purpose)
     and grant.period.first <= expense.date <= grant.period.last
     and grant.spent.units + cents <= grant.terms.installments.sum(each => each.amount.units)
     and (grant.budget is not some(budget)

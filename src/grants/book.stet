@@ -55,8 +55,7 @@ pub type Book {
   }
 
 spec fn covers(grant: Grant, expense: Expense) -> Bool {
-  grant.terms.purposes.has(expense.purpose)
-    and grant.period.first <= expense.date <= grant.period.last
+  grant.purposes.has(expense.purpose) and grant.period.first <= expense.date <= grant.period.last
 }
 
 spec fn cents_matched(donation: Donation, grant: Text) -> Int {
@@ -203,6 +202,7 @@ pub fn Book.record(edit self, entry: Entry) {
     :approve_extension(grant, deadline, until) => @approve_extension(grant, deadline, until)
     :deny_extension(grant, deadline) => @deny_extension(grant, deadline)
     :request_rebudget(grant, from, to, amount) => @request_rebudget(grant, from, to, amount)
+    :approve_rebudget(grant, from, to, amount) => @approve_rebudget(grant, from, to, amount)
     :deny_rebudget(grant, from, to) => @deny_rebudget(grant, from, to)
     :terminate(grant) => @terminate(grant, entry.date)
   }
@@ -449,6 +449,18 @@ fn Book.request_rebudget(edit self, grant: Text, from: Text, to: Text, amount: A
 
   @grant(grant).check_rebudget(from, to, amount)
   @rebudgets.get_or_insert(grant, Pending.new()).add(from, to, amount)
+}
+
+fn Book.approve_rebudget(edit self, name: Text, from: Text, to: Text, amount: Amount?) {
+  spec event = Event.approve_rebudget(name, from, to, amount)
+  claim succeeds == is_allowed(old self, event)
+  claim if succeeds { effects.follows(self, old self, event) }
+
+  edit grant = @grants.get(name) else fail Refusal.unknown_grant(name)
+  edit pending = @rebudgets.get(name) else fail Refusal.rebudget_not_requested
+  requested = pending.amounts.get((from, to)) else fail Refusal.rebudget_not_requested
+  grant.rebudget(from, to, amount else requested)
+  pending.remove(from, to)
 }
 
 fn Book.deny_rebudget(edit self, grant: Text, from: Text, to: Text) {

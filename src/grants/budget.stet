@@ -74,3 +74,9 @@ internal fn Budget.check_move(self, from: Str, to: Str, amount: Amount) {
   limit = @limit_for(line.amount - amount)
   if line.spent > limit { fail Refusal.already_spent(from, line.spent, limit) }
 }
+
+internal fn Budget.move(edit self, from: Str, to: Str, amount: Amount) {
+  @check_move(from, to, amount)
+  @lines[from].amount -= amount
+  @lines.get_or_insert(to, Line { amount: 0 }).amount += amount
+}

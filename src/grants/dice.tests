@@ -75,7 +75,7 @@ fn Dice.budgeted_terms(edit self) -> Terms {
 pub fn Dice.budget_event(edit self) -> Event {
   (grant, expense) = ("grant0", @name("expense", 12))
   (from, to) = (@name("purpose", 3), @name("purpose", 3))
-  match @rng.below(28) {
+  match @rng.below(32) {
     0..=2 => :award(@name("grant", 2), @budgeted_terms())
     3..=5 => :expense(expense, @amount(), @name("purpose", 3))
     6..=8 => :charge(expense, grant, @part())
@@ -83,7 +83,8 @@ pub fn Dice.budget_event(edit self) -> Event {
     11 | 12 => :uncharge(expense, grant, @part())
     13 => :receipt(grant, @amount())
     14..=18 => :request_rebudget(grant, from, to, Money.units(1 + @rng.below(6)))
-    19 => :deny_rebudget(grant, from, to)
+    19..=22 => :approve_rebudget(grant, from, to, @part())
+    23 => :deny_rebudget(grant, from, to)
     else => @event()
   }
 }

@@ -112,7 +112,8 @@ pub spec fn requested_amount(rebudgets: Rebudgets, grant: Text, from: Text, to: 
 spec fn requested_after(event: Event, key: (Text, Text, Text), before: Amount?) -> Amount? {
   match event {
     :request_rebudget(grant, from, to, amount) if (grant, from, to) == key => amount
-    :deny_rebudget(grant, from, to) if (grant, from, to) == key => none
+    :approve_rebudget(grant, from, to, _) | :deny_rebudget(grant, from, to)
+      if (grant, from, to) == key => none
     :terminate(grant) if grant == key.0 => none
     else => before
   }

@@ -29,6 +29,8 @@ pub type Event =
   | deny_extension(grant: Text, deadline: Deadline)
   // `to` may be a purpose that the grant doesn't have yet.
   | request_rebudget(grant: Text, from: Text, to: Text, amount: Amount)
+  // With no amount, the funder grants the one that was requested.
+  | approve_rebudget(grant: Text, from: Text, to: Text, amount: Amount?)
   | deny_rebudget(grant: Text, from: Text, to: Text)
   | terminate(grant: Text)  // The grant ends for good. Costs and gifts up to this day still count.
 

@@ -7,6 +7,7 @@ import ./terms { Amount, Deadline, Money, Period, Terms, cents_named }
 
 pub type Grant {
   pub readonly terms: Terms,  // As they were awarded.
+  pub readonly purposes: List<Text>,  // The award's, and then any that rebudgets have added.
   pub readonly period: Period,  // The dates that are in force for costs.
   pub readonly gift_period: Period,  // The dates that are in force for matching gifts.
   pub readonly budget: Budget? = none,  // The one that's in force, if the award has one.
@@ -32,6 +33,7 @@ internal fn Grant.new(take terms: Terms) -> Grant {
 
   if terms.flaw() is some(flaw) { fail Refusal.flawed_terms(flaw) }
   Grant {
+    purposes: terms.purposes,
     period: terms.period,
     gift_period: terms.gift_period else terms.period,
     budget: Budget.of(terms),
@@ -51,7 +53,7 @@ internal fn Grant.refund(edit self, amount: Amount) {
 
 // Fails unless the grant may pay this much of a cost. The money needn't be earned or received yet.
 internal fn Grant.check_cost(self, date: Date, purpose: Str, amount: Amount) {
-  if not @terms.purposes.has(purpose) { fail Refusal.outside_purpose(purpose, @terms.purposes) }
+  if not @purposes.has(purpose) { fail Refusal.outside_purpose(purpose, @purposes) }
   if not @period.has(date) { fail Refusal.outside_dates(date, @period) }
   if @budget?.room(purpose) is some(left) and amount > left {
     fail Refusal.exceeds_purpose(purpose, left)
@@ -140,6 +142,14 @@ internal fn Grant.check_rebudget(self, from: Str, to: Str, amount: Amount) {
   if @terminated_on is some(date) { fail Refusal.terminated(date) }
   budget = @budget else fail Refusal.no_budget
   budget.check_move(from, to, amount)
+}
+
+internal fn Grant.rebudget(edit self, from: Str, to: Str, amount: Amount) {
+  if @terminated_on is some(date) { fail Refusal.terminated(date) }
+  edit budget = @budget else fail Refusal.no_budget
+  is_new = not budget.lines.has(to)
+  budget.move(from, to, amount)
+  if is_new { @purposes.push(to) }
 }
 
 internal fn Grant.terminate(edit self, today: Date) {

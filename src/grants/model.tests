@@ -139,6 +139,23 @@ fn limit(terms: Terms, budget: Money) -> Money {
   min(budget + Money.units(budget.units * (terms.leeway else 0) / 100), promised(terms))
 }
 
+pub fn Model.purposes(self, grant: Text, terms: Terms) -> List<Text> {
+  var purposes = copy terms.purposes
+  for entry in @history {
+    if entry.event is :approve_rebudget(g, _, to, _) and g == grant { purposes.push_unique(to) }
+  }
+
+  purposes
+}
+
+fn Model.budget(self, grant: Text, terms: Terms, purpose: Text) -> Money {
+  Money(terms.budgets.get(purpose) else 0) + @total(event => match event {
+    :approve_rebudget(g, from, _, some(amount)) if g == grant and from == purpose => -amount
+    :approve_rebudget(g, _, to, some(amount)) if g == grant and to == purpose => amount
+    else => 0
+  })
+}
+
 fn Model.spent_on(self, grant: Text, purpose: Text) -> Money {
   @charged((e, g) => g == grant and @origin(e)?.event is some(:expense(_, _, p)) and p == purpose)
 }
@@ -147,7 +164,7 @@ fn Model.spent_on(self, grant: Text, purpose: Text) -> Money {
 fn Model.has_room(self, grant: Text, terms: Terms, purpose: Text, amount: Money) -> Bool {
   @charged((_, g) => g == grant) + amount <= promised(terms)
     and (terms.budgets.is_empty()
-      or @spent_on(grant, purpose) + amount <= limit(terms, terms.budgets[purpose]))
+      or @spent_on(grant, purpose) + amount <= limit(terms, @budget(grant, terms, purpose)))
 }
 
 pub fn Model.rebudgets(self, grant: Text) -> List<Rebudget> {
@@ -158,7 +175,7 @@ pub fn Model.rebudgets(self, grant: Text) -> List<Rebudget> {
         pending.retain(each => (each.from, each.to) != (from, to))
         pending.push(Rebudget { from, to, amount })
       }
-      :deny_rebudget(g, from, to) if g == grant =>
+      :approve_rebudget(g, from, to, _) | :deny_rebudget(g, from, to) if g == grant =>
         pending.retain(each => (each.from, each.to) != (from, to))
       :terminate(g) if g == grant => pending.clear()
       else => {}
@@ -174,7 +191,7 @@ fn Model.requested_move(self, grant: Text, from: Text, to: Text) -> Amount? {
 
 fn Model.may_move(self, grant: Text, from: Text, to: Text, amount: Amount) -> Bool {
   terms = @terms(grant) else return false
-  left = Money(terms.budgets.get(from) else 0) - amount
+  left = @budget(grant, terms, from) - amount
   @terminated(grant) is none
     and from != to
     and left >= 0
@@ -188,7 +205,7 @@ fn Model.allowed_charge(self, expense: Text, grant: Text, part: Amount?) -> Amou
   left = cost - @charged((e, _) => e == expense)
   amount = try Amount.of(part else left)
   is_allowed = amount <= left
-    and terms.purposes.has(purpose)
+    and @purposes(grant, terms).has(purpose)
     and terms.period.first <= origin.date <= @last_day(grant, terms, :spending)
     and @has_room(grant, terms, purpose, amount)
     and not @history.any(entry => entry.event is :disallow(e, g, _) and e == expense and g == grant)
@@ -223,6 +240,15 @@ fn Model.allowed(self, event: Event) -> Event? {
       until = granted else requested
       return if @may_extend(g, deadline, until) {
         :approve_extension(g, deadline, until)
+      } else {
+        none
+      }
+    }
+    :approve_rebudget(g, from, to, granted) => {
+      requested = try @requested_move(g, from, to)
+      amount = granted else requested
+      return if @may_move(g, from, to, amount) {
+        :approve_rebudget(g, from, to, amount)
       } else {
         none
       }
@@ -321,9 +347,10 @@ fn count_cents(limit: Money, passes: fn(Money) -> Bool) -> Money {
 }
 
 fn Model.rows(self, grant: Text, terms: Terms, spendable: Money) -> List<Row> {
+  if terms.budgets.is_empty() { return [] }
   var rows = List<Row>()
-  for purpose in terms.purposes {
-    budget = terms.budgets.get(purpose) else continue
+  for purpose in @purposes(grant, terms) {
+    budget = @budget(grant, terms, purpose)
     spent = @spent_on(grant, purpose)
     rows.push_unique(Row {
       purpose,
@@ -397,6 +424,7 @@ fn compare(book: Book, model: Model, grant: Text, today: Date) {
       == model.requested(grant, deadline)
   }
 
+  expect book.grants[grant].purposes == model.purposes(grant, terms)
   expect book.pending_rebudgets(grant) == model.rebudgets(grant)
 }
 

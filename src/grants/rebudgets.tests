@@ -59,3 +59,46 @@ test "a termination drops its own grant's requests, and rules out new ones" {
   expect book.pending_rebudgets("reading") == [] and book.pending_rebudgets("library").size == 1
   expect request(edit book, "books", "tutoring", 1) fails :terminated(_)
 }
+
+fn approve(edit book: Book, from: Text, to: Text, amount: Amount?) {
+  record(edit book, "2026-03-01", :approve_rebudget("reading", from, to, amount))
+}
+
+fn budgets(book: Book) -> List<Text> {
+  standing_on(book, "2026-03-01").by_purpose.map(row => "{row.purpose} {row.budget}")
+}
+
+test "a funder may approve more than was requested, but only once, and only what there is" {
+  var book = budgeted_book()
+  expect approve(edit book, "books", "tutoring", 5) fails :rebudget_not_requested
+  request(edit book, "books", "tutoring", 100)
+  expect approve(edit book, "books", "tutoring", 400.01) fails :exceeds_budget("books", 400)
+  approve(edit book, "books", "tutoring", 150)
+  expect budgets(book) == ["books 250.00", "tutoring 750.00"]
+  expect approve(edit book, "books", "tutoring", none) fails :rebudget_not_requested
+}
+
+test "two requests can't both move the same money, and the one that's refused stays pending" {
+  var book = budgeted_book()
+  for to in ["rent", "travel"] { request(edit book, "books", to, 400) }
+  approve(edit book, "books", "travel", none)
+  expect approve(edit book, "books", "rent", none) fails :exceeds_budget("books", 0)
+  expect budgets(book) == ["books 0.00", "tutoring 600.00", "travel 400.00"]
+  expect spend(edit book, "2026-03-01", 0.01) fails :exceeds_purpose("books", 0)
+
+  request(edit book, "travel", "books", 400)
+  approve(edit book, "travel", "books", none)
+  approve(edit book, "books", "rent", none)
+  expect book.grants["reading"].purposes == ["books", "tutoring", "travel", "rent"]
+}
+
+test "a new purpose covers earlier costs, but only those within the grant's dates" {
+  var book = budgeted_book()
+  for date in ["2025-12-31", "2026-01-01"] { record(edit book, date, :expense(date, 50, "travel")) }
+  request(edit book, "books", "travel", 100)
+  approve(edit book, "books", "travel", none)
+  record(edit book, "2026-03-01", :charge("2026-01-01", "reading", none))
+  expect record(edit book, "2026-03-01", :charge_max("2025-12-31", "reading")) fails :outside_dates(
+    _, _,
+  )
+}
