@@ -51,9 +51,14 @@ internal fn Grant.refund(edit self, amount: Amount) {
   @received -= amount
 }
 
+// A budget has a line for each purpose, and is quicker to search once rebudgets have added many.
+fn Grant.has_purpose(self, purpose: Str) -> Bool {
+  @budget?.lines.has(purpose) else @purposes.has(purpose)
+}
+
 // Fails unless the grant may pay this much of a cost. The money needn't be earned or received yet.
 internal fn Grant.check_cost(self, date: Date, purpose: Str, amount: Amount) {
-  if not @purposes.has(purpose) { fail Refusal.outside_purpose(purpose, @purposes) }
+  if not @has_purpose(purpose) { fail Refusal.outside_purpose(purpose, @purposes) }
   if not @period.has(date) { fail Refusal.outside_dates(date, @period) }
   if @budget?.room(purpose) is some(left) and amount > left {
     fail Refusal.exceeds_purpose(purpose, left)
