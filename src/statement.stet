@@ -125,6 +125,7 @@ fn totals(book: Book, standings: [Standing]) -> List<Figure> {
 
   prove standings.sum(each => each.returnable.units) <= Int.max_value()
   prove standings.sum(each => each.spendable.units) <= Int.max_value()
+  prove standings.sum(each => each.due_back().units) <= standings.sum(each => each.returnable.units)
   [
     Figure { label: "Free to spend", amount: standings.sum(each => each.spendable) },
     Figure {

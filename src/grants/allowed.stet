@@ -58,7 +58,7 @@ pub spec fn is_allowed(book: Book, event: Event) -> Bool {
   }
 }
 
-spec fn are_sound(terms: Terms) -> Bool {
+pub spec fn are_sound(terms: Terms) -> Bool {
   terms.purposes.size > 0
     and terms.installments.size > 0
     and terms.period.first <= terms.period.last
@@ -69,7 +69,7 @@ spec fn are_sound(terms: Terms) -> Bool {
     }
 }
 
-spec fn is_budget_sound(terms: Terms) -> Bool {
+pub spec fn is_budget_sound(terms: Terms) -> Bool {
   if terms.budgets.is_empty() { return terms.leeway is none }
   (every purpose in terms.purposes { terms.budgets.has(purpose) })
     and (every purpose, _ in terms.budgets { terms.purposes.has(purpose) })

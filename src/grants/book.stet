@@ -26,6 +26,15 @@ pub type Book {
   claim every name, grant in @grants {
     grant.spent.units == @expenses.values().sum(expense => cents_charged(expense, name))
   }
+  // So is what it has spent on each purpose, which a Budget keeps within that purpose's limit.
+  claim every name, grant in @grants {
+    if grant.budget is some(budget) {
+      every purpose: Text {
+        (budget.lines.get(purpose)?.spent.units else 0)
+          == @expenses.values().sum(expense => cents_charged_for(purpose, expense, name))
+      }
+    }
+  }
   // Every charge is to a grant whose purpose and dates cover its expense.
   claim every _, expense in @expenses {
     every name, _ in expense.charges { @grants.get(name) is some(grant) and covers(grant, expense) }
@@ -53,6 +62,10 @@ pub type Book {
   claim every method except [grant, expense] {
     if fails { identical(self, old self) }
   }
+
+spec fn cents_charged_for(purpose: Text, expense: Expense, grant: Text) -> Int {
+  if expense.purpose == purpose { cents_charged(expense, grant) } else { 0 }
+}
 
 spec fn covers(grant: Grant, expense: Expense) -> Bool {
   grant.purposes.has(expense.purpose) and grant.period.first <= expense.date <= grant.period.last
@@ -283,6 +296,11 @@ fn Book.award(edit self, name: Str, terms: Terms, volume: Money) {
   claim if succeeds { effects.follows(self, old self, event) }
 
   if @grants.has(name) { fail Refusal.duplicate_grant(name) }
+  prove every _, expense in @expenses { cents_charged(expense, name) == 0 }
+  prove every purpose: Text {
+    @expenses.values().sum(expense => cents_charged_for(purpose, expense, name)) == 0
+  }
+
   @grants[name] = Grant.new(terms)
   @volume = volume
 }

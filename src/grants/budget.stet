@@ -1,6 +1,7 @@
 // How a grant's award is divided among its purposes, and what each has spent.
+import ./allowed { is_budget_sound }
 import ./entry { Refusal }
-import ./terms { Amount, Money, Percent, Terms }
+import ./terms { Amount, Money, Percent, Terms, cents_named }
 
 // One purpose's part of a budget.
 pub data Line { amount: Money, spent: Money = 0 }
@@ -21,11 +22,38 @@ pub spec fn limit_cents(budget: Budget, cents: Int) -> Int {
   min(cents * (100 + budget.leeway) / 100, budget.promised.units)
 }
 
-// Returns none for terms that have no budget. They have to be sound.
+// Whether a budget is just the one that these terms award, with nothing spent.
+pub spec fn is_as_awarded(budget: Budget, terms: Terms) -> Bool {
+  every purpose: Text {
+    budget.lines.get(purpose)
+      == if terms.budgets.get(purpose) is some(amount) { Line { amount } } else { none }
+  }
+}
+
+// Returns none for terms that have no budget.
 internal fn Budget.of(terms: Terms) -> Budget? {
+  proved require is_budget_sound(terms) and cents_named(terms) <= Int.max_value()
+  claim (result is none) == terms.budgets.is_empty()
+  claim if result is some(budget) { is_as_awarded(budget, terms) }
+
   if terms.budgets.is_empty() { return none }
-  var lines = Map<Text, Line>()
-  for purpose in terms.purposes { lines[purpose] = Line { amount: terms.budgets[purpose] } }
+  var lines = Map<Text, Line>(), unplaced = copy terms.budgets
+  for at, purpose in terms.purposes {
+    invariant lines.values().sum(line => line.amount.units)
+        + unplaced.values().sum(each => each.units)
+      == terms.budgets.values().sum(each => each.units)
+    invariant every key: Text {
+      if terms.purposes[..at].has(key) {
+        not unplaced.has(key)
+          and terms.budgets.get(key) is some(amount)
+          and lines.get(key) == Line { amount }
+      } else {
+        not lines.has(key) and unplaced.get(key) == terms.budgets.get(key)
+      }
+    }
+
+    if unplaced.swap_remove(purpose) is some(amount) { lines[purpose] = Line { amount } }
+  }
 
   Budget { promised: terms.promised(), leeway: terms.leeway else 0, lines }
 }
@@ -48,8 +76,21 @@ internal fn Budget.room(self, purpose: Str) -> Money {
 // Where one purpose of a budgeted grant stands.
 pub data Row { purpose: Text, budget: Money, limit: Money, spent: Money, spendable: Money }
 
+// Whether there's a row with the right figures for each line of a budget.
+pub spec fn are_rows_right(rows: [Row], budget: Budget, spendable: Money) -> Bool {
+  rows.map(row => row.purpose) == budget.lines.keys() and every row in rows {
+    budget.lines.get(row.purpose) is some(line)
+      and row.budget == line.amount
+      and row.limit.units == limit_cents(budget, line.amount.units)
+      and row.spent == line.spent
+      and row.spendable.units == min(row.limit.units - row.spent.units, spendable.units)
+  }
+}
+
 // `spendable` is what the whole grant is free to spend.
 internal fn Budget.rows(self, spendable: Money) -> List<Row> {
+  claim are_rows_right(result, self, spendable)
+
   @lines.map((purpose, line) => {
     limit = @limit_for(line.amount)
     Row {
@@ -63,6 +104,10 @@ internal fn Budget.rows(self, spendable: Money) -> List<Row> {
 }
 
 internal fn Budget.add_spending(edit self, purpose: Str, change: Money) {
+  proved require @lines.get(purpose) is some(line)
+    and 0 <= line.spent.units + change.units <= limit_cents(self, line.amount.units)
+  claim every key: Text { @lines.get(key)?.amount == (old @lines).get(key)?.amount }
+
   @lines[purpose].spent += change
 }
 

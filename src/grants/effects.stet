@@ -2,7 +2,7 @@
 // calls none of the code that it describes.
 import time { Date }
 import ./book { Book }
-import ./budget { limit_cents }
+import ./budget { is_as_awarded, limit_cents }
 import ./donation { Donation, Use }
 import ./entry { Event }
 import ./expense { Expense }
@@ -17,7 +17,7 @@ type Rebudgets = Map<Text, Pending>
 // Each change in book.stet claims this for its own event. The five parts are opaque so that the
 // proof of Book.record just passes those claims on, and doesn't search through every case again.
 pub spec fn follows(now: Book, was: Book, event: Event) -> Bool {
-  grants_follow(now.grants, was.grants, event, was.requests)
+  grants_follow(now.grants, was.grants, event, was.requests, was.rebudgets)
     and requests_follow(now.requests, was.requests, event)
     and rebudgets_follow(now.rebudgets, was.rebudgets, event)
     and expenses_follow(now.expenses, was.expenses, event, was.grants)
@@ -29,6 +29,7 @@ spec fn grants_follow(
   was: Map<Text, Grant>,
   event: Event,
   requests: Requests,
+  rebudgets: Rebudgets,
 ) -> Bool {
   opaque
 
@@ -38,6 +39,7 @@ spec fn grants_follow(
       and after.received.units == before.received.units + cents_received(event, name)
       and has_decisions(after, before, name, event)
       and has_dates(after, before, name, event, requests)
+      and has_budget(after, before, name, event, rebudgets)
   })
     and every name, grant in now {
       was.has(name) or (event is :award(added, _) and added == name and is_untouched(grant))
@@ -154,6 +156,37 @@ spec fn has_dates(
   }
 }
 
+spec fn cents_budgeted(grant: Grant, purpose: Text) -> Int {
+  grant.budget?.lines.get(purpose)?.amount.units else 0
+}
+
+// Whether just this many cents of budget have moved, and a purpose that's new has come last.
+spec fn is_moved(after: Grant, before: Grant, from: Text, to: Text, cents: Int) -> Bool {
+  after.purposes == (if before.purposes.has(to) { before.purposes } else { before.purposes + [to] })
+    and every purpose: Text {
+      cents_budgeted(after, purpose) - cents_budgeted(before, purpose)
+        == if purpose == from { -cents } else if purpose == to { cents } else { 0 }
+    }
+}
+
+// Whether a grant has the right purposes and budgets after an event. Only an approval changes them.
+spec fn has_budget(
+  after: Grant,
+  before: Grant,
+  name: Text,
+  event: Event,
+  rebudgets: Rebudgets,
+) -> Bool {
+  match event {
+    :approve_rebudget(grant, from, to, granted) if grant == name => requested_amount(
+      rebudgets, name, from, to,
+    ) is some(requested) and is_moved(after, before, from, to, (granted else requested).units)
+    else => after.purposes == before.purposes and every purpose: Text {
+      cents_budgeted(after, purpose) == cents_budgeted(before, purpose)
+    }
+  }
+}
+
 // How many cents an event adds to what a grant has received.
 spec fn cents_received(event: Event, name: Text) -> Int {
   match event {
@@ -195,6 +228,8 @@ spec fn is_untouched(grant: Grant) -> Bool {
     and grant.report_statuses.is_empty()
     and not grant.is_match_waived
     and grant.terminated_on is none
+    and grant.purposes == grant.terms.purposes
+    and (grant.budget is not some(budget) or is_as_awarded(budget, grant.terms))
 }
 
 pub spec fn cents_charged(expense: Expense, grant: Text) -> Int {

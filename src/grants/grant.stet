@@ -1,6 +1,7 @@
 // One grant's terms, and what has happened to it since it was awarded.
 import time { Date }
-import ./budget { Budget }
+import ./allowed { are_sound }
+import ./budget { Budget, limit_cents }
 import ./entry { Refusal }
 import ./reports { Outstanding, Status, Step }
 import ./terms { Amount, Deadline, Money, Period, Terms, cents_named }
@@ -23,6 +24,15 @@ pub type Grant {
   claim if @terminated_on is some(end) { @period.last <= end and @gift_period.last <= end }
   // Only a termination takes away days that were awarded.
   claim if @terminated_on is none { @period.last >= @terms.period.last }
+  // A grant has a budget just if its award does. Without one, its purposes never change.
+  claim (@budget is none) == @terms.budgets.is_empty()
+  claim if @budget is none { @purposes == @terms.purposes }
+  // A budget divides what's promised among just the grant's purposes, with the award's leeway.
+  claim if @budget is some(budget) {
+    budget.promised.units == @terms.installments.sum(each => each.amount.units)
+      and budget.leeway == (@terms.leeway else 0)
+      and every purpose: Text { budget.lines.has(purpose) == @purposes.has(purpose) }
+  }
   claim cents_named(@terms) <= Int.max_value()
   claim every installment in @terms.installments {
     every name in installment.reports { @terms.reports.has(name) }
@@ -30,6 +40,7 @@ pub type Grant {
 
 internal fn Grant.new(take terms: Terms) -> Grant {
   proved require cents_named(terms) <= Int.max_value()
+  claim succeeds == are_sound(terms)
 
   if terms.flaw() is some(flaw) { fail Refusal.flawed_terms(flaw) }
   Grant {
@@ -77,6 +88,10 @@ internal fn Grant.room_for(self, purpose: Str) -> Money {
 
 internal fn Grant.add_spending(edit self, purpose: Str, change: Money) {
   require @spent + change >= 0
+  proved require if @budget is some(budget) {
+    budget.lines.get(purpose) is some(line)
+      and 0 <= line.spent.units + change.units <= limit_cents(budget, line.amount.units)
+  }
 
   @spent += change
   if edit @budget is some(budget) { budget.add_spending(purpose, change) }

@@ -1,6 +1,7 @@
 // Rules that compare a grant's standing before and after an entry. Nothing calls this code.
 import time { Date }
 import ./book { Book }
+import ./budget { limit_cents }
 import ./entry { Entry }
 import ./installments { Progress }
 import ./standing { Standing }
@@ -23,6 +24,25 @@ pub fn a_request_changes_no_standing(
   book.standing(grant, today) == before
 }
 
+// Nor does a request for a rebudget, and it adds no purpose.
+pub fn a_requested_rebudget_changes_no_standing(
+  edit book: Book,
+  date: Date,
+  asking: Text,
+  from: Text,
+  to: Text,
+  amount: Amount,
+  grant: Text,
+  today: Date,
+) -> Bool {
+  claim if succeeds { result }
+
+  before = book.standing(grant, today)
+  purposes = book.grants[grant].purposes
+  book.record(Entry { date, event: :request_rebudget(asking, from, to, amount) })
+  book.standing(grant, today) == before and book.grants[grant].purposes == purposes
+}
+
 // What a standing says would go back is just what falls due if the grant is terminated that day.
 pub fn termination_makes_the_returnable_due(edit book: Book, grant: Text, today: Date) -> Bool {
   claim if succeeds { result }
@@ -40,8 +60,9 @@ pub fn termination_makes_the_returnable_due(edit book: Book, grant: Text, today:
   after.due_back() == before.returnable
 }
 
-// A treasurer who spends what she's told is free is never left with the bill. The grant takes the
-// charge, and has then spent no more than it had received and earned.
+// A treasurer who spends what she's told is free, on its purpose if there's a budget, is never left
+// with the bill. The grant takes the charge, and has then spent no more than it had received and
+// earned.
 pub fn what_is_free_can_be_spent(
   edit book: Book,
   grant: Text,
@@ -53,9 +74,22 @@ pub fn what_is_free_can_be_spent(
   claim if succeeds { result }
 
   before = book.standing(grant, today)
-  if amount > before.spendable or not book.grants[grant].terms.purposes.has(purpose) { return true }
+  is_free = if before.by_purpose.is_empty() {
+    amount <= before.spendable and book.grants[grant].terms.purposes.has(purpose)
+  } else {
+    before.by_purpose.any(row => row.purpose == purpose and amount <= row.spendable)
+  }
+
+  if not is_free { return true }
+  prove amount <= before.spendable and book.grants[grant].purposes.has(purpose)
+  prove if book.grants[grant].budget is some(budget) {
+    budget.lines.get(purpose) is some(line)
+      and line.spent.units + amount.units <= limit_cents(budget, line.amount.units)
+  }
+
   book.record(Entry { date: today, event: :expense(cost, amount, purpose) })
   prove book.expenses[cost].uncharged == amount and not book.expenses[cost].disallowed_by.has(grant)
+  prove identical(book.grants, (old book).grants)
   book.record(Entry { date: today, event: :charge(cost, grant, none) }) catch _ { return false }
   prove book.grants[grant].spent == before.spent + amount
   book.grants[grant].spent <= min(before.received, before.earned)

@@ -1,6 +1,6 @@
 // Where a grant stands on one day.
 import time { Date }
-import ./budget { Row }
+import ./budget { Row, are_rows_right }
 import ./grant { Grant }
 import ./installments { Progress }
 import ./reports { Outstanding }
@@ -39,6 +39,11 @@ internal fn Standing.of(grant: Grant, today: Date) -> Standing {
   claim result.promised.units == grant.terms.installments.sum(each => each.amount.units)
   claim result.earned <= result.promised
   claim result.earned.units == result.installments.sum(each => each.earned.units)
+
+  claim match grant.budget {
+    some(budget) => are_rows_right(result.by_purpose, budget, result.spendable)
+    none => result.by_purpose.is_empty()
+  }
 
   // Only costs release money, and only money that's earned.
   claim result.released == min(result.earned, result.spent) and result.released >= 0

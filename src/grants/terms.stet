@@ -1,5 +1,6 @@
 // What a funder and a charity agreed to when a grant was awarded.
 import time { Date }
+import ./allowed { are_sound, is_budget_sound }
 
 // An exact sum of money. A book has one currency.
 pub type Money = Decimal(2)
@@ -90,6 +91,8 @@ Flaw is Shown {
 
 // Returns the first reason why no grant could run on these terms.
 pub fn Terms.flaw(self) -> Flaw? {
+  claim if cents_named(self) <= Int.max_value() { (result is none) == are_sound(self) }
+
   if @purposes.is_empty() { return :no_purpose }
   if @installments.is_empty() { return :no_installment }
   if @period.last < @period.first { return :ends_before_start }
@@ -104,6 +107,8 @@ pub fn Terms.flaw(self) -> Flaw? {
 }
 
 fn Terms.budget_flaw(self) -> Flaw? {
+  claim if cents_named(self) <= Int.max_value() { (result is none) == is_budget_sound(self) }
+
   if @budgets.is_empty() {
     return if @leeway is none { none } else { :leeway_without_budget }
   }
@@ -123,6 +128,9 @@ fn Terms.budget_flaw(self) -> Flaw? {
 }
 
 fn checked_sum(amounts: [Amount]) -> Money? {
+  claim (result is none) == (amounts.sum(each => each.units) > Int.max_value())
+  claim if result is some(total) { total.units == amounts.sum(each => each.units) }
+
   var sum: Money = 0
   for amount in amounts { sum = try sum.checked_add(amount) }
 
