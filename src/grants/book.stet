@@ -79,6 +79,15 @@ spec fn counts(grant: Grant, donation: Donation) -> Bool {
   grant.gift_period.first <= donation.date <= grant.gift_period.last
 }
 
+spec fn keeps_expenses(now: Map<Text, Expense>, was: Map<Text, Expense>) -> Bool {
+  every name, before in was {
+    now.get(name) is some(after)
+      and after.date == before.date
+      and after.amount == before.amount
+      and after.purpose == before.purpose
+  }
+}
+
 spec fn keeps_donations(now: Map<Text, Donation>, was: Map<Text, Donation>) -> Bool {
   every name, before in was {
     now.get(name) is some(after)
@@ -156,12 +165,7 @@ pub fn Book.record(edit self, entry: Entry) {
       and added.purpose == purpose
   }
 
-  claim every name, before in old @expenses {
-    @expenses.get(name) is some(after)
-      and after.date == before.date
-      and after.amount == before.amount
-      and after.purpose == before.purpose
-  }
+  claim keeps_expenses(@expenses, old @expenses)
 
   claim if succeeds and entry.event is :donation(name, amount) {
     @donations.get(name) is some(added) and added.date == entry.date and added.amount == amount
@@ -339,6 +343,7 @@ fn Book.charge(edit self, expense_name: Str, grant_name: Str, part: Amount?) {
   spec event = Event.charge(expense_name, grant_name, part)
   claim succeeds == is_allowed(old self, event)
   claim if succeeds { effects.follows(self, old self, event) }
+  claim keeps_expenses(@expenses, old @expenses)
 
   edit expense = @expenses.get(expense_name) else fail Refusal.unknown_expense(expense_name)
   edit grant = @grants.get(grant_name) else fail Refusal.unknown_grant(grant_name)
@@ -352,6 +357,7 @@ fn Book.charge_max(edit self, expense_name: Str, grant_name: Str) {
   spec event = Event.charge_max(expense_name, grant_name)
   claim succeeds == is_allowed(old self, event)
   claim if succeeds { effects.follows(self, old self, event) }
+  claim keeps_expenses(@expenses, old @expenses)
 
   expense = @expense(expense_name)
   room = @grant(grant_name).room_for(expense.purpose)
@@ -364,6 +370,7 @@ fn Book.uncharge(edit self, expense_name: Str, grant_name: Str, part: Amount?) {
   spec event = Event.uncharge(expense_name, grant_name, part)
   claim succeeds == is_allowed(old self, event)
   claim if succeeds { effects.follows(self, old self, event) }
+  claim keeps_expenses(@expenses, old @expenses)
 
   edit expense = @expenses.get(expense_name) else fail Refusal.unknown_expense(expense_name)
   edit grant = @grants.get(grant_name) else fail Refusal.unknown_grant(grant_name)
@@ -375,6 +382,7 @@ fn Book.disallow(edit self, expense: Str, grant: Str, part: Amount?) {
   spec event = Event.disallow(expense, grant, part)
   claim succeeds == is_allowed(old self, event)
   claim if succeeds { effects.follows(self, old self, event) }
+  claim keeps_expenses(@expenses, old @expenses)
 
   @uncharge(expense, grant, part)
   @expense(expense).bar(grant)
