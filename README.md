@@ -71,6 +71,7 @@ earns the same part of the installment, rounded down to a cent.
 | `receipt GRANT AMOUNT`, `refund GRANT AMOUNT` | Money from the funder, or back to it |
 | `expense NAME AMOUNT PURPOSE [charge GRANT]` | A cost |
 | `charge EXPENSE GRANT [AMOUNT]` | The grant pays for that much of it, or for all that's left |
+| `charge EXPENSE GRANT max` | It pays for as much as fits. So does `expense … charge GRANT max` |
 | `uncharge EXPENSE GRANT [AMOUNT]` | The treasurer takes back that much of a charge, or all of it |
 | `disallow EXPENSE GRANT [AMOUNT]` | The funder does so |
 | `donation NAME AMOUNT [match GRANT]` | A gift |
@@ -81,6 +82,9 @@ earns the same part of the installment, rounded down to a cent.
 | `request-extension GRANT DEADLINE DATE` | DEADLINE is `spending` or `gifts` |
 | `approve-extension GRANT DEADLINE [DATE]` | The funder grants that date, or the one requested |
 | `deny-extension GRANT DEADLINE` | The funder refuses |
+| `request-rebudget GRANT FROM TO AMOUNT` | The charity asks to move budget between two purposes |
+| `approve-rebudget GRANT FROM TO [AMOUNT]` | The funder moves that amount, or the one requested |
+| `deny-rebudget GRANT FROM TO` | The funder refuses |
 | `terminate GRANT` | The grant ends that day, for good |
 
 The deadlines for `spending` and for `gifts` are separate, even in an award with no `gifts` line.
@@ -91,6 +95,45 @@ More time to spend isn't more time for the match, which needs its own request an
 2026-09-15 approve-extension reading gifts
 ```
 
+## Budgets
+An award may give each of its purposes a budget. They have to add up to just what's promised.
+
+```
+2026-01-05 award reading
+  purpose tutoring books
+  period 2026-01-01 2026-12-31
+  budget tutoring 6,000
+  budget books 4,000
+  leeway 10%                      # a whole number from 0 to 100, and 0 if it's left out
+  installment 6,000
+  installment 4,000 opens 2026-07-01
+```
+
+A purpose's limit is its budget in force plus the leeway, rounded down to a cent, and never more
+than what's promised. A charge beyond that limit is refused, and so is one beyond the whole award.
+An `uncharge` or a `disallow` gives room back. `max` charges the least of what's uncharged, the
+purpose's room and the award's room, with a budget or without. It's refused if that comes to
+nothing, and later room doesn't enlarge it.
+
+The statement has a table after the grant's figures:
+
+```
+  By purpose                Budget          Limit          Spent  Free to spend
+    tutoring              6,000.00       6,600.00       1,000.00       3,500.00
+    books                 4,000.00       4,400.00       1,500.00       2,900.00
+  Together, these purposes may spend only 3,500.00.
+```
+
+A purpose is free to spend its limit less its spending, but no more than the grant is. The last line
+appears when that column adds up to more than the grant's own figure.
+
+A request for a rebudget reserves nothing, and replaces a pending one for the same FROM and TO. The
+statement lists those that are pending, oldest first. A request or an approval is refused unless
+FROM has that much budget, and its lowered limit still covers what's spent on it. TO may be a new
+purpose. Approval adds it after the others, and its costs within the grant's dates, even earlier
+ones, can then be charged. A purpose whose budget falls to zero stays listed. A grant can be
+rebudgeted after its period ends, but not once it's terminated, or if it has no budget.
+
 ## The library
 It's in src/grants, and uses no files or clock. Make a `Book`, pass each `Entry` to `book.record` in
 order of date, and call `book.standing(name, today)`. For a day before the last entry, make a book
@@ -99,13 +142,21 @@ refusals, and [examples/demo.stet](examples/demo.stet) is a whole program:
 
     stet build examples/demo.stet -o tmp/demo && tmp/demo
 
+For a budget, give the `Terms` their `budgets` and `leeway`. The table is a standing's `by_purpose`,
+a grant's `purposes` are those in force, and `book.pending_rebudgets(name)` lists its requests.
+
 ## What's proved, and what's tested
 These are proved of the library:
 - An expense's charges never add up to more than the expense, and what a grant has spent is just the
   sum of the charges to it.
 - A donation counts toward one grant at most, and never moves to another. It counts only if it was
   given within that grant's dates for gifts.
-- Every charge fits its grant's purposes and current dates, and no more is released than is charged.
+- Every charge fits its grant's current purposes and dates, and no more is released than is charged.
+- The charges to a budgeted grant for a purpose never add up to more than that purpose's limit, and
+  its budgets always add up to what's promised. `max` charges just the most that fits.
+- A grant starts with the purposes and budgets of its award. They change only when a pending
+  rebudget is approved, by just the amount that's granted or else was requested. Requesting one
+  changes no grant's standing or purposes.
 - Requesting an extension changes no grant's standing, and only a request makes one pending.
 - A grant starts with the dates of its award, which are the same for gifts as for spending unless
   it says otherwise. Each of the two deadlines gets later only when a pending request for that very
@@ -121,9 +172,10 @@ These are proved of the library:
 - An installment is fully earned, and has no blockers, exactly when its conditions are met. Short of
   that it earns nothing, or its pro rata share if only the match is lacking. Each blocker that's
   given is true, with the right date, status or shortfall.
-- Each figure is as the table above says. A new cost of today's, within the grant's purpose and
-  what's free to spend, can always be charged to it. What would go back is just what falls due if
-  the grant is terminated that day.
+- Each figure is as the table above says, and a budgeted grant has one row for each purpose, with
+  the right figures. A new cost of today's, within the grant's purpose and what's free to spend, can
+  always be charged to it. With a budget, that's what's free to spend on the cost's purpose. What
+  would go back is just what falls due if the grant is terminated that day.
 - `book.standing` refuses a day before the book's last entry.
 - `book.record`, `book.standing` and the totals of what's uncharged and unmatched never overflow or
   panic, short of running out of memory.
@@ -136,12 +188,14 @@ These are proved of the command:
 The proofs stop there, and these are only tested:
 - Reading the journal, and keeping all of its entries up to the day, in the order they're written.
 - That an installment lists all of its blockers, which installment is next or has lapsed, and which
-  reports and pending extensions are listed.
+  reports, pending extensions and pending rebudgets are listed. The order of those rebudgets, and of
+  the rows by purpose.
 - That each grant is printed with its own standing, which lines appear, and their wording and digits.
+  That includes the columns of the table by purpose, and its last line.
 - Which reason a refusal gives, and the exit codes.
 
 For the first three, random histories are compared with a slow, separate model: in the library after
-each entry, and as journals, with every line of each day's statement. Examples cover the last. One
-script runs a journal of 600,000 entries, and another checks that a caller can't get round
-`book.standing` by the calls behind it. The indexes and counts in the code that reads the journal
-are checked at run time.
+each entry, and as journals, with every line of each day's statement. Examples cover the last. Two
+scripts run journals of 600,000 entries or more, with budgets and without, and another checks that a
+caller can't get round `book.standing` by the calls behind it. The indexes and counts in the code
+that reads the journal are checked at run time.
