@@ -1,7 +1,11 @@
 # Notes
 
 ## Open questions
-None.
+- What should a correction do to a charge that its grant can't keep, because the grant isn't for the
+  new purpose, or that purpose's limit has no room? Keeping the charge would break rule 3 or 10, and
+  dropping it would change what's spent and due back with nothing in the statement to say why. So
+  for now the `reclassify` is a mistake at its line, which names the grant and how much to
+  `uncharge` first. Should it take that much back by itself instead?
 
 ## Rules that must always hold
 1. No cent of an expense is charged to two grants.
@@ -20,6 +24,9 @@ None.
 11. A requested rebudget changes no figure, limit or purpose until it's approved.
 12. A new cost of today's, within what I'm told is free to spend on its purpose, can always be
     charged.
+13. A correction never changes the figures for a day before it.
+14. A correction never changes what a cost came to, or what any grant is promised, has earned or has
+    received.
 
 ## Other rules
 - There's one currency, with two decimal places. Amounts are above zero, and all that a book records
@@ -42,6 +49,9 @@ None.
 - Budgets and limits go by what's promised, so an installment that lapses lowers none of them.
 - Once a funder disallows any of an expense, no more of it can be charged to that grant. It can
   disallow only what's charged at the time.
+- A correction moves all of an expense's charges or none, including what's left of one that was
+  partly disallowed. It goes by each grant's purposes and limits at that entry, even if the grant was
+  terminated. A grant that no longer pays for any of the expense has no say.
 - A receipt beyond the award is recorded, and is returnable. A refund can't exceed what's received.
 - A refund doesn't lower the award. If 300 that's earned is refunded while the grant is open, the
   funder is shown as owing 300 again.
