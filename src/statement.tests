@@ -42,6 +42,7 @@ fn written(event: Event) -> Text {
     :receipt(g, amount) => "receipt {g} {amount}"
     :refund(g, amount) => "refund {g} {amount}"
     :expense(e, amount, purpose) => "expense {e} {amount} {purpose}"
+    :reclassify(e, purpose) => "reclassify {e} {purpose}"
     :charge(e, g, part) => "charge {e} {g}{optional(part)}"
     :charge_max(e, g) => "charge {e} {g} max"
     :uncharge(e, g, part) => "uncharge {e} {g}{optional(part)}"

@@ -19,6 +19,11 @@ pub spec fn is_allowed(book: Book, event: Event) -> Bool {
     :receipt(name, _) => book.grants.has(name)
     :refund(name, amount) => book.grants.get(name) is some(grant) and amount <= grant.received
     :expense(name, _, _) => not book.expenses.has(name)
+    :reclassify(cost, purpose) => book.expenses.get(cost) is some(expense)
+      and purpose != expense.purpose
+      and every name, amount in expense.charges {
+        book.grants.get(name) is some(grant) and may_keep(grant, purpose, amount)
+      }
     :charge(cost, name, part) => book.expenses.get(cost) is some(expense)
       and book.grants.get(name) is some(grant)
       and not expense.disallowed_by.has(name)
@@ -86,6 +91,14 @@ spec fn may_pay(grant: Grant, expense: Expense, part: Amount?) -> Bool {
     and (grant.budget is not some(budget)
       or (budget.lines.get(expense.purpose) is some(line)
         and line.spent.units + cents <= limit_cents(budget, line.amount.units)))
+}
+
+// Whether a grant may keep a charge that moves to this purpose from another.
+spec fn may_keep(grant: Grant, purpose: Text, amount: Amount) -> Bool {
+  grant.purposes.has(purpose)
+    and (grant.budget is not some(budget)
+      or (budget.lines.get(purpose) is some(line)
+        and line.spent.units + amount.units <= limit_cents(budget, line.amount.units)))
 }
 
 spec fn may_take(grant: Grant, report: Text, step: Step) -> Bool {

@@ -206,6 +206,7 @@ pub fn Book.record(edit self, entry: Entry) {
     :receipt(grant, amount) => @receive(grant, amount, volume)
     :refund(grant, amount) => @refund(grant, amount)
     :expense(name, amount, purpose) => @add_expense(name, entry.date, amount, purpose, volume)
+    :reclassify(expense, purpose) => @reclassify(expense, purpose)
     :charge(expense, grant, amount) => @charge(expense, grant, amount)
     :charge_max(expense, grant) => @charge_max(expense, grant)
     :uncharge(expense, grant, amount) => @uncharge(expense, grant, amount)
@@ -337,6 +338,19 @@ fn Book.add_expense(edit self, name: Str, date: Date, amount: Amount, purpose: S
   @expenses[name] = Expense.new(date, amount, purpose)
   @latest = date
   @volume = volume
+}
+
+fn Book.reclassify(edit self, name: Str, purpose: Str) {
+  edit expense = @expenses.get(name) else fail Refusal.unknown_expense(name)
+  if expense.purpose == purpose { fail Refusal.already_classified(purpose) }
+
+  // Every grant is asked before any is changed, so that a refusal changes nothing.
+  for payer, amount in expense.charges { @grants[payer].check_reclassified(payer, purpose, amount) }
+  for payer, amount in expense.charges {
+    @grants[payer].move_spending(expense.purpose, purpose, amount)
+  }
+
+  expense.reclassify(purpose)
 }
 
 fn Book.charge(edit self, expense_name: Str, grant_name: Str, part: Amount?) {

@@ -10,6 +10,8 @@ pub type Event =
   | receipt(grant: Text, amount: Amount)  // The funder paid the charity.
   | refund(grant: Text, amount: Amount)   // The charity paid the funder back.
   | expense(expense: Text, amount: Amount, purpose: Text)
+  // The whole expense has this purpose from now on, and keeps its charges.
+  | reclassify(expense: Text, purpose: Text)
   // With no amount, a charge takes all of the expense that isn't charged yet.
   | charge(expense: Text, grant: Text, amount: Amount?)
   // Charges as much of the expense as its purpose and the grant have room for now.
@@ -52,6 +54,10 @@ pub type Refusal =
   | disallowed(grant: Text)
   | not_charged(grant: Text)
   | exceeds_charge(charged: Money)
+  | already_classified(purpose: Text)
+  // A grant couldn't keep its charge if the expense had this purpose.
+  | charge_outside_purpose(grant: Text, purpose: Text)
+  | charge_exceeds_purpose(grant: Text, purpose: Text, excess: Money)
   | unknown_report(Text)
   | report_is(reports.Status)
   | duplicate_donation(Text)
@@ -90,6 +96,11 @@ pub Refusal is Shown {
       :disallowed(grant) => "the funder of {grant} has disallowed this expense"
       :not_charged(grant) => "none of the expense is charged to {grant}"
       :exceeds_charge(charged) => "only {charged} of the expense is charged to that grant"
+      :already_classified(purpose) => "the expense is already for {purpose}"
+      :charge_outside_purpose(grant, purpose) =>
+        "{grant} isn't for {purpose}, so first uncharge the expense from it"
+      :charge_exceeds_purpose(grant, purpose, excess) =>
+        "{grant} would go beyond its limit for {purpose}, so first uncharge {excess} from it"
       :unknown_report(report) => "the grant has no report named {report}"
       :report_is(:unsent) => "the report hasn't been submitted"
       :report_is(status) => "the report has already been {status.name}"

@@ -46,4 +46,6 @@ internal fn Expense.uncharge(edit self, grant: Str, part: Amount?) -> Amount {
   amount
 }
 
+internal fn Expense.reclassify(edit self, purpose: Str) { @purpose = purpose }
+
 internal fn Expense.bar(edit self, grant: Str) { @disallowed_by.add(grant) }

@@ -97,6 +97,21 @@ internal fn Grant.add_spending(edit self, purpose: Str, change: Money) {
   if edit @budget is some(budget) { budget.add_spending(purpose, change) }
 }
 
+// Fails unless the grant could keep a charge whose expense changed to this purpose. The charge's
+// date and its share of the whole award stay as they are, so those aren't tested again.
+internal fn Grant.check_reclassified(self, name: Str, purpose: Str, charged: Amount) {
+  if not @has_purpose(purpose) { fail Refusal.charge_outside_purpose(name, purpose) }
+  if @budget?.room(purpose) is some(left) and charged > left {
+    fail Refusal.charge_exceeds_purpose(name, purpose, charged - left)
+  }
+}
+
+internal fn Grant.move_spending(edit self, from: Str, to: Str, amount: Amount) {
+  edit budget = @budget else return
+  budget.add_spending(from, -amount)
+  budget.add_spending(to, amount)
+}
+
 pub fn Grant.report_status(self, name: Str) -> Status { @report_statuses.get(name) else :unsent }
 
 internal fn Grant.advance_report(edit self, name: Str, step: Step) {

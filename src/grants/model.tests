@@ -127,6 +127,14 @@ fn Model.origin(self, name: Text) -> Entry? {
   })
 }
 
+// What an expense is for, by the last entry that says.
+fn Model.purpose_of(self, expense: Text) -> Text? {
+  @last<Text>(entry => match entry.event {
+    :expense(e, _, purpose) | :reclassify(e, purpose) if e == expense => purpose
+    else => none
+  })
+}
+
 fn promised(terms: Terms) -> Money { terms.installments.sum(each => Money(each.amount)) }
 
 fn is_budget_sound(terms: Terms) -> Bool {
@@ -157,7 +165,7 @@ fn Model.budget(self, grant: Text, terms: Terms, purpose: Text) -> Money {
 }
 
 fn Model.spent_on(self, grant: Text, purpose: Text) -> Money {
-  @charged((e, g) => g == grant and @origin(e)?.event is some(:expense(_, _, p)) and p == purpose)
+  @charged((e, g) => g == grant and @purpose_of(e) == purpose)
 }
 
 // Whether a grant could pay this much more for a purpose.
@@ -201,7 +209,8 @@ fn Model.may_move(self, grant: Text, from: Text, to: Text, amount: Amount) -> Bo
 fn Model.allowed_charge(self, expense: Text, grant: Text, part: Amount?) -> Amount? {
   terms = try @terms(grant)
   origin = try @origin(expense)
-  :expense(_, cost, purpose) = origin.event else return none
+  :expense(_, cost, _) = origin.event else return none
+  purpose = try @purpose_of(expense)
   left = cost - @charged((e, _) => e == expense)
   amount = try Amount.of(part else left)
   is_allowed = amount <= left
@@ -226,6 +235,21 @@ fn Model.allowed_reversal(self, expense: Text, grant: Text, part: Amount?) -> Am
   charged = @charged((e, g) => e == expense and g == grant)
   amount = try Amount.of(part else charged)
   if amount <= charged { amount } else { none }
+}
+
+// Tries the correction, and looks for a grant that then pays for a purpose that it mustn't.
+fn Model.may_reclassify(self, expense: Text, purpose: Text) -> Bool {
+  if @purpose_of(expense) is not some(current) or current == purpose { return false }
+  correction = Entry { date: Date.from_day_number(0), event: :reclassify(expense, purpose) }
+  after = Model { history: @history + [correction] }
+  for entry in @history {
+    :award(grant, terms) = entry.event else continue
+    if after.spent_on(grant, purpose) == 0 { continue }
+    if not after.purposes(grant, terms).has(purpose) { return false }
+    if not after.has_room(grant, terms, purpose, 0) { return false }
+  }
+
+  true
 }
 
 // Returns the event as the history should keep it, or none if it has to be refused.
@@ -257,6 +281,7 @@ fn Model.allowed(self, event: Event) -> Event? {
     :receipt(g, _) => @terms(g) is not none
     :refund(g, amount) => amount <= @received(g)
     :expense(name, _, _) | :donation(name, _) => @origin(name) is none
+    :reclassify(e, purpose) => @may_reclassify(e, purpose)
     :report(g, report, step) => (try @terms(g)).reports.has(report)
       and not @is_settled(g, report)
       and (step is :submit | :waive or @last_step(g, report) == :submit)
