@@ -113,6 +113,7 @@ test "a slip anywhere in a purpose is shown with its line, and how to mend it" {
     "  budget WORD 5",
     "2026-02-01 expense e 5 WORD",
     "2026-02-01 expense e 5 WORD charge reading",
+    "2026-02-01 reclassify e WORD",
     "2026-02-01 request-rebudget reading books WORD 5",
     "2026-02-01 deny-rebudget reading WORD books",
   )
@@ -263,4 +264,13 @@ test "a rebudget that's refused says why" {
     == "a rebudget has to be between two different purposes"
   expect refusal_of("request-rebudget reading books rent 1,001", budget)
     == "the budget for books is only 1000.00"
+}
+
+test "a correction that a grant can't bear says what to uncharge" {
+  expect refusal_of("expense e 7 books charge reading; reclassify e rent")
+    == "reading isn't for rent, so first uncharge the expense from it"
+
+  budget = "  purpose rent\n  budget books 995\n  budget rent 5\n"
+  expect refusal_of("expense e 7 books charge reading; reclassify e rent", budget)
+    == "reading would go beyond its limit for rent, so first uncharge 2.00 from it"
 }

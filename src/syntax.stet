@@ -28,6 +28,7 @@ fn read_event(edit words: Words) -> Event {
     "receipt" => :receipt(words.name("a grant"), words.amount())
     "refund" => :refund(words.name("a grant"), words.amount())
     "expense" => :expense(words.name("an expense"), words.amount(), read_purpose(edit words))
+    "reclassify" => :reclassify(words.name("an expense"), read_purpose(edit words))
     "charge" => read_charge(edit words)
     "uncharge" => :uncharge(words.name("an expense"), words.name("a grant"), read_part(edit words))
     "disallow" => :disallow(words.name("an expense"), words.name("a grant"), read_part(edit words))

@@ -20,6 +20,7 @@ test events_of {
   "refund g 5"                           => [:refund("g", 5)]
   "expense e 5 books"                    => [:expense("e", 5, "books")]
   "expense e 5 books charge g"           => [:expense("e", 5, "books"), :charge("e", "g", none)]
+  "reclassify e#1 rent"                  => [:reclassify("e#1", "rent")]
   "charge e g 2"                         => [:charge("e", "g", 2)]
   "charge e g max"                       => [:charge_max("e", "g")]
   "charge e max"                         => [:charge("e", "max", none)]
@@ -51,6 +52,8 @@ test "a word that's wrong, missing or left over is refused" {
   expect events_of("receipt g") fails Unexpected { found: none, .. }
   expect events_of("receipt g 5 000") fails Unexpected { found: some("000"), .. }
   expect events_of("uncharge e g max") fails Unexpected { found: some("max"), .. }
+  expect events_of("reclassify e rent 5") fails Unexpected { found: some("5"), .. }
+  expect events_of("reclassify e #rent") fails Unexpected { found: none, .. }
   expect events_of("charge e g max 5") fails Unexpected { found: some("5"), .. }
   expect events_of("donation d 5 match g h") fails Unexpected { found: some("h"), .. }
   expect events_of("request-extension g gifts 2027-02-30") fails Unexpected {
