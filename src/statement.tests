@@ -230,6 +230,10 @@ test "it does so for grants with budgets too" (seed: u64) {
   compare_statements(seed, dice => dice.budget_event())
 }
 
+test "it does so when costs are corrected" (seed: u64) {
+  compare_statements(seed, dice => dice.correction_event())
+}
+
 test "the table cuts nothing, even where its last column adds up to more than can be counted" {
   text = """
     2026-01-05 award vast

@@ -89,6 +89,17 @@ pub fn Dice.budget_event(edit self) -> Event {
   }
 }
 
+// The events of a history in which costs are often split between grants, and then corrected.
+pub fn Dice.correction_event(edit self) -> Event {
+  (grant, expense) = (@name("grant", 3), @name("expense", 8))
+  match @rng.below(12) {
+    0..=2 => :reclassify(expense, @name("purpose", 3))
+    3..=6 => :charge(expense, grant, Money.units(1 + @rng.below(4)))
+    7 => :expense(expense, @amount(), @name("purpose", 3))
+    else => @budget_event()
+  }
+}
+
 pub fn Dice.event(edit self) -> Event {
   (grant, expense, gift) = (@name("grant", 3), @name("expense", 8), @name("gift", 8))
   match @rng.below(40) {

@@ -481,3 +481,7 @@ test "a book accepts the same entries as the model, and gives the same figures" 
 test "it does so for grants with budgets too" (seed: u64) {
   compare_history(seed, dice => dice.budget_event())
 }
+
+test "it does so when costs are corrected" (seed: u64) {
+  compare_history(seed, dice => dice.correction_event())
+}
