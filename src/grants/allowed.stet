@@ -94,7 +94,7 @@ spec fn may_pay(grant: Grant, expense: Expense, part: Amount?) -> Bool {
 }
 
 // Whether a grant may keep a charge that moves to this purpose from another.
-spec fn may_keep(grant: Grant, purpose: Text, amount: Amount) -> Bool {
+pub spec fn may_keep(grant: Grant, purpose: Text, amount: Amount) -> Bool {
   grant.purposes.has(purpose)
     and (grant.budget is not some(budget)
       or (budget.lines.get(purpose) is some(line)

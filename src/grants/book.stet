@@ -1,11 +1,11 @@
 // A charity's book of grants. Record entries in order of date, and then ask for a standing.
 import time { Date }
-import ./allowed { is_allowed }
+import ./allowed { is_allowed, may_keep }
 import ./donation { Donation }
 import ./effects { cents_charged }
 import ./entry { Entry, Event, Refusal, new_cents }
 import ./expense { Expense }
-import ./grant { Grant }
+import ./grant { Grant, has_moved_spending }
 import ./rebudgets { Pending, Rebudget }
 import ./reports { Step }
 import ./standing { Standing }
@@ -88,6 +88,21 @@ spec fn keeps_expenses(now: Map<Text, Expense>, was: Map<Text, Expense>) -> Bool
   }
 }
 
+// Whether one expense has a new purpose, and all the other facts of every expense have stayed.
+spec fn corrects_only(
+  now: Map<Text, Expense>,
+  was: Map<Text, Expense>,
+  corrected: Text,
+  purpose: Text,
+) -> Bool {
+  every name, before in was {
+    now.get(name) is some(after)
+      and after.date == before.date
+      and after.amount == before.amount
+      and after.purpose == if name == corrected { purpose } else { before.purpose }
+  }
+}
+
 spec fn keeps_donations(now: Map<Text, Donation>, was: Map<Text, Donation>) -> Bool {
   every name, before in was {
     now.get(name) is some(after)
@@ -157,7 +172,8 @@ pub fn Book.record(edit self, entry: Entry) {
   // own deadline, to the date that's granted or else was requested.
   claim if succeeds { effects.follows(self, old self, entry.event) }
 
-  // An expense or a donation keeps the facts that it was recorded with.
+  // An expense or a donation keeps the facts that it was recorded with, but for a purpose that's
+  // corrected.
   claim if succeeds and entry.event is :expense(name, amount, purpose) {
     @expenses.get(name) is some(added)
       and added.date == entry.date
@@ -165,7 +181,11 @@ pub fn Book.record(edit self, entry: Entry) {
       and added.purpose == purpose
   }
 
-  claim keeps_expenses(@expenses, old @expenses)
+  claim if succeeds and entry.event is :reclassify(name, purpose) {
+    corrects_only(@expenses, old @expenses, name, purpose)
+  } else {
+    keeps_expenses(@expenses, old @expenses)
+  }
 
   claim if succeeds and entry.event is :donation(name, amount) {
     @donations.get(name) is some(added) and added.date == entry.date and added.amount == amount
@@ -341,12 +361,45 @@ fn Book.add_expense(edit self, name: Str, date: Date, amount: Amount, purpose: S
 }
 
 fn Book.reclassify(edit self, name: Str, purpose: Str) {
+  spec event = Event.reclassify(name, purpose)
+  claim succeeds == is_allowed(old self, event)
+  claim if succeeds { effects.follows(self, old self, event) }
+  claim if succeeds { corrects_only(@expenses, old @expenses, name, purpose) }
+
   edit expense = @expenses.get(name) else fail Refusal.unknown_expense(name)
   if expense.purpose == purpose { fail Refusal.already_classified(purpose) }
 
+  // A charge is part of what its grant has spent on the old purpose, so it can come off that.
+  prove every key: Text {
+    cents_charged_for(expense.purpose, expense, key)
+      <= (old @expenses).values().sum(each => cents_charged_for(expense.purpose, each, key))
+  }
+
   // Every grant is asked before any is changed, so that a refusal changes nothing.
-  for payer, amount in expense.charges { @grants[payer].check_reclassified(payer, purpose, amount) }
   for payer, amount in expense.charges {
+    invariant every key, part in expense.charges {
+      _rest.has(key) or may_keep(@grants[key], purpose, part)
+    }
+
+    @grants[payer].check_reclassified(payer, purpose, amount)
+  }
+
+  for payer, amount in expense.charges {
+    invariant every key: Text { @grants.has(key) == (old @grants).has(key) }
+    invariant every key, before in old @grants {
+      @grants.get(key) is some(after)
+        and if _rest.has(key) or not expense.charges.has(key) {
+          identical(after, before)
+        } else {
+          has_moved_spending(after, before, expense.purpose, purpose, cents_charged(expense, key))
+        }
+    }
+
+    invariant @grants.values().sum(grant => cents_named(grant.terms))
+      == (old @grants).values().sum(grant => cents_named(grant.terms))
+    invariant @grants.values().sum(grant => grant.received.units)
+      == (old @grants).values().sum(grant => grant.received.units)
+
     @grants[payer].move_spending(expense.purpose, purpose, amount)
   }
 

@@ -1,6 +1,6 @@
 // One grant's terms, and what has happened to it since it was awarded.
 import time { Date }
-import ./allowed { are_sound }
+import ./allowed { are_sound, may_keep }
 import ./budget { Budget, limit_cents }
 import ./entry { Refusal }
 import ./reports { Outstanding, Status, Step }
@@ -100,13 +100,39 @@ internal fn Grant.add_spending(edit self, purpose: Str, change: Money) {
 // Fails unless the grant could keep a charge whose expense changed to this purpose. The charge's
 // date and its share of the whole award stay as they are, so those aren't tested again.
 internal fn Grant.check_reclassified(self, name: Str, purpose: Str, charged: Amount) {
+  claim succeeds == may_keep(self, purpose, charged)
+
   if not @has_purpose(purpose) { fail Refusal.charge_outside_purpose(name, purpose) }
   if @budget?.room(purpose) is some(left) and charged > left {
     fail Refusal.charge_exceeds_purpose(name, purpose, charged - left)
   }
 }
 
+// Whether this many cents of spending have gone from one purpose to another, and that's all.
+pub spec fn has_moved_spending(
+  after: Grant,
+  before: Grant,
+  from: Text,
+  to: Text,
+  cents: Int,
+) -> Bool {
+  identical(after, Grant { ..before, budget: after.budget }) and every purpose: Text {
+    after.budget?.lines.get(purpose)?.amount == before.budget?.lines.get(purpose)?.amount
+      and (before.budget is none
+        or (after.budget?.lines.get(purpose)?.spent.units else 0)
+            - (before.budget?.lines.get(purpose)?.spent.units else 0)
+          == if purpose == from { -cents } else if purpose == to { cents } else { 0 })
+  }
+}
+
 internal fn Grant.move_spending(edit self, from: Str, to: Str, amount: Amount) {
+  proved require from != to and may_keep(self, to, amount)
+  proved require if @budget is some(budget) {
+    budget.lines.get(from) is some(line) and amount <= line.spent
+  }
+
+  claim has_moved_spending(self, old self, from, to, amount.units)
+
   edit budget = @budget else return
   budget.add_spending(from, -amount)
   budget.add_spending(to, amount)
