@@ -5,7 +5,7 @@ import ./donation { Donation }
 import ./effects { cents_charged }
 import ./entry { Entry, Event, Refusal, new_cents }
 import ./expense { Expense }
-import ./grant { Grant, has_moved_spending }
+import ./grant { Grant, has_moved_spending, is_same_but_for_budget }
 import ./rebudgets { Pending, Rebudget }
 import ./reports { Step }
 import ./standing { Standing }
@@ -100,6 +100,12 @@ spec fn corrects_only(
       and after.date == before.date
       and after.amount == before.amount
       and after.purpose == if name == corrected { purpose } else { before.purpose }
+  }
+}
+
+spec fn only_budgets_differ(now: Map<Text, Grant>, was: Map<Text, Grant>) -> Bool {
+  every name, before in was {
+    now.get(name) is some(after) and is_same_but_for_budget(after, before)
   }
 }
 
@@ -203,6 +209,9 @@ pub fn Book.record(edit self, entry: Entry) {
   claim if entry.event is :request_rebudget(_, _, _, _) | :deny_rebudget(_, _, _) {
     identical(@grants, old @grants)
   }
+
+  // A correction changes nothing of a grant but its table by purpose.
+  claim if entry.event is :reclassify(_, _) { only_budgets_differ(@grants, old @grants) }
 
   // A grant starts on the terms of its award.
   claim if succeeds and entry.event is :award(name, terms) {
@@ -365,6 +374,7 @@ fn Book.reclassify(edit self, name: Str, purpose: Str) {
   claim succeeds == is_allowed(old self, event)
   claim if succeeds { effects.follows(self, old self, event) }
   claim if succeeds { corrects_only(@expenses, old @expenses, name, purpose) }
+  claim only_budgets_differ(@grants, old @grants)
 
   edit expense = @expenses.get(name) else fail Refusal.unknown_expense(name)
   if expense.purpose == purpose { fail Refusal.already_classified(purpose) }

@@ -108,6 +108,10 @@ internal fn Grant.check_reclassified(self, name: Str, purpose: Str, charged: Amo
   }
 }
 
+pub spec fn is_same_but_for_budget(after: Grant, before: Grant) -> Bool {
+  identical(after, Grant { ..before, budget: after.budget })
+}
+
 // Whether this many cents of spending have gone from one purpose to another, and that's all.
 pub spec fn has_moved_spending(
   after: Grant,
@@ -116,7 +120,7 @@ pub spec fn has_moved_spending(
   to: Text,
   cents: Int,
 ) -> Bool {
-  identical(after, Grant { ..before, budget: after.budget }) and every purpose: Text {
+  is_same_but_for_budget(after, before) and every purpose: Text {
     after.budget?.lines.get(purpose)?.amount == before.budget?.lines.get(purpose)?.amount
       and (before.budget is none
         or (after.budget?.lines.get(purpose)?.spent.units else 0)

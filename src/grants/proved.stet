@@ -43,6 +43,28 @@ pub fn a_requested_rebudget_changes_no_standing(
   book.standing(grant, today) == before and book.grants[grant].purposes == purposes
 }
 
+// Correcting a cost's purpose changes none of a grant's figures outside its table by purpose.
+pub fn a_correction_changes_no_total(
+  edit book: Book,
+  date: Date,
+  cost: Text,
+  purpose: Text,
+  grant: Text,
+  today: Date,
+) -> Bool {
+  claim if succeeds { result }
+
+  before = book.standing(grant, today)
+  book.record(Entry { date, event: :reclassify(cost, purpose) })
+  after = book.standing(grant, today)
+  (after.promised, after.earned, after.received)
+      == (before.promised, before.earned, before.received)
+    and (after.spent, after.released, after.spendable)
+      == (before.spent, before.released, before.spendable)
+    and (after.returnable, after.receivable, after.matched)
+      == (before.returnable, before.receivable, before.matched)
+}
+
 // What a standing says would go back is just what falls due if the grant is terminated that day.
 pub fn termination_makes_the_returnable_due(edit book: Book, grant: Text, today: Date) -> Bool {
   claim if succeeds { result }
