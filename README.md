@@ -70,6 +70,7 @@ earns the same part of the installment, rounded down to a cent.
 |-|-|
 | `receipt GRANT AMOUNT`, `refund GRANT AMOUNT` | Money from the funder, or back to it |
 | `expense NAME AMOUNT PURPOSE [charge GRANT]` | A cost |
+| `reclassify EXPENSE PURPOSE` | The whole cost has that purpose, from this entry on |
 | `charge EXPENSE GRANT [AMOUNT]` | The grant pays for that much of it, or for all that's left |
 | `charge EXPENSE GRANT max` | It pays for as much as fits. So does `expense … charge GRANT max` |
 | `uncharge EXPENSE GRANT [AMOUNT]` | The treasurer takes back that much of a charge, or all of it |
@@ -134,6 +135,20 @@ purpose. Approval adds it after the others, and its costs within the grant's dat
 ones, can then be charged. A purpose whose budget falls to zero stays listed. A grant can be
 rebudgeted after its period ends, but not once it's terminated, or if it has no budget.
 
+## Correcting a cost's purpose
+```
+2026-07-10 reclassify inv-88 tutoring
+```
+
+Statements for earlier days stay as they were. The expense keeps its name, date, amount and charges,
+and any disallowance. In a budgeted grant's table, what's charged moves to the new purpose's row.
+Later charges go by the new purpose, and by the expense's own date. A cost can be corrected again,
+or back, and after a grant has ended, but not to the purpose that it already has.
+
+A correction is refused if a grant that pays for the cost isn't for the new purpose, or would go
+beyond that purpose's limit. The message says what to `uncharge` first. Write that above the
+correction, with the same date. A rebudget can also make room, once it's approved.
+
 ## The library
 It's in src/grants, and uses no files or clock. Make a `Book`, pass each `Entry` to `book.record` in
 order of date, and call `book.standing(name, today)`. For a day before the last entry, make a book
@@ -144,6 +159,7 @@ refusals, and [examples/demo.stet](examples/demo.stet) is a whole program:
 
 For a budget, give the `Terms` their `budgets` and `leeway`. The table is a standing's `by_purpose`,
 a grant's `purposes` are those in force, and `book.pending_rebudgets(name)` lists its requests.
+To correct a cost's purpose, record the event `:reclassify(expense, purpose)`.
 
 ## What's proved, and what's tested
 These are proved of the library:
@@ -157,6 +173,10 @@ These are proved of the library:
 - A grant starts with the purposes and budgets of its award. They change only when a pending
   rebudget is approved, by just the amount that's granted or else was requested. Requesting one
   changes no grant's standing or purposes.
+- An expense's date and amount never change, and its purpose changes only when it's reclassified, to
+  the one that's given. That keeps its charges and disallowances, and changes none of a grant's
+  amounts outside the table by purpose. It's refused for a grant's sake only if that grant pays for
+  the cost, and lacks the new purpose or the room for it.
 - Requesting an extension changes no grant's standing, and only a request makes one pending.
 - A grant starts with the dates of its award, which are the same for gifts as for spending unless
   it says otherwise. Each of the two deadlines gets later only when a pending request for that very
@@ -181,7 +201,8 @@ These are proved of the library:
   panic, short of running out of memory.
 
 These are proved of the command:
-- The book that it reports on has no entry from after the day that's asked about.
+- The book that it reports on has no entry from after the day that's asked about, so it has
+  no later correction.
 - Given the grants' standings, each label in a grant's figures and under "In all" is paired with the
   right amount. Writing the statement never overflows or panics.
 
@@ -195,7 +216,7 @@ The proofs stop there, and these are only tested:
 - Which reason a refusal gives, and the exit codes.
 
 For the first three, random histories are compared with a slow, separate model: in the library after
-each entry, and as journals, with every line of each day's statement. Examples cover the last. Two
-scripts run journals of 600,000 entries or more, with budgets and without, and another checks that a
-caller can't get round `book.standing` by the calls behind it. The indexes and counts in the code
-that reads the journal are checked at run time.
+each entry, and as journals, with every line of each day's statement. Examples cover the last. Three
+scripts run journals of 600,000 entries or more: plain, with budgets and with corrections. Another
+checks that a caller can't get round `book.standing` by the calls behind it. The indexes and counts
+in the code that reads the journal are checked at run time.
