@@ -162,61 +162,74 @@ a grant's `purposes` are those in force, and `book.pending_rebudgets(name)` list
 To correct a cost's purpose, record the event `:reclassify(expense, purpose)`.
 
 ## What's proved, and what's tested
-These are proved of the library:
+These are proved of the library, for the entries that it's given.
+
+Costs and donations:
 - An expense's charges never add up to more than the expense, and what a grant has spent is just the
   sum of the charges to it.
+- Every charge fits its grant's current purposes and dates, and no more is released than is charged.
+  `max` charges just the most that fits.
 - A donation counts toward one grant at most, and never moves to another. It counts only if it was
   given within that grant's dates for gifts.
-- Every charge fits its grant's current purposes and dates, and no more is released than is charged.
-- The charges to a budgeted grant for a purpose never add up to more than that purpose's limit, and
-  its budgets always add up to what's promised. `max` charges just the most that fits.
-- A grant starts with the purposes and budgets of its award. They change only when a pending
-  rebudget is approved, by just the amount that's granted or else was requested. Requesting one
-  changes no grant's standing or purposes.
-- An expense's date and amount never change, and its purpose changes only when it's reclassified, to
-  the one that's given. That keeps its charges and disallowances, and changes none of a grant's
-  amounts outside the table by purpose. It's refused for a grant's sake only if that grant pays for
-  the cost, and lacks the new purpose or the room for it.
-- Requesting an extension changes no grant's standing, and only a request makes one pending.
-- A grant starts with the dates of its award, which are the same for gifts as for spending unless
-  it says otherwise. Each of the two deadlines gets later only when a pending request for that very
-  deadline is approved. It moves to the date that's granted or else was requested, and no other date
-  moves. A termination cuts both short, and makes neither later.
-- Two approvals of one day, for spending and for gifts, are accepted in both orders or in neither,
-  and give the same standing, whatever their dates. Once both have just been requested, for one
-  date, they can be granted to any one day that's beyond both deadlines.
-- An entry is accepted exactly when it's in order of date, its money can be counted, and
-  [allowed.stet](src/grants/allowed.stet) allows it. It then does just what
-  [effects.stet](src/grants/effects.stet) says, so a receipt, a report's status, a waiver, a charge
-  or a match comes only from its own entry. A refused entry changes nothing.
-- An installment is fully earned, and has no blockers, exactly when its conditions are met. Short of
-  that it earns nothing, or its pro rata share if only the match is lacking. Each blocker that's
+
+Budgets:
+- A grant never pays more for a purpose than its limit, and its budgets always add up to what's
+  promised.
+- A grant keeps the purposes and budgets of its award until a requested rebudget is approved. Then
+  just the approved amount moves. The request alone changes no figure or purpose.
+
+Corrections:
+- An expense's date and amount never change. Only a correction changes its purpose.
+- A correction keeps the cost's charges and disallowances, and changes no grant's figures outside
+  the table by purpose.
+- A cost can be corrected to any other purpose, unless a grant that pays for it isn't for that
+  purpose, or would go beyond its limit.
+
+Deadlines:
+- A grant starts with the dates of its award. A deadline gets later only when a request for that
+  very deadline is approved. It moves to the approved date, and no other date moves.
+- An extension is pending only if it was requested, and the request changes no grant's standing.
+- If the funder approves both extensions on one day, their order makes no difference.
+- A termination cuts both deadlines short, and makes neither later.
+
+Figures:
+- Each figure is as [the table of figures](#the-figures) says. A budgeted grant has one row for each
+  purpose, with the right figures.
+- An installment is fully earned, and has no blockers, exactly when its conditions are met. Until
+  then it earns nothing, or its pro rata share if only the match is lacking. Each blocker that's
   given is true, with the right date, status or shortfall.
-- Each figure is as the table above says, and a budgeted grant has one row for each purpose, with
-  the right figures. A new cost of today's, within the grant's purpose and what's free to spend, can
-  always be charged to it. With a budget, that's what's free to spend on the cost's purpose. What
-  would go back is just what falls due if the grant is terminated that day.
+- A new cost of today's can always be charged, if it's for one of the grant's purposes and within
+  what's free to spend on it. That counts only the charges so far. If a journal already has charges
+  dated after today, the new one can leave them no room, and the command then stops at their line.
+- What would go back is just what falls due if the grant is terminated that day.
+
+Entries:
+- An entry is accepted exactly when it's in order of date, keeps the book's amounts under about 92
+  quadrillion in all, and meets the rules in [allowed.stet](src/grants/allowed.stet). A refused
+  entry changes nothing.
+- A receipt, a report's status, a waiver, a charge or a match comes only from its own entry.
+  [effects.stet](src/grants/effects.stet) says what each entry does.
 - `book.standing` refuses a day before the book's last entry.
 - `book.record`, `book.standing` and the totals of what's uncharged and unmatched never overflow or
   panic, short of running out of memory.
 
 These are proved of the command:
-- The book that it reports on has no entry from after the day that's asked about, so it has
-  no later correction.
-- Given the grants' standings, each label in a grant's figures and under "In all" is paired with the
-  right amount. Writing the statement never overflows or panics.
+- A day's figures count no entry from after that day, such as a later correction.
+- Each label in a grant's figures is paired with the right amount of a standing, and each label
+  under "In all" with the right total. Writing the statement never overflows or panics.
 
 The proofs stop there, and these are only tested:
-- Reading the journal, and keeping all of its entries up to the day, in the order they're written.
-- That an installment lists all of its blockers, which installment is next or has lapsed, and which
-  reports, pending extensions and pending rebudgets are listed. The order of those rebudgets, and of
-  the rows by purpose.
-- That each grant is printed with its own standing, which lines appear, and their wording and digits.
-  That includes the columns of the table by purpose, and its last line.
-- Which reason a refusal gives, and the exit codes.
+- That the journal is read correctly and without a panic, and that all of its entries up to the day
+  are counted, in the right order. So it's partly proved and partly tested that a correction leaves
+  earlier days' figures as they were.
+- That an installment lists all of its blockers, and which installment is next or has lapsed.
+- Which reports and pending requests are listed, and the order of rebudgets and of rows by purpose.
+- That each grant is printed with its own standing, and is counted once under "In all".
+- Which lines appear, and their wording and digits. That includes the columns of the table by
+  purpose, and its last line.
+- Which day is today, which reason a refusal gives, and the exit codes.
 
-For the first three, random histories are compared with a slow, separate model: in the library after
-each entry, and as journals, with every line of each day's statement. Examples cover the last. Three
-scripts run journals of 600,000 entries or more: plain, with budgets and with corrections. Another
-checks that a caller can't get round `book.standing` by the calls behind it. The indexes and counts
-in the code that reads the journal are checked at run time.
+The tests compare random histories with a slow, separate model: in the library after each entry, and
+as journals, with every line of each day's statement. Examples cover refusals and exit codes. Three
+scripts run journals of over half a million entries: plain, with budgets and with corrections.
+Another checks that a caller can't get a standing except through `book.standing`.
