@@ -100,6 +100,18 @@ pub fn Dice.correction_event(edit self) -> Event {
   }
 }
 
+// The events of a history in which requests often repeat or replace others, and approvals are bare.
+pub fn Dice.request_event(edit self) -> Event {
+  (grant, from, to) = (@name("grant", 2), @name("purpose", 2), @name("purpose", 2))
+  match @rng.below(12) {
+    0..=2 => :request_extension(grant, @deadline(), Date.from_day_number(18 + @rng.below(2)))
+    3 => :approve_extension(grant, @deadline(), none)
+    4..=6 => :request_rebudget(grant, from, to, Money.units(1 + @rng.below(2)))
+    7 => :approve_rebudget(grant, from, to, none)
+    else => @budget_event()
+  }
+}
+
 pub fn Dice.event(edit self) -> Event {
   (grant, expense, gift) = (@name("grant", 3), @name("expense", 8), @name("gift", 8))
   match @rng.below(40) {

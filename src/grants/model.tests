@@ -74,19 +74,31 @@ fn Model.last_day(self, grant: Text, terms: Terms, deadline: Deadline) -> Date {
   min(agreed, @terminated(grant) else agreed)
 }
 
-pub fn Model.requested(self, grant: Text, deadline: Deadline) -> Date? {
-  var pending: Date? = none
+// Every date that has been requested since the last decision, oldest first.
+fn Model.requested_dates(self, grant: Text, deadline: Deadline) -> List<Date> {
+  var dates = List<Date>()
   for entry in @history {
     match entry.event {
-      :request_extension(g, d, until) if g == grant and d == deadline => pending = until
+      :request_extension(g, d, until) if g == grant and d == deadline => dates.push(until)
       :approve_extension(g, d, _) | :deny_extension(g, d) if g == grant and d == deadline =>
-        pending = none
-      :terminate(g) if g == grant => pending = none
+        dates.clear()
+      :terminate(g) if g == grant => dates.clear()
       else => {}
     }
   }
 
-  pending
+  dates
+}
+
+pub fn Model.requested(self, grant: Text, deadline: Deadline) -> Date? {
+  @requested_dates(grant, deadline).last()
+}
+
+// What an approval grants: the value that it gives, or else the one that every request named.
+fn approved_value<T: Equal + Copy>(given: T?, requested: [T]) -> T? {
+  first = try requested.first()
+  if given is not none { return given }
+  if requested.all(each => each == first) { first } else { none }
 }
 
 fn Model.is_settled(self, grant: Text, report: Text) -> Bool {
@@ -193,8 +205,20 @@ pub fn Model.rebudgets(self, grant: Text) -> List<Rebudget> {
   pending
 }
 
-fn Model.requested_move(self, grant: Text, from: Text, to: Text) -> Amount? {
-  @rebudgets(grant).first_where(each => each.from == from and each.to == to)?.amount
+// Every amount that has been requested for one move since the last decision on it.
+fn Model.requested_amounts(self, grant: Text, from: Text, to: Text) -> List<Amount> {
+  var amounts = List<Amount>()
+  for entry in @history {
+    match entry.event {
+      :request_rebudget(g, f, t, amount) if (g, f, t) == (grant, from, to) => amounts.push(amount)
+      :approve_rebudget(g, f, t, _) | :deny_rebudget(g, f, t) if (g, f, t) == (grant, from, to) =>
+        amounts.clear()
+      :terminate(g) if g == grant => amounts.clear()
+      else => {}
+    }
+  }
+
+  amounts
 }
 
 fn Model.may_move(self, grant: Text, from: Text, to: Text, amount: Amount) -> Bool {
@@ -260,8 +284,7 @@ fn Model.allowed(self, event: Event) -> Event? {
     :uncharge(e, g, part) => return :uncharge(e, g, try @allowed_reversal(e, g, part))
     :disallow(e, g, part) => return :disallow(e, g, try @allowed_reversal(e, g, part))
     :approve_extension(g, deadline, granted) => {
-      requested = try @requested(g, deadline)
-      until = granted else requested
+      until = try approved_value(granted, @requested_dates(g, deadline))
       return if @may_extend(g, deadline, until) {
         :approve_extension(g, deadline, until)
       } else {
@@ -269,8 +292,7 @@ fn Model.allowed(self, event: Event) -> Event? {
       }
     }
     :approve_rebudget(g, from, to, granted) => {
-      requested = try @requested_move(g, from, to)
-      amount = granted else requested
+      amount = try approved_value(granted, @requested_amounts(g, from, to))
       return if @may_move(g, from, to, amount) {
         :approve_rebudget(g, from, to, amount)
       } else {
@@ -297,7 +319,7 @@ fn Model.allowed(self, event: Event) -> Event? {
     :request_extension(g, deadline, until) => @may_extend(g, deadline, until)
     :deny_extension(g, deadline) => @requested(g, deadline) is not none
     :request_rebudget(g, from, to, amount) => @may_move(g, from, to, amount)
-    :deny_rebudget(g, from, to) => @requested_move(g, from, to) is not none
+    :deny_rebudget(g, from, to) => not @requested_amounts(g, from, to).is_empty()
     :terminate(g) => @terms(g) is not none and not @has(event)
   }
 
@@ -484,4 +506,8 @@ test "it does so for grants with budgets too" (seed: u64) {
 
 test "it does so when costs are corrected" (seed: u64) {
   compare_history(seed, dice => dice.correction_event())
+}
+
+test "it does so when requests replace one another" (seed: u64) {
+  compare_history(seed, dice => dice.request_event())
 }

@@ -5,7 +5,7 @@ import ./budget { limit_cents }
 import ./entry { Entry }
 import ./installments { Progress }
 import ./standing { Standing }
-import ./terms { Amount, Deadline }
+import ./terms { Amount, Deadline, Money }
 
 // A request for an extension makes no difference to any grant's standing, on any later day.
 pub fn a_request_changes_no_standing(
@@ -41,6 +41,51 @@ pub fn a_requested_rebudget_changes_no_standing(
   purposes = book.grants[grant].purposes
   book.record(Entry { date, event: :request_rebudget(asking, from, to, amount) })
   book.standing(grant, today) == before and book.grants[grant].purposes == purposes
+}
+
+// However many requests came before it, an approval that gives no date moves a deadline only to the
+// date that every one of them named.
+pub fn a_bare_approval_has_one_date(
+  edit book: Book,
+  date: Date,
+  grant: Text,
+  deadline: Deadline,
+  requested: [Date],
+) -> Bool {
+  claim if succeeds { result }
+
+  for until in requested {
+    book.record(Entry { date, event: :request_extension(grant, deadline, until) })
+  }
+
+  book.record(Entry { date, event: :approve_extension(grant, deadline, none) })
+  granted = match deadline {
+    :spending => book.grants[grant].period.last
+    :gifts => book.grants[grant].gift_period.last
+  }
+
+  requested.all(until => until == granted)
+}
+
+// And one that gives no amount moves only the amount that every request named.
+pub fn a_bare_approval_has_one_amount(
+  edit book: Book,
+  date: Date,
+  grant: Text,
+  from: Text,
+  to: Text,
+  requested: [Amount],
+) -> Bool {
+  claim if succeeds { result }
+
+  for amount in requested {
+    book.record(Entry { date, event: :request_rebudget(grant, from, to, amount) })
+  }
+
+  before: Money = book.grants.get(grant)?.budget?.lines.get(from)?.amount else 0
+  book.record(Entry { date, event: :approve_rebudget(grant, from, to, none) })
+  after: Money = book.grants.get(grant)?.budget?.lines.get(from)?.amount else 0
+  requested.all(amount => amount == before - after)
 }
 
 // Correcting a cost's purpose changes none of a grant's figures outside its table by purpose.
