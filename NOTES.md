@@ -27,6 +27,7 @@
 13. A correction never changes the figures for a day before it.
 14. A correction never changes what a cost came to, or what any grant is promised, has earned or has
     received.
+15. No deadline or budget moves on an approval that could mean two different dates or amounts.
 
 ## Other rules
 - There's one currency, with two decimal places. Amounts are above zero, and all that a book records
@@ -74,7 +75,7 @@
   fell within the grant's dates, and so lowers what is due back. An installment that opens after
   the end is due back until it opens.
 - An extension may be requested or approved after the deadline has passed, and then covers the gap.
-  A new request replaces a pending one.
+  A new request replaces a pending one, and the statement lists only the latest.
 - An extension has to go beyond its own deadline in force, wherever the other deadline is.
 - A funder may approve more of a rebudget than was requested, or less. The amount that's approved is
   tested against that day's budget and spending. A request that no longer fits stays pending.

@@ -96,6 +96,10 @@ More time to spend isn't more time for the match, which needs its own request an
 2026-09-15 approve-extension reading gifts
 ```
 
+If a pending request replaced others, and they didn't all name the same date, its approval has to
+give one, or it's a mistake. The same goes for a rebudget's amount. An approval or a denial ends all
+of those requests, and the next one starts afresh.
+
 ## Budgets
 An award may give each of its purposes a budget. They have to add up to just what's promised.
 

@@ -3,7 +3,7 @@
 import time { Date }
 import ./book { Book }
 import ./budget { limit_cents }
-import ./effects { cents_charged, requested_amount }
+import ./effects { cents_charged, requested_move }
 import ./entry { Event }
 import ./expense { Expense }
 import ./grant { Grant }
@@ -49,16 +49,18 @@ pub spec fn is_allowed(book: Book, event: Event) -> Bool {
     :request_extension(name, deadline, until) =>
       book.grants.get(name) is some(grant) and may_extend(grant, deadline, until)
     :approve_extension(name, deadline, granted) => book.grants.get(name) is some(grant)
-      and book.requests.get((name, deadline)) is some(requested)
-      and may_extend(grant, deadline, granted else requested)
+      and book.requests.get((name, deadline)) is some(request)
+      and (granted is not none or not request.is_ambiguous)
+      and may_extend(grant, deadline, granted else request.asked)
     :deny_extension(name, deadline) => book.grants.has(name) and book.requests.has((name, deadline))
     :request_rebudget(name, from, to, amount) =>
       book.grants.get(name) is some(grant) and may_move(grant, from, to, amount)
     :approve_rebudget(name, from, to, granted) => book.grants.get(name) is some(grant)
-      and requested_amount(book.rebudgets, name, from, to) is some(requested)
-      and may_move(grant, from, to, granted else requested)
+      and requested_move(book.rebudgets, name, from, to) is some(request)
+      and (granted is not none or not request.is_ambiguous)
+      and may_move(grant, from, to, granted else request.asked)
     :deny_rebudget(name, from, to) =>
-      book.grants.has(name) and requested_amount(book.rebudgets, name, from, to) is not none
+      book.grants.has(name) and requested_move(book.rebudgets, name, from, to) is not none
     :terminate(name) => book.grants.get(name) is some(grant) and grant.terminated_on is none
   }
 }

@@ -8,6 +8,7 @@ import ./expense { Expense }
 import ./grant { Grant, has_moved_spending, is_same_but_for_budget }
 import ./rebudgets { Pending, Rebudget }
 import ./reports { Step }
+import ./request { Request, replacing }
 import ./standing { Standing }
 import ./terms { Amount, Deadline, Money, Period, Terms, cents_named }
 
@@ -19,7 +20,7 @@ pub type Book {
   pub readonly expenses: Map<Text, Expense> = Map(),
   pub readonly donations: Map<Text, Donation> = Map(),
   // Extensions that wait for a decision. They're kept out of Grant so that no figure can read them.
-  pub readonly requests: Map<(Text, Deadline), Date> = Map(),
+  pub readonly requests: Map<(Text, Deadline), Request<Date>> = Map(),
   pub readonly rebudgets: Map<Text, Pending> = Map(),  // So are these, which are by grant.
 }
   // What a grant has spent is just what's charged to it.
@@ -125,7 +126,7 @@ spec fn is_no_wider(after: Period, before: Period) -> Bool {
 spec fn approves_request(
   event: Event,
   request: (Text, Deadline),
-  requests: Map<(Text, Deadline), Date>,
+  requests: Map<(Text, Deadline), Request<Date>>,
 ) -> Bool {
   event is :approve_extension(grant, deadline, _)
     and (grant, deadline) == request
@@ -136,7 +137,7 @@ spec fn only_approval_widens(
   now: Map<Text, Grant>,
   was: Map<Text, Grant>,
   event: Event,
-  requests: Map<(Text, Deadline), Date>,
+  requests: Map<(Text, Deadline), Request<Date>>,
 ) -> Bool {
   every name, before in was {
     now.get(name) is some(after)
@@ -269,7 +270,7 @@ pub fn Book.standing(self, name: Str, today: Date) -> Standing {
 
 // The extensions that a grant's funder has yet to decide on.
 pub fn Book.pending_extensions(self, grant: Text) -> List<(Deadline, Date)> {
-  Deadline.all.filter_map(deadline => (deadline, try @requests.get((grant, deadline))))
+  Deadline.all.filter_map(deadline => (deadline, try @requests.get((grant, deadline))?.asked))
 }
 
 // The rebudgets that a grant's funder has yet to decide on, oldest first.
@@ -522,7 +523,7 @@ fn Book.request_extension(edit self, grant: Text, deadline: Deadline, until: Dat
   claim if succeeds { effects.follows(self, old self, event) }
 
   @grant(grant).check_extension(deadline, until)
-  @requests[(grant, deadline)] = until
+  @requests[(grant, deadline)] = replacing(@requests.get((grant, deadline)), until)
 }
 
 fn Book.approve_extension(edit self, name: Text, deadline: Deadline, until: Date?) {
@@ -531,8 +532,9 @@ fn Book.approve_extension(edit self, name: Text, deadline: Deadline, until: Date
   claim if succeeds { effects.follows(self, old self, event) }
 
   edit grant = @grants.get(name) else fail Refusal.unknown_grant(name)
-  requested = @requests.get((name, deadline)) else fail Refusal.not_requested
-  grant.extend(deadline, until else requested)
+  pending = @requests.get((name, deadline)) else fail Refusal.not_requested
+  granted = pending.granted(until) else fail Refusal.ambiguous_date
+  grant.extend(deadline, granted)
   _ = @requests.swap_remove((name, deadline))
 }
 
@@ -561,8 +563,9 @@ fn Book.approve_rebudget(edit self, name: Text, from: Text, to: Text, amount: Am
 
   edit grant = @grants.get(name) else fail Refusal.unknown_grant(name)
   edit pending = @rebudgets.get(name) else fail Refusal.rebudget_not_requested
-  requested = pending.amounts.get((from, to)) else fail Refusal.rebudget_not_requested
-  grant.rebudget(from, to, amount else requested)
+  requested = pending.requests.get((from, to)) else fail Refusal.rebudget_not_requested
+  granted = requested.granted(amount) else fail Refusal.ambiguous_amount
+  grant.rebudget(from, to, granted)
   pending.remove(from, to)
 }
 
@@ -573,7 +576,7 @@ fn Book.deny_rebudget(edit self, grant: Text, from: Text, to: Text) {
 
   if not @grants.has(grant) { fail Refusal.unknown_grant(grant) }
   edit pending = @rebudgets.get(grant) else fail Refusal.rebudget_not_requested
-  if not pending.amounts.has((from, to)) { fail Refusal.rebudget_not_requested }
+  if not pending.requests.has((from, to)) { fail Refusal.rebudget_not_requested }
   pending.remove(from, to)
 }
 

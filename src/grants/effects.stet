@@ -9,9 +9,10 @@ import ./expense { Expense }
 import ./grant { Grant }
 import ./rebudgets { Pending }
 import ./reports { Status }
+import ./request { Request }
 import ./terms { Amount, Deadline, Period }
 
-type Requests = Map<(Text, Deadline), Date>
+type Requests = Map<(Text, Deadline), Request<Date>>
 type Rebudgets = Map<Text, Pending>
 
 // Each change in book.stet claims this for its own event. The five parts are opaque so that the
@@ -58,8 +59,8 @@ spec fn rebudgets_follow(now: Rebudgets, was: Rebudgets, event: Event) -> Bool {
   opaque
 
   every name: Text, from: Text, to: Text {
-    requested_amount(now, name, from, to)
-      == requested_after(event, (name, from, to), requested_amount(was, name, from, to))
+    requested_move(now, name, from, to)
+      == requested_after(event, (name, from, to), requested_move(was, name, from, to))
   }
 }
 
@@ -95,10 +96,17 @@ spec fn donations_follow(now: Map<Text, Donation>, was: Map<Text, Donation>, eve
     }
 }
 
-// The date that's requested for one deadline of a grant after an event, given the one before it.
-spec fn pending_after(event: Event, key: (Text, Deadline), before: Date?) -> Date? {
+// The request for one deadline of a grant after an event, given the one before it.
+spec fn pending_after(
+  event: Event,
+  key: (Text, Deadline),
+  before: Request<Date>?,
+) -> Request<Date>? {
   match event {
-    :request_extension(grant, deadline, until) if (grant, deadline) == key => until
+    :request_extension(grant, deadline, until) if (grant, deadline) == key => Request {
+      asked: until,
+      is_ambiguous: before is not none and before != Request { asked: until },
+    }
     :approve_extension(grant, deadline, _) | :deny_extension(grant, deadline)
       if (grant, deadline) == key => none
     :terminate(grant) if grant == key.0 => none
@@ -106,14 +114,26 @@ spec fn pending_after(event: Event, key: (Text, Deadline), before: Date?) -> Dat
   }
 }
 
-pub spec fn requested_amount(rebudgets: Rebudgets, grant: Text, from: Text, to: Text) -> Amount? {
-  if rebudgets.get(grant) is some(pending) { pending.amounts.get((from, to)) } else { none }
+pub spec fn requested_move(
+  rebudgets: Rebudgets,
+  grant: Text,
+  from: Text,
+  to: Text,
+) -> Request<Amount>? {
+  if rebudgets.get(grant) is some(pending) { pending.requests.get((from, to)) } else { none }
 }
 
-// The amount that's requested for one move of budget after an event, given the one before it.
-spec fn requested_after(event: Event, key: (Text, Text, Text), before: Amount?) -> Amount? {
+// The request for one move of budget after an event, given the one before it.
+spec fn requested_after(
+  event: Event,
+  key: (Text, Text, Text),
+  before: Request<Amount>?,
+) -> Request<Amount>? {
   match event {
-    :request_rebudget(grant, from, to, amount) if (grant, from, to) == key => amount
+    :request_rebudget(grant, from, to, amount) if (grant, from, to) == key => Request {
+      asked: amount,
+      is_ambiguous: before is not none and before != Request { asked: amount },
+    }
     :approve_rebudget(grant, from, to, _) | :deny_rebudget(grant, from, to)
       if (grant, from, to) == key => none
     :terminate(grant) if grant == key.0 => none
@@ -147,8 +167,8 @@ spec fn has_dates(
 ) -> Bool {
   match event {
     :approve_extension(grant, deadline, granted) if grant == name => requests.get((name, deadline))
-        is some(requested)
-      and is_extended(after, before, deadline, granted else requested)
+        is some(request)
+      and is_extended(after, before, deadline, granted else request.asked)
     :terminate(grant) if grant == name => after.terminated_on is some(end)
       and after.period == cut_short(before.period, end)
       and after.gift_period == cut_short(before.gift_period, end)
@@ -178,9 +198,9 @@ spec fn has_budget(
   rebudgets: Rebudgets,
 ) -> Bool {
   match event {
-    :approve_rebudget(grant, from, to, granted) if grant == name => requested_amount(
+    :approve_rebudget(grant, from, to, granted) if grant == name => requested_move(
       rebudgets, name, from, to,
-    ) is some(requested) and is_moved(after, before, from, to, (granted else requested).units)
+    ) is some(request) and is_moved(after, before, from, to, (granted else request.asked).units)
     else => after.purposes == before.purposes and every purpose: Text {
       cents_budgeted(after, purpose) == cents_budgeted(before, purpose)
     }

@@ -26,12 +26,12 @@ pub type Event =
   | reverse_gift(donation: Text)             // It bounced, or was given back.
   | waive_match(grant: Text)
   | request_extension(grant: Text, deadline: Deadline, until: Date)
-  // With no date, the funder grants the one that was requested.
+  // With no date, the funder grants the one that every request since its last decision named.
   | approve_extension(grant: Text, deadline: Deadline, until: Date?)
   | deny_extension(grant: Text, deadline: Deadline)
   // `to` may be a purpose that the grant doesn't have yet.
   | request_rebudget(grant: Text, from: Text, to: Text, amount: Amount)
-  // With no amount, the funder grants the one that was requested.
+  // With no amount, the funder grants the one that every request since its last decision named.
   | approve_rebudget(grant: Text, from: Text, to: Text, amount: Amount?)
   | deny_rebudget(grant: Text, from: Text, to: Text)
   | terminate(grant: Text)  // The grant ends for good. Costs and gifts up to this day still count.
@@ -68,11 +68,13 @@ pub type Refusal =
   | outside_gift_dates(date: Date, allowed: Period)
   | not_later(deadline: Date)
   | not_requested
+  | ambiguous_date
   | no_budget
   | same_purpose
   | exceeds_budget(purpose: Text, budget: Money)
   | already_spent(purpose: Text, spent: Money, lowered_limit: Money)
   | rebudget_not_requested
+  | ambiguous_amount
   | terminated(Date)
 
 pub Refusal is Shown {
@@ -113,12 +115,15 @@ pub Refusal is Shown {
         "the match counts gifts from {allowed}, and not on {date}"
       :not_later(deadline) => "an extension has to go beyond {deadline}"
       :not_requested => "no such extension is waiting for a decision"
+      :ambiguous_date => "more than one date was requested, so the approval has to give its date"
       :no_budget => "the grant has no budget"
       :same_purpose => "a rebudget has to be between two different purposes"
       :exceeds_budget(purpose, budget) => "the budget for {purpose} is only {budget}"
       :already_spent(purpose, spent, limit) =>
         "{spent} is already spent on {purpose}, whose limit would fall to {limit}"
       :rebudget_not_requested => "no such rebudget is waiting for a decision"
+      :ambiguous_amount =>
+        "more than one amount was requested, so the approval has to give its amount"
       :terminated(date) => "the grant was terminated on {date}"
     }
   }

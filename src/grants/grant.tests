@@ -62,6 +62,16 @@ test "a request has to be for a later date, and replaces the one before" {
   expect book.pending_extensions("reading") == [(:spending, day("2027-02-28"))]
 }
 
+test "going back to the first date doesn't make a bare approval clear, and one with a date is" {
+  var book = waiting_book()
+  for until in ["2027-06-30", "2027-03-31"] { request(edit book, :spending, until) }
+  bare = Event.approve_extension("reading", :spending, none)
+  expect record(edit book, "2026-12-10", bare) fails :ambiguous_date
+  record(edit book, "2026-12-10", :approve_extension("reading", :spending, day("2027-01-31")))
+  expect standing_on(book, "2026-12-10").period.last == day("2027-01-31")
+  expect record(edit book, "2026-12-10", bare) fails :not_requested
+}
+
 fn match_terms() -> Terms {
   terms_of([Installment { amount: 500, matching: Match { target: 500 } }])
 }

@@ -2,6 +2,7 @@
 import time { Date }
 import ./book { Book }
 import ./budget { limit_cents }
+import ./effects { requested_move }
 import ./entry { Entry }
 import ./installments { Progress }
 import ./standing { Standing }
@@ -54,7 +55,12 @@ pub fn a_bare_approval_has_one_date(
 ) -> Bool {
   claim if succeeds { result }
 
-  for until in requested {
+  for at, until in requested {
+    invariant every earlier in requested[..at] {
+      book.requests.get((grant, deadline)) is some(pending)
+        and (pending.is_ambiguous or pending.asked == earlier)
+    }
+
     book.record(Entry { date, event: :request_extension(grant, deadline, until) })
   }
 
@@ -78,7 +84,12 @@ pub fn a_bare_approval_has_one_amount(
 ) -> Bool {
   claim if succeeds { result }
 
-  for amount in requested {
+  for at, amount in requested {
+    invariant every earlier in requested[..at] {
+      requested_move(book.rebudgets, grant, from, to) is some(pending)
+        and (pending.is_ambiguous or pending.asked == earlier)
+    }
+
     book.record(Entry { date, event: :request_rebudget(grant, from, to, amount) })
   }
 
@@ -183,7 +194,7 @@ pub fn both_deadlines_can_be_extended(
     return false
   }
 
-  prove book.requests.get((grant, second)) == asked
+  prove book.requests.has((grant, second))
   prove book.grants[grant].terminated_on is none and book.grants[grant].needs_match()
   prove if first is :spending {
     book.grants[grant].period.last == until and book.grants[grant].gift_period.last < until

@@ -78,6 +78,17 @@ test "a funder may approve more than was requested, but only once, and only what
   expect approve(edit book, "books", "tutoring", none) fails :rebudget_not_requested
 }
 
+test "requests for two amounts make only their own move ambiguous" {
+  var book = budgeted_book()
+  request(edit book, "books", "tutoring", 100)
+  request(edit book, "books", "travel", 50)
+  request(edit book, "books", "tutoring", 100.01)
+  expect approve(edit book, "books", "tutoring", none) fails :ambiguous_amount
+  approve(edit book, "books", "travel", none)
+  approve(edit book, "books", "tutoring", 100)
+  expect budgets(book) == ["books 250.00", "tutoring 700.00", "travel 50.00"]
+}
+
 test "two requests can't both move the same money, and the one that's refused stays pending" {
   var book = budgeted_book()
   for to in ["rent", "travel"] { request(edit book, "books", to, 400) }
