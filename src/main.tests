@@ -935,3 +935,31 @@ test "a decision ends every request before it, and the next one starts afresh" {
     expect run_command("--on 2026-08-01", input: text) == CommandResult { stdout: expected }
   })
 }
+
+test "a remark after // doesn't become a grant's purposes" {
+  text = """
+    2026-01-01 award g
+      purpose books // never travel
+      period 2026-01-01 2026-12-31
+      installment 1,000
+    2026-01-02 receipt g 1,000
+    2026-02-01 expense flight 900 travel charge g
+
+    """
+  with_tool(() => {
+    expect run_command("--on 2026-04-01", input: text) == CommandResult {
+      exit_code: 1,
+      stderr: "grant-standing: line 2: \"//\" can't be a purpose: it has to begin and end with a letter or digit, or end with a letter's accent or vowel sign, and comments start with #\n",
+    }
+  })
+}
+
+test "a remark after a semicolon doesn't either" {
+  flight = "2026-03-01 expense flight 900 travel charge reading\n"
+  with_tool(() => {
+    expect run_in_september(paid_grant("books; never travel") + flight) == CommandResult {
+      exit_code: 1,
+      stderr: "grant-standing: line 2: \"books;\" can't be a purpose: it has to begin and end with a letter or digit, or end with a letter's accent or vowel sign, and comments start with #\n",
+    }
+  })
+}
