@@ -106,17 +106,21 @@ test "a comma or a comment, typed anywhere, never gives a journal a purpose that
   }
 }
 
+// Each place where a journal names a purpose.
+const purpose_lines: List<Text> = [
+  "  purpose WORD",
+  "  purpose tutoring WORD rent # and, perhaps, more",
+  "  budget WORD 5",
+  "2026-02-01 expense e 5 WORD",
+  "2026-02-01 expense e 5 WORD charge reading",
+  "2026-02-01 reclassify e WORD",
+  "2026-02-01 request-rebudget reading books WORD 5",
+  "2026-02-01 approve-rebudget reading books WORD",
+  "2026-02-01 deny-rebudget reading WORD books",
+]
+
 test "a slip anywhere in a purpose is shown with its line, and how to mend it" {
-  line: Text = each(
-    "  purpose WORD",
-    "  purpose tutoring WORD rent # and, perhaps, more",
-    "  budget WORD 5",
-    "2026-02-01 expense e 5 WORD",
-    "2026-02-01 expense e 5 WORD charge reading",
-    "2026-02-01 reclassify e WORD",
-    "2026-02-01 request-rebudget reading books WORD 5",
-    "2026-02-01 deny-rebudget reading WORD books",
-  )
+  line = each(purpose_lines)
   (sign, advice) = each(
     (",", "purposes are parted by spaces"),
     ("#", "a comment needs a space before its #"),
@@ -132,6 +136,44 @@ test "a slip anywhere in a purpose is shown with its line, and how to mend it" {
       message: "\"{word}\" can't be a purpose: {advice}",
     }
   }
+}
+
+fn expect_no_purpose(word: Str) {
+  rule = "begin and end with a letter or digit, or end with a letter's accent or vowel sign"
+  for line in purpose_lines {
+    expect Journal.parse(award + line.replace("WORD", word)) fails Mistake {
+      line: 7,
+      message: "\"{word}\" can't be a purpose: it has to {rule}, and comments start with #",
+    }
+  }
+}
+
+fn expect_purpose(word: Str) {
+  for line in purpose_lines {
+    expect Journal.parse(award + line.replace("WORD", word)) succeeds
+  }
+}
+
+test "a sign can be inside a purpose, but can't be one, begin one or end one" {
+  // All of ASCII's but the # and the comma, and then some of every other kind that Unicode has.
+  ascii = "!\"$%&'()*+-./:;<=>?@[\\]^_`\{|}~"
+  others = "＃，；。—–«»„•…→©€´½‿（）।؛📚\u{1}\u{200b}\u{200f}\u{e000}\u{10ffff}\u{20dd}\u{fe0f}"
+  for sign in (ascii + others).chars {
+    for word in ["{sign}", "{sign}{sign}", "{sign}never", "books{sign}"] { expect_no_purpose(word) }
+    expect_purpose("after{sign}school")
+  }
+}
+
+test "a purpose may be in any script, and may end with a letter's accents or vowel signs" {
+  for word in "a 7 k-12 2026 café книги 图书 コーヒー كتب ٣ १२ 𐐨 शिक्षा किताबें புத்தகம் หนังสือใหม่".words() {
+    expect_purpose(word)
+  }
+
+  expect_purpose(each("cafe\u{301}", "e\u{323}\u{302}"))
+}
+
+test "an accent that isn't on a letter can't begin or end a purpose" {
+  expect_no_purpose(each("\u{301}", "\u{93e}", "\u{301}books", "books;\u{301}", "k-12\u{301}"))
 }
 
 test "any other name may hold a # or a comma, and so may a comment after a purpose" {
