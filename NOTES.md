@@ -36,6 +36,8 @@
   grants, two expenses or two donations.
 - A purpose that holds both a comma and a `#` gets the advice for both. Only the plain `,` and `#`
   count, and only in a journal: the library takes any text as a purpose.
+- At the ends of a purpose, letters and decimal digits are as Unicode has them, so `co2` is a purpose
+  and `co₂` isn't. An invisible or enclosing mark isn't an accent.
 - A journal's line ends with LF, CR LF, CR or any other of Unicode's line ends, even in a comment.
   Any of Unicode's spaces, such as a no-break space, parts words or indents a term.
 - The treasurer picks the grant for each cost and donation, by charging or matching it. An eligible

@@ -44,9 +44,14 @@ with 2 for a wrong option or input that it can't read, and with 3 if output was 
 ## The journal
 Each entry begins with its date. Entries may be in any order of date, and those of one day count in
 the order they're written. A name is one word, an amount is like `1250` or `1,250.00`, and a word
-that begins with `#` starts a comment. Purposes are parted by spaces, and one that holds a `#` or a
-comma is a mistake. Other names, such as `cheque#7`, may hold either. An award's terms are indented
-below it.
+that begins with `#` starts a comment. An award's terms are indented below it.
+
+Purposes are parted by spaces. Each has to begin and end with a letter or digit, of any script, and
+may also end with a letter's accent or vowel sign. One that holds a `#` or a comma is a mistake.
+Other names, such as `cheque#7`, may hold either.
+
+**A remark in plain words is still read as purposes.** `purpose books never travel` lets the grant
+pay for travel. Write `purpose books # never travel`.
 
 ```
 2026-01-05 award reading

@@ -1,5 +1,6 @@
 // Turns the lines of a journal into events and terms. README.md gives the syntax.
 import time { Date }
+import unicode
 import ./grants/entry { Event }
 import ./grants/reports { Step }
 import ./grants/terms { Amount, Deadline, Installment, Match, Percent, Period, Terms }
@@ -65,14 +66,33 @@ fn read_event(edit words: Words) -> Event {
 // A word that can't be a purpose, and how to mend it.
 pub data BadPurpose { word: Text, advice: Text }
 
-// A purpose decides what a grant pays for, so unlike other names it can't hold a comma or a #.
+// A purpose decides what a grant pays for, so unlike other names it can't hold a comma or a #, or
+// begin or end with a sign that could start a remark.
 fn read_purpose(edit words: Words) -> Text {
   word = words.name("a purpose")
   var advice = List<Text>()
   if word.has(',') { advice.push("purposes are parted by spaces") }
   if word.has('#') { advice.push("a comment needs a space before its #") }
   if not advice.is_empty() { fail BadPurpose { word, advice: advice.join(", and ") } }
+  if not has_plain_ends(word) {
+    rule = "begin and end with a letter or digit, or end with a letter's accent or vowel sign"
+    fail BadPurpose { word, advice: "it has to {rule}, and comments start with #" }
+  }
+
   word
+}
+
+fn has_plain_ends(word: Str) -> Bool {
+  (stem, accents) = unicode.split_suffix_where(word, is_accent)
+  (some(first), some(last)) = (stem.chars.first(), stem.chars.last()) else return false
+  (unicode.is_letter(first) or unicode.is_digit(first))
+    and (unicode.is_letter(last) or (unicode.is_digit(last) and accents.is_empty()))
+}
+
+// This takes in vowel signs, but not invisible marks, such as the one that makes an emoji.
+fn is_accent(char: Char) -> Bool {
+  unicode.category(char) is :nonspacing_mark | :spacing_mark
+    and not unicode.is_default_ignorable(char)
 }
 
 fn read_charge(edit words: Words) -> Event {
