@@ -117,13 +117,17 @@ fn expected_report(report: Outstanding, today: Date) -> Text {
   "report {report.name} {state}"
 }
 
-fn expected_installments(installments: [Progress], today: Date) -> List<Text> {
+fn expected_installments(
+  installments: [Progress],
+  final_earnings: [Money],
+  today: Date,
+) -> List<Text> {
   var lines = List<Text>(), has_next = false
   for index, each in installments {
     if each.earned == each.amount { continue }
-    var reasons = List<Text>(), note = ""
+    var reasons = List<Text>(), is_too_late = false
     for blocker in each.blockers {
-      if blocker is :canceled | :match_missed(_, _) { note = " (lapsed)" }
+      if blocker is :canceled | :match_missed(_, _) { is_too_late = true }
       reasons.push(match blocker {
         :not_open(opens) => "- it opens on {opens}"
         :canceled => "- the grant was terminated before it opened"
@@ -133,9 +137,12 @@ fn expected_installments(installments: [Progress], today: Date) -> List<Text> {
       })
     }
 
+    to_come = final_earnings[index] - each.earned
+    var note = if is_too_late and to_come == 0 { " (lapsed)" } else { "" }
     if note == "" and not has_next { (note, has_next) = (" (next)", true) }
     lines.push("Installment {index + 1}{note}: {each.amount - each.earned} is locked, because")
     lines += reasons
+    if is_too_late and to_come > 0 { lines.push("Even so, {to_come} of it can still be earned.") }
   }
 
   lines
@@ -157,7 +164,11 @@ fn expected_grant(model: Model, grant: Text, terms: Terms, today: Date) -> List<
   var lines: List<Text> = ["", "{grant}, for {model.purposes(grant, terms).join(", ")}: {state}"]
   lines += expected_figures(expected)
   lines += expected_table(expected.standing)
-  lines += expected_installments(expected.standing.installments, today)
+  lines += expected_installments(
+    expected.standing.installments,
+    model.final_earnings(grant, terms),
+    today,
+  )
   for report in expected.standing.reports {
     text = expected_report(report, today)
     if not lines.has("- the {text}") { lines.push("The {text}.") }

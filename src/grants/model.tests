@@ -380,6 +380,14 @@ fn Model.installments(self, grant: Text, terms: Terms, today: Date) -> List<Prog
   list
 }
 
+// What each installment would earn in the end, if every report were waived and nothing else
+// changed.
+pub fn Model.final_earnings(self, grant: Text, terms: Terms) -> List<Money> {
+  date = Date { year: 9999, month: 12, day: 31 }
+  waivers = terms.reports.map((name, _) => Entry { date, event: :report(grant, name, :waive) })
+  Model { history: @history + waivers }.installments(grant, terms, date).map(each => each.earned)
+}
+
 // A standing, and the figures that the library works out from one.
 pub data Expected { standing: Standing, held_back: Money, spent_ahead: Money, due_back: Money }
 

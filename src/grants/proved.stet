@@ -5,6 +5,7 @@ import ./budget { limit_cents }
 import ./effects { requested_move }
 import ./entry { Entry }
 import ./installments { Progress }
+import ./reports { Step }
 import ./standing { Standing }
 import ./terms { Amount, Deadline, Money }
 
@@ -136,6 +137,28 @@ pub fn termination_makes_the_returnable_due(edit book: Book, grant: Text, today:
     today,
   )
   after.due_back() == before.returnable
+}
+
+// An installment that has lapsed earns no more on any later day, whatever becomes of a report. It
+// has then still lapsed, so the same goes for any number of reports.
+pub fn what_has_lapsed_earns_no_more(
+  edit book: Book,
+  grant: Text,
+  index: Size,
+  today: Date,
+  news: (Date, Text, Step)?,
+  later: Date,
+) -> Bool {
+  claim if succeeds { result }
+
+  before = book.standing(grant, today).installments
+  if later < today or index >= before.size or not before[index].has_lapsed() { return true }
+  if news is some((date, report, step)) {
+    book.record(Entry { date, event: :report(grant, report, step) })
+  }
+
+  after = book.standing(grant, later).installments
+  after[index].earned == before[index].earned and after[index].has_lapsed()
 }
 
 // A treasurer who spends what she's told is free, on its purpose if there's a budget, is never left
