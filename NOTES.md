@@ -28,6 +28,7 @@
 14. A correction never changes what a cost came to, or what any grant is promised, has earned or has
     received.
 15. No deadline or budget moves on an approval that could mean two different dates or amounts.
+16. An installment that's called lapsed can't earn more through a report, or the passing of time.
 
 ## Other rules
 - There's one currency, with two decimal places. Amounts are above zero, and all that a book records
@@ -66,9 +67,8 @@
   again, and it can't be matched afterward.
 - Donations beyond a match's target are accepted, and are used up. A grant with no match, or a waived
   one, takes none. After a waiver, a pending request for `gifts` can be denied, but not approved.
-- Installments unlock independently, apart from taking donations in order. One has lapsed if its
-  match closed short, or the grant was terminated before it opened. The next installment is the
-  first that's locked and hasn't lapsed. A canceled one lists no reports as blockers.
+- Installments unlock independently, apart from taking donations in order. The next installment is
+  the first that's locked and hasn't lapsed. A canceled one lists no reports as blockers.
 - A report is accepted or rejected only after it's submitted. A rejected one can be submitted again,
   and acceptance or a waiver is final.
 - A report counts when the funder accepts or waives it, even late. A late report doesn't lock again

@@ -71,6 +71,11 @@ An installment may wait for a date (`opens`), for reports (`after`, once for eac
 (`match`, on top of what earlier installments need). With `pro-rata`, raising part of that amount
 earns the same part of the installment, rounded down to a cent.
 
+An installment has lapsed if a termination canceled it before it opened, or if its match closed
+short. But a pro rata one that isn't canceled hasn't lapsed while a share of at least a cent waits
+for a report or its opening date. It can be next, and has a line such as "Even so, 998.00 of it can
+still be earned." Once that share is earned, the rest has lapsed.
+
 | After the date | What it records |
 |-|-|
 | `receipt GRANT AMOUNT`, `refund GRANT AMOUNT` | Money from the funder, or back to it |

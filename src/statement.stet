@@ -179,6 +179,9 @@ fn installment_lines(standing: Standing, today: Date) -> List<Text> {
       "  Installment {index + 1}{note}: {money(each.amount - each.earned)} is locked, because"
     )
     for blocker in each.blockers { lines.push("    - {blocker_text(blocker, today)}") }
+    if each.waiting_share > 0 {
+      lines.push("    Even so, {money(each.waiting_share)} of it can still be earned.")
+    }
   }
 
   lines

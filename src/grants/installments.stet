@@ -12,12 +12,21 @@ pub type Blocker =
   | match_short(amount: Money, deadline: Date)
   | match_missed(amount: Money, deadline: Date)
 
-pub data Progress { amount: Amount, earned: Money, blockers: List<Blocker> }
-  where 0 <= earned <= amount
+pub data Progress {
+  amount: Amount,
+  earned: Money,
+  blockers: List<Blocker>,
+  // If its match closed short, the pro rata share that only waits for a report or the opening date.
+  waiting_share: Money = 0,
+} where 0 <= earned <= amount
 
-// Whether the time for meeting the installment's conditions has passed.
+// Whether it's too late to earn the whole installment, and no share of it is still to come.
 pub fn Progress.has_lapsed(self) -> Bool {
-  @blockers.any(each => each is :canceled | :match_missed(_, _))
+  @waiting_share == 0 and @blockers.any(each => each is :canceled | :match_missed(_, _))
+}
+
+spec fn is_canceled(grant: Grant, installment: Installment) -> Bool {
+  installment.opens is some(opens) and grant.terminated_on is some(end) and end < opens
 }
 
 // Whether an installment's conditions are met, leaving aside its match.
@@ -42,18 +51,25 @@ spec fn is_right(
   matched = grant.is_match_waived or raised >= target
   earned = progress.earned.units
   amount = installment.amount.units
+  canceled = is_canceled(grant, installment)
+  missed = not matched and today > grant.gift_period.last
+  is_pro_rata = installment.matching is some(matching) and matching.is_pro_rata
+  waiting = progress.waiting_share.units
   progress.amount == installment.amount
     and (earned == amount) == (cleared and matched)
     and progress.blockers.is_empty() == (cleared and matched)
     and (every blocker in progress.blockers { is_true(blocker, grant, installment, taken, today) })
-    and if cleared
-        and not matched
-        and installment.matching is some(matching)
-        and matching.is_pro_rata {
-          earned * target <= amount * raised < (earned + 1) * target
-        } else {
-          earned == amount or earned == 0
-        }
+    and progress.has_lapsed() == (canceled or (missed and waiting == 0))
+    and (if is_pro_rata and missed and not cleared and not canceled {
+      waiting * target <= amount * raised < (waiting + 1) * target
+    } else {
+      waiting == 0
+    })
+    and if is_pro_rata and cleared and not matched {
+      earned * target <= amount * raised < (earned + 1) * target
+    } else {
+      earned == amount or earned == 0
+    }
 }
 
 // Whether a blocker tells the truth about an installment.
@@ -66,8 +82,7 @@ spec fn is_true(
 ) -> Bool {
   match blocker {
     :not_open(opens) => installment.opens == opens and today < opens
-    :canceled =>
-      installment.opens is some(opens) and grant.terminated_on is some(end) and end < opens
+    :canceled => is_canceled(grant, installment)
     :report(report) => installment.reports.has(report.name)
       and grant.terms.reports.get(report.name) == report.due
       and report.status == (grant.report_statuses.get(report.name) else :unsent)
@@ -106,6 +121,29 @@ pub proof fn termination_keeps_earnings(
   claim every index, each in after { each.earned == before[index].earned }
 }
 
+// Time and settled reports change nothing for an installment that has lapsed.
+pub proof fn a_lapse_is_final(
+  after: [Progress],
+  before: [Progress],
+  index: Size,
+  now: Grant,
+  was: Grant,
+  later: Date,
+  today: Date,
+) {
+  require are_right(after, now, later) and are_right(before, was, today) and today <= later
+  require identical(now.terms, was.terms) and now.terminated_on == was.terminated_on
+  require now.matched == was.matched and now.is_match_waived == was.is_match_waived
+  require now.gift_period == was.gift_period
+  require every name: Text {
+    if was.report_statuses.get(name) is some(:accepted | :waived) {
+      now.report_statuses.get(name) is some(:accepted | :waived)
+    }
+  }
+  require index < before.size and before[index].has_lapsed()
+  claim after[index].earned == before[index].earned and after[index].has_lapsed()
+}
+
 // Returns the progress of each of a grant's installments, in order.
 internal fn progress(grant: Grant, today: Date) -> List<Progress> {
   claim are_right(result, grant, today)
@@ -130,19 +168,28 @@ fn progress_of(grant: Grant, installment: Installment, taken: Money, today: Date
   amount = installment.amount
   var blockers = blockers_besides_match(grant, installment, today)
   var earned: Money = if blockers.is_empty() { amount } else { 0 }
+  var waiting_share: Money = 0
   shortfall = taken + installment.match_target() - grant.matched
   if installment.matching is some(matching) and shortfall > 0 and not grant.is_match_waived {
     raised = max(grant.matched - taken, 0)
-    earned = if matching.is_pro_rata { share(earned, raised, matching.target) } else { 0 }
-    blockers.push(match_blocker(shortfall, grant.gift_period.last, today))
+    part = if matching.is_pro_rata { share(amount, raised, matching.target) } else { 0 }
+    blocker = match_blocker(shortfall, grant.gift_period.last, today)
+    if blockers.is_empty() {
+      earned = part
+    } else if blocker is :match_missed(_, _) and not blockers.has(:canceled) {
+      waiting_share = part
+    }
+
+    blockers.push(blocker)
   }
 
-  Progress { amount, earned, blockers }
+  Progress { amount, earned, blockers, waiting_share }
 }
 
 fn blockers_besides_match(grant: Grant, installment: Installment, today: Date) -> List<Blocker> {
   proved require every name in installment.reports { grant.terms.reports.has(name) }
   claim result.is_empty() == is_cleared(grant, installment, today)
+  claim result.has(:canceled) == is_canceled(grant, installment)
   claim every blocker in result {
     blocker is :not_open(_) | :canceled | :report(_)
       and is_true(blocker, grant, installment, 0, today)

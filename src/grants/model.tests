@@ -360,6 +360,7 @@ fn Model.installments(self, grant: Text, terms: Terms, today: Date) -> List<Prog
     }
 
     var cents = if blockers.is_empty() { installment.amount.units } else { 0 }
+    var waiting_share: Money = 0
     if installment.matching is some(matching) and not @has(:waive_match(grant)) {
       target = matching.target.units
       used = min(gifts, target)
@@ -368,13 +369,23 @@ fn Model.installments(self, grant: Text, terms: Terms, today: Date) -> List<Prog
       if used < target {
         cents = if matching.is_pro_rata { cents * used / target } else { 0 }
         (short, last) = (Money.units(unraised), @last_day(grant, terms, :gifts))
+        is_waiting = blockers.any(each => each is :not_open(_) | :report(_))
+        if matching.is_pro_rata and today > last and is_waiting {
+          waiting_share = Money.units(installment.amount.units * used / target)
+        }
+
         blockers.push(
           if today <= last { :match_short(short, last) } else { :match_missed(short, last) }
         )
       }
     }
 
-    list.push(Progress { amount: installment.amount, earned: Money.units(cents), blockers })
+    list.push(Progress {
+      amount: installment.amount,
+      earned: Money.units(cents),
+      blockers,
+      waiting_share,
+    })
   }
 
   list

@@ -158,6 +158,15 @@ pub fn what_has_lapsed_earns_no_more(
   }
 
   after = book.standing(grant, later).installments
+  proof installments.a_lapse_is_final(
+    after,
+    before,
+    index,
+    book.grants[grant],
+    (old book).grants[grant],
+    later,
+    today,
+  )
   after[index].earned == before[index].earned and after[index].has_lapsed()
 }
 
