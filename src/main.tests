@@ -1013,3 +1013,78 @@ test "a pro rata installment that closed short hasn't lapsed while its share wai
     expect run_command("--on 2026-08-01", input: text) == CommandResult { stdout: expected }
   })
 }
+
+test "what's uncharged for a correction can be charged again, up to what the funder left" {
+  text = """
+    2026-01-01 award g
+      purpose books tutoring
+      period 2026-01-01 2026-12-31
+      budget books 500
+      budget tutoring 500
+      installment 1,000
+    2026-01-02 receipt g 1,000
+    2026-02-01 expense a 500 books charge g
+    2026-02-01 expense b 500 tutoring charge g
+    2026-03-01 disallow a g 100
+    2026-03-01 disallow b g 100
+    2026-04-01 uncharge a g 300
+    2026-04-01 reclassify a tutoring
+    2026-04-01 reclassify b books
+    2026-04-01 charge a g 100
+    2026-04-01 charge a g max
+
+    """
+  expected = """
+    Standing on 2026-04-01
+
+    g, for books, tutoring: open through 2026-12-31
+      Promised                               1,000.00
+      Earned                                 1,000.00
+      Received                               1,000.00
+      Spent                                    800.00
+      Released from restriction                800.00
+      Free to spend                            200.00
+      Would go back if it ended today          200.00
+      By purpose                Budget          Limit          Spent  Free to spend
+        books                   500.00         500.00         400.00         100.00
+        tutoring                500.00         500.00         400.00         100.00
+
+    In all
+      Free to spend                            200.00
+      Would go back if all ended today         200.00
+      Of that, due to be returned now            0.00
+      Expenses not charged to a grant          200.00
+      Donations not used for a match             0.00
+
+    """
+  with_tool(() => {
+    expect run_command("--on 2026-04-01", input: text) == CommandResult { stdout: expected }
+  })
+}
+
+test "a charge beyond what the funder left is refused, with the room that there is" {
+  text = """
+    2026-01-01 award g
+      purpose books tutoring
+      period 2026-01-01 2026-12-31
+      budget books 500
+      budget tutoring 500
+      installment 1,000
+    2026-01-02 receipt g 1,000
+    2026-02-01 expense a 500 books charge g
+    2026-02-01 expense b 500 tutoring charge g
+    2026-03-01 disallow a g 100
+    2026-03-01 disallow b g 100
+    2026-04-01 uncharge a g 300
+    2026-04-01 reclassify a tutoring
+    2026-04-01 reclassify b books
+    2026-04-01 charge a g 300.01
+
+    """
+  with_tool(() => {
+    expect run_command("--on 2026-04-01", input: text) == CommandResult {
+      exit_code: 1,
+      stderr: "grant-standing: line 15: the funder of g disallowed the rest of this expense, which leaves room for only 300.00 more\n",
+    }
+  })
+}

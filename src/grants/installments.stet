@@ -140,6 +140,7 @@ pub proof fn a_lapse_is_final(
       now.report_statuses.get(name) is some(:accepted | :waived)
     }
   }
+
   require index < before.size and before[index].has_lapsed()
   claim after[index].earned == before[index].earned and after[index].has_lapsed()
 }
