@@ -112,6 +112,18 @@ pub fn Dice.request_event(edit self) -> Event {
   }
 }
 
+// The events of a history in which charges are often disallowed in part, taken back and made again.
+pub fn Dice.disallowance_event(edit self) -> Event {
+  (grant, expense) = (@name("grant", 2), @name("expense", 4))
+  match @rng.below(12) {
+    0 => :disallow(expense, grant, 0.01)
+    1 | 2 => :uncharge(expense, grant, Money.units(1 + @rng.below(3)))
+    3 | 4 => :charge(expense, grant, Money.units(1 + @rng.below(3)))
+    5 => :charge_max(expense, grant)
+    else => @correction_event()
+  }
+}
+
 pub fn Dice.event(edit self) -> Event {
   (grant, expense, gift) = (@name("grant", 3), @name("expense", 8), @name("gift", 8))
   match @rng.below(40) {

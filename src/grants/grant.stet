@@ -20,6 +20,7 @@ pub type Grant {
   pub readonly terminated_on: Date? = none,
 }
   claim @received >= 0 and @spent >= 0 and @matched >= 0
+  claim @spent.units <= @terms.installments.sum(each => each.amount.units)
   // Nothing after a termination ever counts, whatever is approved later.
   claim if @terminated_on is some(end) { @period.last <= end and @gift_period.last <= end }
   // Only a termination takes away days that were awarded.
@@ -88,6 +89,7 @@ internal fn Grant.room_for(self, purpose: Str) -> Money {
 
 internal fn Grant.add_spending(edit self, purpose: Str, change: Money) {
   require @spent + change >= 0
+  proved require @spent.units + change.units <= @terms.installments.sum(each => each.amount.units)
   proved require if @budget is some(budget) {
     budget.lines.get(purpose) is some(line)
       and 0 <= line.spent.units + change.units <= limit_cents(budget, line.amount.units)

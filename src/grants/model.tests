@@ -230,6 +230,14 @@ fn Model.may_move(self, grant: Text, from: Text, to: Text, amount: Amount) -> Bo
     and @spent_on(grant, from) <= limit(terms, left)
 }
 
+// What a grant still paid for an expense just after its funder's latest disallowance.
+fn Model.ceiling(self, expense: Text, grant: Text) -> Money? {
+  at = try @history.find_last_where(
+    entry => entry.event is :disallow(e, g, _) and e == expense and g == grant
+  )
+  Model { history: copy @history[..at + 1] }.charged((e, g) => e == expense and g == grant)
+}
+
 fn Model.allowed_charge(self, expense: Text, grant: Text, part: Amount?) -> Amount? {
   terms = try @terms(grant)
   origin = try @origin(expense)
@@ -241,7 +249,8 @@ fn Model.allowed_charge(self, expense: Text, grant: Text, part: Amount?) -> Amou
     and @purposes(grant, terms).has(purpose)
     and terms.period.first <= origin.date <= @last_day(grant, terms, :spending)
     and @has_room(grant, terms, purpose, amount)
-    and not @history.any(entry => entry.event is :disallow(e, g, _) and e == expense and g == grant)
+    and (@ceiling(expense, grant) is not some(ceiling)
+      or @charged((e, g) => e == expense and g == grant) + amount <= ceiling)
   if is_allowed { amount } else { none }
 }
 
@@ -529,4 +538,8 @@ test "it does so when costs are corrected" (seed: u64) {
 
 test "it does so when requests replace one another" (seed: u64) {
   compare_history(seed, dice => dice.request_event())
+}
+
+test "it does so when costs are disallowed, and charged again" (seed: u64) {
+  compare_history(seed, dice => dice.disallowance_event())
 }

@@ -122,6 +122,22 @@ pub fn a_correction_changes_no_total(
       == (before.returnable, before.receivable, before.matched)
 }
 
+// A treasurer loses nothing by taking a charge back, whatever the funder has disallowed before: she
+// can make it again.
+pub fn what_is_uncharged_can_be_charged_again(
+  edit book: Book,
+  date: Date,
+  cost: Text,
+  grant: Text,
+  amount: Amount,
+) -> Bool {
+  claim if succeeds { result }
+
+  book.record(Entry { date, event: :uncharge(cost, grant, amount) })
+  book.record(Entry { date, event: :charge(cost, grant, amount) }) catch _ { return false }
+  true
+}
+
 // What a standing says would go back is just what falls due if the grant is terminated that day.
 pub fn termination_makes_the_returnable_due(edit book: Book, grant: Text, today: Date) -> Bool {
   claim if succeeds { result }
