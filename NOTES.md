@@ -29,6 +29,7 @@
     received.
 15. No deadline or budget moves on an approval that could mean two different dates or amounts.
 16. An installment that's called lapsed can't earn more through a report, or the passing of time.
+17. A grant never pays more of a cost than its funder's latest disallowance left.
 
 ## Other rules
 - There's one currency, with two decimal places. Amounts are above zero, and all that a book records
@@ -51,8 +52,9 @@
 - A budget in an award is above zero, like any amount. Only a rebudget can bring one to zero.
 - A purpose that an award lists twice has one budget and one row, though the heading repeats it.
 - Budgets and limits go by what's promised, so an installment that lapses lowers none of them.
-- Once a funder disallows any of an expense, no more of it can be charged to that grant. It can
-  disallow only what's charged at the time.
+- A funder can disallow only what's charged at the time. The ceiling that it sets leaves out anything
+  that the treasurer had uncharged just then, and never rises.
+- A charge beyond its ceiling is refused with the ceiling's room, even if another rule leaves less.
 - A correction moves all of an expense's charges or none, including what's left of one that was
   partly disallowed. It goes by each grant's purposes and limits at that entry, even if the grant was
   terminated. A grant that no longer pays for any of the expense has no say.

@@ -110,6 +110,10 @@ If a pending request replaced others, and they didn't all name the same date, it
 give one, or it's a mistake. The same goes for a rebudget's amount. An approval or a denial ends all
 of those requests, and the next one starts afresh.
 
+A disallowance sets a ceiling: what that grant still pays for that expense just after it. What's
+uncharged later can be charged again, up to the latest ceiling and under the other rules. A full
+disallowance leaves no room.
+
 ## Budgets
 An award may give each of its purposes a budget. They have to add up to just what's promised.
 
@@ -127,8 +131,8 @@ An award may give each of its purposes a budget. They have to add up to just wha
 A purpose's limit is its budget in force plus the leeway, rounded down to a cent, and never more
 than what's promised. A charge beyond that limit is refused, and so is one beyond the whole award.
 An `uncharge` or a `disallow` gives room back. `max` charges the least of what's uncharged, the
-purpose's room and the award's room, with a budget or without. It's refused if that comes to
-nothing, and later room doesn't enlarge it.
+purpose's room, the award's room and the room below any ceiling, with a budget or without. It's
+refused if that comes to nothing, and later room doesn't enlarge it.
 
 The statement has a table after the grant's figures:
 

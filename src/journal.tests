@@ -241,7 +241,7 @@ test "a refusal gives the name, date or amount that the treasurer has to act on"
   expect refusal_of("expense e 7 books; charge e reading 2; uncharge e reading 3")
     == "only 2.00 of the expense is charged to that grant"
   expect refusal_of("expense e 7 books charge reading; disallow e reading; charge e reading")
-    == "the funder of reading has disallowed this expense"
+    == "the funder of reading disallowed the rest of this expense, which leaves room for only 0.00 more"
   expect refusal_of("submit-report reading r") == "the grant has no report named r"
   expect refusal_of("reverse d") == "no donation named d has been given by this date"
   expect refusal_of("donation d 7; donation d 9") == "there's already a donation named d"

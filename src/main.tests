@@ -818,7 +818,7 @@ test "a mistake in or after a correction prints its line and no figures" {
     ),
     (
       "{misfiled}2026-06-01 disallow inv-88 reading\n{correction}2026-07-11 charge inv-88 reading\n",
-      "line 15: the funder of reading has disallowed this expense",
+      "line 15: the funder of reading disallowed the rest of this expense, which leaves room for only 0.00 more",
     ),
   )
   with_tool(() => {

@@ -26,12 +26,10 @@ pub spec fn is_allowed(book: Book, event: Event) -> Bool {
       }
     :charge(cost, name, part) => book.expenses.get(cost) is some(expense)
       and book.grants.get(name) is some(grant)
-      and not expense.disallowed_by.has(name)
-      and may_pay(grant, expense, part)
+      and may_pay(name, grant, expense, part)
     :charge_max(cost, name) => book.expenses.get(cost) is some(expense)
       and book.grants.get(name) is some(grant)
-      and not expense.disallowed_by.has(name)
-      and may_pay(grant, expense, 0.01)
+      and may_pay(name, grant, expense, 0.01)
     :uncharge(cost, name, part) | :disallow(cost, name, part) => book.expenses.get(cost)
         is some(expense)
       and cents_charged(expense, name) >= if part is some(amount) { amount.units } else { 1 }
@@ -84,9 +82,11 @@ pub spec fn is_budget_sound(terms: Terms) -> Bool {
       == terms.installments.sum(each => each.amount.units)
 }
 
-spec fn may_pay(grant: Grant, expense: Expense, part: Amount?) -> Bool {
+spec fn may_pay(name: Text, grant: Grant, expense: Expense, part: Amount?) -> Bool {
   cents = if part is some(amount) { amount.units } else { expense.uncharged.units }
   0 < cents <= expense.uncharged.units
+    and (expense.ceilings.get(name) is not some(ceiling)
+      or cents_charged(expense, name) + cents <= ceiling.units)
     and grant.purposes.has(expense.purpose)
     and grant.period.first <= expense.date <= grant.period.last
     and grant.spent.units + cents <= grant.terms.installments.sum(each => each.amount.units)

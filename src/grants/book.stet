@@ -110,6 +110,13 @@ spec fn only_budgets_differ(now: Map<Text, Grant>, was: Map<Text, Grant>) -> Boo
   }
 }
 
+spec fn has_freed(now: Book, was: Book, cost: Text, grant: Text, amount: Amount) -> Bool {
+  was.expenses.get(cost) is some(expense)
+    and (was.grants.get(grant)?.budget?.lines.get(expense.purpose) is not some(line)
+      or now.grants.get(grant)?.budget?.lines.get(expense.purpose)?.spent.units
+        == line.spent.units - amount.units)
+}
+
 spec fn keeps_donations(now: Map<Text, Donation>, was: Map<Text, Donation>) -> Bool {
   every name, before in was {
     now.get(name) is some(after)
@@ -213,6 +220,11 @@ pub fn Book.record(edit self, entry: Entry) {
 
   // A correction changes nothing of a grant but its table by purpose.
   claim if entry.event is :reclassify(_, _) { only_budgets_differ(@grants, old @grants) }
+
+  // What's taken back comes off the spending on its purpose.
+  claim if succeeds and entry.event is :uncharge(expense, grant, some(amount)) {
+    has_freed(self, old self, expense, grant, amount)
+  }
 
   // A grant starts on the terms of its award.
   claim if succeeds and entry.event is :award(name, terms) {
@@ -426,6 +438,10 @@ fn Book.charge(edit self, expense_name: Str, grant_name: Str, part: Amount?) {
   edit expense = @expenses.get(expense_name) else fail Refusal.unknown_expense(expense_name)
   edit grant = @grants.get(grant_name) else fail Refusal.unknown_grant(grant_name)
   amount = part else Amount.of(expense.uncharged) else fail Refusal.fully_charged
+  if expense.room_below_ceiling(grant_name) is some(room) and amount > room {
+    fail Refusal.disallowed(grant_name, room)
+  }
+
   grant.check_cost(expense.date, expense.purpose, amount)
   expense.charge(grant_name, amount)
   grant.add_spending(expense.purpose, amount)
@@ -438,7 +454,8 @@ fn Book.charge_max(edit self, expense_name: Str, grant_name: Str) {
   claim keeps_expenses(@expenses, old @expenses)
 
   expense = @expense(expense_name)
-  room = @grant(grant_name).room_for(expense.purpose)
+  var room = @grant(grant_name).room_for(expense.purpose)
+  if expense.room_below_ceiling(grant_name) is some(left) { room = min(room, left) }
 
   // If there's no room, one cent is tried, so that the refusal says what's in the way.
   @charge(expense_name, grant_name, Amount.of(min(expense.uncharged, max(room, 0.01))))
@@ -447,6 +464,10 @@ fn Book.charge_max(edit self, expense_name: Str, grant_name: Str) {
 fn Book.uncharge(edit self, expense_name: Str, grant_name: Str, part: Amount?) {
   spec event = Event.uncharge(expense_name, grant_name, part)
   claim succeeds == is_allowed(old self, event)
+  claim if succeeds and part is some(cents) {
+    has_freed(self, old self, expense_name, grant_name, cents)
+  }
+
   claim if succeeds { effects.follows(self, old self, event) }
   claim keeps_expenses(@expenses, old @expenses)
 
@@ -454,6 +475,12 @@ fn Book.uncharge(edit self, expense_name: Str, grant_name: Str, part: Amount?) {
   edit grant = @grants.get(grant_name) else fail Refusal.unknown_grant(grant_name)
   amount = expense.uncharge(grant_name, part)
   grant.add_spending(expense.purpose, -amount)
+  spec paid_for = expense.purpose
+  prove every purpose: Text, name: Text {
+    @expenses.values().sum(each => cents_charged_for(purpose, each, name))
+      == (old @expenses).values().sum(each => cents_charged_for(purpose, each, name))
+        - if purpose == paid_for and name == grant_name { amount.units } else { 0 }
+  }
 }
 
 fn Book.disallow(edit self, expense: Str, grant: Str, part: Amount?) {
@@ -463,7 +490,7 @@ fn Book.disallow(edit self, expense: Str, grant: Str, part: Amount?) {
   claim keeps_expenses(@expenses, old @expenses)
 
   @uncharge(expense, grant, part)
-  @expense(expense).bar(grant)
+  @expense(expense).set_ceiling(grant)
 }
 
 fn Book.advance_report(edit self, grant: Str, report: Str, step: Step) {

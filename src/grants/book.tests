@@ -166,10 +166,26 @@ test "a disallowed cost can go to another grant, but not back to the same one" {
   record(edit book, "2026-02-01", :charge("invoice", "reading", none))
   record(edit book, "2026-03-01", :disallow("invoice", "reading", 50))
   expect record(edit book, "2026-03-01", :charge("invoice", "reading", 1)) fails :disallowed(
-    "reading"
+    "reading",
+    0,
   )
   record(edit book, "2026-03-01", :charge("invoice", "library", none))
   expect book.grants["reading"].spent == 250 and book.grants["library"].spent == 50
+}
+
+test "a charge can be made again up to the latest ceiling, where max stops" {
+  var book = book_with_invoice("2026-02-01")
+  record(edit book, "2026-02-01", :charge("invoice", "reading", none))
+  record(edit book, "2026-03-01", :disallow("invoice", "reading", 50))
+  record(edit book, "2026-03-01", :uncharge("invoice", "reading", none))
+  record(edit book, "2026-03-01", :charge("invoice", "reading", 100))
+  too_much = Event.charge("invoice", "reading", each<Amount?>(150.01, 1000.01, none))
+  expect record(edit book, "2026-03-01", too_much) fails :disallowed("reading", 150)
+
+  record(edit book, "2026-04-01", :disallow("invoice", "reading", 10))
+  record(edit book, "2026-04-01", :uncharge("invoice", "reading", 40))
+  record(edit book, "2026-04-01", :charge_max("invoice", "reading"))
+  expect book.grants["reading"].spent == 90
 }
 
 test "a period for gifts can't end before it starts" {

@@ -91,5 +91,5 @@ test "if nothing fits, the refusal says what's in the way" {
   expect charge_max(edit book, "travel") fails :outside_purpose("travel", _)
   expect charge_max(edit book, "early") fails :outside_dates(_, _)
   record(edit book, "2026-03-01", :disallow("tutoring", "reading", 5))
-  expect charge_max(edit book, "tutoring") fails :disallowed("reading")
+  expect charge_max(edit book, "tutoring") fails :disallowed("reading", 0)
 }

@@ -80,7 +80,7 @@ spec fn expenses_follow(
         or (event is :expense(added, _, _)
           and added == name
           and expense.charges.is_empty()
-          and expense.disallowed_by.is_empty())
+          and expense.ceilings.is_empty())
     }
 }
 
@@ -181,7 +181,7 @@ spec fn cents_budgeted(grant: Grant, purpose: Text) -> Int {
 }
 
 // Whether just this many cents of budget have moved, and a purpose that's new has come last.
-spec fn is_moved(after: Grant, before: Grant, from: Text, to: Text, cents: Int) -> Bool {
+pub spec fn is_moved(after: Grant, before: Grant, from: Text, to: Text, cents: Int) -> Bool {
   after.purposes == (if before.purposes.has(to) { before.purposes } else { before.purposes + [to] })
     and every purpose: Text {
       cents_budgeted(after, purpose) - cents_budgeted(before, purpose)
@@ -256,10 +256,11 @@ pub spec fn cents_charged(expense: Expense, grant: Text) -> Int {
   if expense.charges.get(grant) is some(amount) { amount.units } else { 0 }
 }
 
-// The least of what's uncharged of an expense, its purpose's room and the award's room.
-spec fn cents_that_fit(expense: Expense, grant: Grant) -> Int {
+// The least of what's uncharged of an expense, and the room in its ceiling, purpose and award.
+spec fn cents_that_fit(expense: Expense, name: Text, grant: Grant) -> Int {
   room = grant.terms.installments.sum(each => each.amount.units) - grant.spent.units
-  cents = min(expense.uncharged.units, room)
+  ceiling = expense.ceilings.get(name) else expense.amount
+  cents = min(min(expense.uncharged.units, ceiling.units - cents_charged(expense, name)), room)
   if grant.budget is some(budget) and budget.lines.get(expense.purpose) is some(line) {
     min(cents, limit_cents(budget, line.amount.units) - line.spent.units)
   } else {
@@ -280,7 +281,7 @@ spec fn cents_charged_after(
     :charge(expense, payer, part) if expense == name and payer == grant => charged
       + if part is some(amount) { amount.units } else { before.uncharged.units }
     :charge_max(expense, payer) if expense == name and payer == grant => charged
-      + if grants.get(grant) is some(paying) { cents_that_fit(before, paying) } else { 0 }
+      + if grants.get(grant) is some(paying) { cents_that_fit(before, grant, paying) } else { 0 }
     :uncharge(expense, payer, part) | :disallow(expense, payer, part)
       if expense == name and payer == grant => if part is some(amount) {
         charged - amount.units
@@ -291,7 +292,7 @@ spec fn cents_charged_after(
   }
 }
 
-// Whether an expense has the right charges after an event, and is barred from the right grants.
+// Whether an expense has the right charges and ceilings after an event.
 spec fn has_charges(
   after: Expense,
   before: Expense,
@@ -301,9 +302,11 @@ spec fn has_charges(
 ) -> Bool {
   every grant: Text {
     cents_charged(after, grant) == cents_charged_after(event, name, before, grant, grants)
-      and after.disallowed_by.has(grant)
-        == (before.disallowed_by.has(grant)
-          or (event is :disallow(expense, funder, _) and expense == name and funder == grant))
+      and if event is :disallow(expense, funder, _) and expense == name and funder == grant {
+        after.ceilings.get(grant)?.units == cents_charged(after, grant)
+      } else {
+        after.ceilings.get(grant) == before.ceilings.get(grant)
+      }
   }
 }
 

@@ -14,11 +14,12 @@ pub type Event =
   | reclassify(expense: Text, purpose: Text)
   // With no amount, a charge takes all of the expense that isn't charged yet.
   | charge(expense: Text, grant: Text, amount: Amount?)
-  // Charges as much of the expense as its purpose and the grant have room for now.
+  // Charges as much of the expense as its purpose, the grant and any disallowance leave room for
+  // now.
   | charge_max(expense: Text, grant: Text)
   // The treasurer takes a charge back. With no amount, that's all of it.
   | uncharge(expense: Text, grant: Text, amount: Amount?)
-  // The funder does so, and then no more of that expense can be charged to its grant.
+  // The funder does so, and what's left of the charge is then the most that its grant may pay.
   | disallow(expense: Text, grant: Text, amount: Amount?)
   | report(grant: Text, report: Text, step: reports.Step)
   | donation(donation: Text, amount: Amount)
@@ -51,7 +52,7 @@ pub type Refusal =
   | exceeds_uncharged(uncharged: Money)
   | exceeds_grant(room: Money)
   | exceeds_purpose(purpose: Text, room: Money)
-  | disallowed(grant: Text)
+  | disallowed(grant: Text, room: Money)
   | not_charged(grant: Text)
   | exceeds_charge(charged: Money)
   | already_classified(purpose: Text)
@@ -95,7 +96,7 @@ pub Refusal is Shown {
       :exceeds_uncharged(uncharged) => "only {uncharged} of the expense isn't charged yet"
       :exceeds_grant(room) => "the grant has room for only {room} more in costs"
       :exceeds_purpose(purpose, room) => "the budget for {purpose} has room for only {room} more"
-      :disallowed(grant) => "the funder of {grant} has disallowed this expense"
+      :disallowed(grant, room) => "the funder of {grant} disallowed the rest of this expense, which leaves room for only {room} more"
       :not_charged(grant) => "none of the expense is charged to {grant}"
       :exceeds_charge(charged) => "only {charged} of the expense is charged to that grant"
       :already_classified(purpose) => "the expense is already for {purpose}"

@@ -9,11 +9,14 @@ pub type Expense {
   pub readonly purpose: Text,
   pub readonly charges: Map<Text, Amount> = Map(),  // By grant.
   pub readonly uncharged: Money,
-  pub readonly disallowed_by: Set<Text> = Set(),
+  // By grant: what it still paid just after its funder's latest disallowance, if there was one.
+  pub readonly ceilings: Map<Text, Money> = Map(),
 }
   // No cent is charged to two grants: each is in one charge, or is still uncharged.
   claim @uncharged >= 0
     and @charges.values().sum(part => part.units) + @uncharged.units == @amount.units
+  // A grant never pays more than its funder's latest disallowance left.
+  claim every grant, ceiling in @ceilings { (@charges.get(grant)?.units else 0) <= ceiling.units }
 
 internal fn Expense.new(date: Date, amount: Amount, purpose: Str) -> Expense {
   Expense { date, amount, purpose, uncharged: amount }
@@ -21,10 +24,16 @@ internal fn Expense.new(date: Date, amount: Amount, purpose: Str) -> Expense {
 
 pub fn Expense.charged_to(self, grant: Str) -> Money { @charges.get(grant) else 0 }
 
-internal fn Expense.charge(edit self, grant: Str, amount: Amount) {
-  claim fails == (amount > old @uncharged or (old @disallowed_by).has(grant))
+// How much more a grant's funder allows it to pay, or none if it has disallowed nothing.
+internal fn Expense.room_below_ceiling(self, grant: Str) -> Money? {
+  ceiling = try @ceilings.get(grant)
+  ceiling - @charged_to(grant)
+}
 
-  if @disallowed_by.has(grant) { fail Refusal.disallowed(grant) }
+internal fn Expense.charge(edit self, grant: Str, amount: Amount) {
+  proved require @room_below_ceiling(grant) is not some(room) or amount <= room
+  claim fails == (amount > old @uncharged)
+
   if amount > @uncharged { fail Refusal.exceeds_uncharged(@uncharged) }
   @charges[grant] = @charged_to(grant) + amount
   @uncharged -= amount
@@ -48,4 +57,4 @@ internal fn Expense.uncharge(edit self, grant: Str, part: Amount?) -> Amount {
 
 internal fn Expense.reclassify(edit self, purpose: Str) { @purpose = purpose }
 
-internal fn Expense.bar(edit self, grant: Str) { @disallowed_by.add(grant) }
+internal fn Expense.set_ceiling(edit self, grant: Str) { @ceilings[grant] = @charged_to(grant) }

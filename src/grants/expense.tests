@@ -63,7 +63,8 @@ test "what's left of a disallowed charge moves, and the disallowance stands" {
   reclassify(edit book, "invoice", "books")
   expect spending(book, "reading") == [200, 0]
   expect record(edit book, "2027-02-01", :charge("invoice", "reading", 1)) fails :disallowed(
-    "reading"
+    "reading",
+    0,
   )
 }
 

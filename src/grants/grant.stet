@@ -2,6 +2,7 @@
 import time { Date }
 import ./allowed { are_sound, may_keep }
 import ./budget { Budget, limit_cents }
+import ./effects { is_moved }
 import ./entry { Refusal }
 import ./reports { Outstanding, Status, Step }
 import ./terms { Amount, Deadline, Money, Period, Terms, cents_named }
@@ -93,6 +94,14 @@ internal fn Grant.add_spending(edit self, purpose: Str, change: Money) {
   proved require if @budget is some(budget) {
     budget.lines.get(purpose) is some(line)
       and 0 <= line.spent.units + change.units <= limit_cents(budget, line.amount.units)
+  }
+
+  claim identical(self, Grant { ..old self, spent: old @spent + change, budget: @budget })
+  claim every key: Text {
+    @budget?.lines.get(key)?.amount == (old @budget)?.lines.get(key)?.amount
+      and (@budget?.lines.get(key)?.spent.units else 0)
+        == ((old @budget)?.lines.get(key)?.spent.units else 0)
+          + if key == purpose and @budget is not none { change.units } else { 0 }
   }
 
   @spent += change
@@ -212,6 +221,9 @@ internal fn Grant.check_rebudget(self, from: Str, to: Str, amount: Amount) {
 }
 
 internal fn Grant.rebudget(edit self, from: Str, to: Str, amount: Amount) {
+  claim identical(self, Grant { ..old self, purposes: @purposes, budget: @budget })
+  claim if succeeds { is_moved(self, old self, from, to, amount.units) }
+
   if @terminated_on is some(date) { fail Refusal.terminated(date) }
   edit budget = @budget else fail Refusal.no_budget
   is_new = not budget.lines.has(to)

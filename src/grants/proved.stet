@@ -1,8 +1,9 @@
 // Rules that compare a grant's standing before and after an entry. Nothing calls this code.
 import time { Date }
+import ./allowed { is_allowed }
 import ./book { Book }
 import ./budget { limit_cents }
-import ./effects { requested_move }
+import ./effects { cents_charged, requested_move }
 import ./entry { Entry }
 import ./installments { Progress }
 import ./reports { Step }
@@ -134,6 +135,25 @@ pub fn what_is_uncharged_can_be_charged_again(
   claim if succeeds { result }
 
   book.record(Entry { date, event: :uncharge(cost, grant, amount) })
+  prove (old book).expenses.has(cost) and (old book).grants.has(grant)
+  prove book.expenses.has(cost) and book.grants.has(grant)
+  spec was = (old book).expenses[cost]
+  spec now = book.expenses[cost]
+  prove cents_charged(now, grant) + amount.units == cents_charged(was, grant)
+  prove now.uncharged >= amount and now.purpose == was.purpose
+  prove now.ceilings.get(grant) == was.ceilings.get(grant)
+  prove book.grants[grant].spent + amount == (old book).grants[grant].spent
+  prove if book.grants[grant].budget is some(budget) {
+    (old book).grants[grant].budget is some(before)
+      and before.lines.get(now.purpose) is some(full)
+      and budget.lines.get(now.purpose) is some(line)
+      and before.leeway == budget.leeway
+      and before.promised == budget.promised
+      and line.amount == full.amount
+      and line.spent + amount == full.spent
+  }
+
+  prove is_allowed(book, :charge(cost, grant, amount))
   book.record(Entry { date, event: :charge(cost, grant, amount) }) catch _ { return false }
   true
 }
@@ -214,7 +234,7 @@ pub fn what_is_free_can_be_spent(
   }
 
   book.record(Entry { date: today, event: :expense(cost, amount, purpose) })
-  prove book.expenses[cost].uncharged == amount and not book.expenses[cost].disallowed_by.has(grant)
+  prove book.expenses[cost].uncharged == amount and not book.expenses[cost].ceilings.has(grant)
   prove identical(book.grants, (old book).grants)
   book.record(Entry { date: today, event: :charge(cost, grant, none) }) catch _ { return false }
   prove book.grants[grant].spent == before.spent + amount
