@@ -1088,3 +1088,58 @@ test "a charge beyond what the funder left is refused, with the room that there 
     }
   })
 }
+
+test "max leaves out a canceled installment, so another grant can pay the rest" {
+  text = """
+    2026-01-01 award g
+      purpose books tutoring
+      period 2026-01-01 2026-06-30
+      installment 1,000
+      installment 4,000 opens 2026-05-01
+    2026-01-02 receipt g 1,000
+    2026-01-01 award h
+      purpose books
+      period 2026-01-01 2026-06-30
+      installment 4,000
+    2026-01-02 receipt h 4,000
+    2026-02-01 expense a 5,000 books
+    2026-03-01 terminate g
+    2026-03-02 charge a g max
+    2026-03-02 charge a h max
+
+    """
+  expected = """
+    Standing on 2026-08-01
+
+    g, for books, tutoring: terminated on 2026-03-01
+      Promised                               5,000.00
+      Earned                                 1,000.00
+      Received                               1,000.00
+      Spent                                  1,000.00
+      Released from restriction              1,000.00
+      Free to spend                              0.00
+      Due to be returned                         0.00
+      Installment 2 (lapsed): 4,000.00 is locked, because
+        - the grant was terminated before it opened
+
+    h, for books: ended on 2026-06-30
+      Promised                               4,000.00
+      Earned                                 4,000.00
+      Received                               4,000.00
+      Spent                                  4,000.00
+      Released from restriction              4,000.00
+      Free to spend                              0.00
+      Due to be returned                         0.00
+
+    In all
+      Free to spend                              0.00
+      Would go back if all ended today           0.00
+      Of that, due to be returned now            0.00
+      Expenses not charged to a grant            0.00
+      Donations not used for a match             0.00
+
+    """
+  with_tool(() => {
+    expect run_command("--on 2026-08-01", input: text) == CommandResult { stdout: expected }
+  })
+}
