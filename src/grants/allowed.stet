@@ -3,7 +3,7 @@
 import time { Date }
 import ./book { Book }
 import ./budget { limit_cents }
-import ./effects { cents_charged, requested_move }
+import ./effects { cents_charged, cents_uncanceled, requested_move }
 import ./entry { Event }
 import ./expense { Expense }
 import ./grant { Grant }
@@ -30,6 +30,7 @@ pub spec fn is_allowed(book: Book, event: Event) -> Bool {
     :charge_max(cost, name) => book.expenses.get(cost) is some(expense)
       and book.grants.get(name) is some(grant)
       and may_pay(name, grant, expense, 0.01)
+      and grant.spent.units < cents_uncanceled(grant)
     :uncharge(cost, name, part) | :disallow(cost, name, part) => book.expenses.get(cost)
         is some(expense)
       and cents_charged(expense, name) >= if part is some(amount) { amount.units } else { 1 }

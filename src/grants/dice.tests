@@ -124,6 +124,18 @@ pub fn Dice.disallowance_event(edit self) -> Event {
   }
 }
 
+// The events of a history in which grants soon end, and are then charged as much as fits.
+pub fn Dice.termination_event(edit self) -> Event {
+  (grant, expense) = (@name("grant", 3), @name("expense", 8))
+  match @rng.below(16) {
+    0 => if @one_in(3) { :terminate(grant) } else { :award(grant, @terms()) }
+    1..=3 => :expense(expense, @amount(), @name("purpose", 3))
+    4..=6 => :charge_max(expense, grant)
+    7 | 8 => :uncharge(expense, grant, none)
+    else => @budget_event()
+  }
+}
+
 pub fn Dice.event(edit self) -> Event {
   (grant, expense, gift) = (@name("grant", 3), @name("expense", 8), @name("gift", 8))
   match @rng.below(40) {

@@ -7,6 +7,7 @@ import ./donation { Donation, Use }
 import ./entry { Event }
 import ./expense { Expense }
 import ./grant { Grant }
+import ./installments { is_canceled }
 import ./rebudgets { Pending }
 import ./reports { Status }
 import ./request { Request }
@@ -256,9 +257,14 @@ pub spec fn cents_charged(expense: Expense, grant: Text) -> Int {
   if expense.charges.get(grant) is some(amount) { amount.units } else { 0 }
 }
 
+// All of a grant's installments but those that a termination canceled.
+pub spec fn cents_uncanceled(grant: Grant) -> Int {
+  grant.terms.installments.sum(each => if is_canceled(grant, each) { 0 } else { each.amount.units })
+}
+
 // The least of what's uncharged of an expense, and the room in its ceiling, purpose and award.
 spec fn cents_that_fit(expense: Expense, name: Text, grant: Grant) -> Int {
-  room = grant.terms.installments.sum(each => each.amount.units) - grant.spent.units
+  room = cents_uncanceled(grant) - grant.spent.units
   ceiling = expense.ceilings.get(name) else expense.amount
   cents = min(min(expense.uncharged.units, ceiling.units - cents_charged(expense, name)), room)
   if grant.budget is some(budget) and budget.lines.get(expense.purpose) is some(line) {

@@ -25,7 +25,7 @@ pub fn Progress.has_lapsed(self) -> Bool {
   @waiting_share == 0 and @blockers.any(each => each is :canceled | :match_missed(_, _))
 }
 
-spec fn is_canceled(grant: Grant, installment: Installment) -> Bool {
+pub spec fn is_canceled(grant: Grant, installment: Installment) -> Bool {
   installment.opens is some(opens) and grant.terminated_on is some(end) and end < opens
 }
 

@@ -254,10 +254,14 @@ fn Model.allowed_charge(self, expense: Text, grant: Text, part: Amount?) -> Amou
   if is_allowed { amount } else { none }
 }
 
-// Tries each amount, from the whole expense down to a cent.
+// Tries each amount that the uncanceled installments have room for, from the largest down.
 fn Model.largest_charge(self, expense: Text, grant: Text) -> Amount? {
   :expense(_, cost, _) = (try @origin(expense)).event else return none
-  for cents in reverse 1..=cost.units {
+  terms = try @terms(grant)
+  end = @terminated(grant)
+  kept = terms.installments.filter(each => end is not some(last) or (each.opens else last) <= last)
+  room = kept.sum(each => Money(each.amount)) - @charged((_, g) => g == grant)
+  for cents in reverse 1..=min(cost.units, room.units) {
     if @allowed_charge(expense, grant, Money.units(cents)) is some(amount) { return amount }
   }
 
@@ -508,12 +512,25 @@ fn is_recorded(edit book: Book, entry: Entry) -> Bool {
   true
 }
 
+// What a grant would still have spent beyond its earnings, if its funder waived all that it can.
+fn never_released(take book: Book, grant: Text) -> Money {
+  date = Date { year: 9999, month: 12, day: 31 }
+  waivers = book.grants[grant].terms.reports.map((name, _) => Event.report(grant, name, :waive))
+  for event in waivers + [:waive_match(grant)] { _ = is_recorded(edit book, Entry { date, event }) }
+  book.standing(grant, date).spent_ahead()
+}
+
 fn compare_history(seed: u64, draw: fn(edit Dice) -> Event) {
   var dice = Dice { rng: random.new(seed) }, book = Book.new(), model = Model {}
   for step in 0..240 {
     entry = Entry { date: Date.from_day_number(step / 12), event: draw(edit dice) }
     is_allowed = model.record(entry)
-    expect is_recorded(edit book, entry) == is_allowed
+    is_accepted = is_recorded(edit book, entry)
+    if is_accepted and entry.event is :charge_max(_, grant) {
+      expect never_released(book, grant) == 0
+    }
+
+    expect is_accepted == is_allowed
     if not is_allowed { continue }
 
     expect book.uncharged_expenses() == model.uncharged_expenses()
@@ -542,4 +559,8 @@ test "it does so when requests replace one another" (seed: u64) {
 
 test "it does so when costs are disallowed, and charged again" (seed: u64) {
   compare_history(seed, dice => dice.disallowance_event())
+}
+
+test "it does so when grants are terminated early, and then charged" (seed: u64) {
+  compare_history(seed, dice => dice.termination_event())
 }
