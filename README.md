@@ -132,7 +132,9 @@ A purpose's limit is its budget in force plus the leeway, rounded down to a cent
 than what's promised. A charge beyond that limit is refused, and so is one beyond the whole award.
 An `uncharge` or a `disallow` gives room back. `max` charges the least of what's uncharged, the
 purpose's room, the award's room and the room below any ceiling, with a budget or without. It's
-refused if that comes to nothing, and later room doesn't enlarge it.
+refused if that comes to nothing, and later room doesn't enlarge it. For `max` alone, the award's
+room leaves out installments that a termination has canceled. One that missed its match still
+counts, since the funder may waive that.
 
 The statement has a table after the grant's figures:
 

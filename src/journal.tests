@@ -258,6 +258,12 @@ test "a refusal gives the name, date or amount that the treasurer has to act on"
     == "the grant was terminated on 2026-02-01"
 }
 
+test "max says when only canceled installments have room" {
+  entries = "expense e 1,200 books charge reading max; uncharge e reading 200; terminate reading"
+  expect refusal_of("{entries}; charge e reading max", "  installment 500 opens 2026-07-01\n")
+    == "the grant has no room left but in installments that its termination canceled"
+}
+
 // Returns the mistake in a journal, when these terms follow those of the award.
 fn mistake_in_terms(terms: Str) -> Text {
   lines = terms.split(';').map(term => "  {term.trim()}\n")

@@ -429,6 +429,15 @@ fn Book.reclassify(edit self, name: Str, purpose: Str) {
   expense.reclassify(purpose)
 }
 
+// Fails unless the grant's terms, and any disallowance, let it pay this much more of the expense.
+fn check_charge(expense: Expense, grant_name: Str, grant: Grant, amount: Amount) {
+  if expense.room_below_ceiling(grant_name) is some(room) and amount > room {
+    fail Refusal.disallowed(grant_name, room)
+  }
+
+  grant.check_cost(expense.date, expense.purpose, amount)
+}
+
 fn Book.charge(edit self, expense_name: Str, grant_name: Str, part: Amount?) {
   spec event = Event.charge(expense_name, grant_name, part)
   claim succeeds == is_allowed(old self, event)
@@ -438,11 +447,7 @@ fn Book.charge(edit self, expense_name: Str, grant_name: Str, part: Amount?) {
   edit expense = @expenses.get(expense_name) else fail Refusal.unknown_expense(expense_name)
   edit grant = @grants.get(grant_name) else fail Refusal.unknown_grant(grant_name)
   amount = part else Amount.of(expense.uncharged) else fail Refusal.fully_charged
-  if expense.room_below_ceiling(grant_name) is some(room) and amount > room {
-    fail Refusal.disallowed(grant_name, room)
-  }
-
-  grant.check_cost(expense.date, expense.purpose, amount)
+  check_charge(expense, grant_name, grant, amount)
   expense.charge(grant_name, amount)
   grant.add_spending(expense.purpose, amount)
 }
@@ -454,11 +459,19 @@ fn Book.charge_max(edit self, expense_name: Str, grant_name: Str) {
   claim keeps_expenses(@expenses, old @expenses)
 
   expense = @expense(expense_name)
-  var room = @grant(grant_name).room_for(expense.purpose)
+  grant = @grant(grant_name)
+  if expense.uncharged == 0 { fail Refusal.fully_charged }
+  var room = grant.room_for(expense.purpose)
   if expense.room_below_ceiling(grant_name) is some(left) { room = min(room, left) }
+  if room <= 0 {
+    // One cent is tried, so that the refusal says what's in the way.
+    check_charge(expense, grant_name, grant, 0.01)
+    fail Refusal.rest_canceled
+  }
 
-  // If there's no room, one cent is tried, so that the refusal says what's in the way.
-  @charge(expense_name, grant_name, Amount.of(min(expense.uncharged, max(room, 0.01))))
+  amount: Amount = min(expense.uncharged, room)
+  prove amount.units == effects.cents_that_fit(expense, grant_name, grant)
+  @charge(expense_name, grant_name, amount)
 }
 
 fn Book.uncharge(edit self, expense_name: Str, grant_name: Str, part: Amount?) {

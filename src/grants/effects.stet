@@ -263,7 +263,7 @@ pub spec fn cents_uncanceled(grant: Grant) -> Int {
 }
 
 // The least of what's uncharged of an expense, and the room in its ceiling, purpose and award.
-spec fn cents_that_fit(expense: Expense, name: Text, grant: Grant) -> Int {
+pub spec fn cents_that_fit(expense: Expense, name: Text, grant: Grant) -> Int {
   room = cents_uncanceled(grant) - grant.spent.units
   ceiling = expense.ceilings.get(name) else expense.amount
   cents = min(min(expense.uncharged.units, ceiling.units - cents_charged(expense, name)), room)

@@ -15,7 +15,7 @@ pub type Event =
   // With no amount, a charge takes all of the expense that isn't charged yet.
   | charge(expense: Text, grant: Text, amount: Amount?)
   // Charges as much of the expense as its purpose, the grant and any disallowance leave room for
-  // now.
+  // now. The grant's room leaves out installments that a termination canceled.
   | charge_max(expense: Text, grant: Text)
   // The treasurer takes a charge back. With no amount, that's all of it.
   | uncharge(expense: Text, grant: Text, amount: Amount?)
@@ -51,6 +51,7 @@ pub type Refusal =
   | fully_charged
   | exceeds_uncharged(uncharged: Money)
   | exceeds_grant(room: Money)
+  | rest_canceled
   | exceeds_purpose(purpose: Text, room: Money)
   | disallowed(grant: Text, room: Money)
   | not_charged(grant: Text)
@@ -95,6 +96,8 @@ pub Refusal is Shown {
       :fully_charged => "all of the expense is already charged"
       :exceeds_uncharged(uncharged) => "only {uncharged} of the expense isn't charged yet"
       :exceeds_grant(room) => "the grant has room for only {room} more in costs"
+      :rest_canceled =>
+        "the grant has no room left but in installments that its termination canceled"
       :exceeds_purpose(purpose, room) => "the budget for {purpose} has room for only {room} more"
       :disallowed(grant, room) => "the funder of {grant} disallowed the rest of this expense, which leaves room for only {room} more"
       :not_charged(grant) => "none of the expense is charged to {grant}"

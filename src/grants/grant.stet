@@ -2,10 +2,10 @@
 import time { Date }
 import ./allowed { are_sound, may_keep }
 import ./budget { Budget, limit_cents }
-import ./effects { is_moved }
+import ./effects { cents_uncanceled, is_moved }
 import ./entry { Refusal }
 import ./reports { Outstanding, Status, Step }
-import ./terms { Amount, Deadline, Money, Period, Terms, cents_named }
+import ./terms { Amount, Deadline, Installment, Money, Period, Terms, cents_named }
 
 pub type Grant {
   pub readonly terms: Terms,  // As they were awarded.
@@ -56,6 +56,18 @@ internal fn Grant.new(take terms: Terms) -> Grant {
 
 pub fn Grant.promised(self) -> Money { @terms.promised() }
 
+// Whether the grant was terminated before this installment opened.
+internal fn Grant.has_canceled(self, installment: Installment) -> Bool {
+  installment.opens is some(opens) and @terminated_on is some(ended) and ended < opens
+}
+
+// What's promised, less the installments that a termination canceled.
+fn Grant.uncanceled(self) -> Money {
+  claim result.units == cents_uncanceled(self)
+
+  @terms.installments.sum(each => if @has_canceled(each) { 0 } else { Money(each.amount) })
+}
+
 // An overpayment is recorded like any other. It's never earned, so it shows as money to return.
 internal fn Grant.receive(edit self, amount: Amount) { @received += amount }
 
@@ -82,9 +94,10 @@ internal fn Grant.check_cost(self, date: Date, purpose: Str, amount: Amount) {
   if amount > room { fail Refusal.exceeds_grant(room) }
 }
 
-// The most that could be charged for a purpose, as far as its limit and the whole award go.
+// The most that `max` may charge for a purpose, as far as its limit and the uncanceled award go.
+// It's below zero if other charges have gone beyond that.
 internal fn Grant.room_for(self, purpose: Str) -> Money {
-  room = @promised() - @spent
+  room = @uncanceled() - @spent
   if @budget is some(budget) { min(room, budget.room(purpose)) } else { room }
 }
 

@@ -196,12 +196,9 @@ fn blockers_besides_match(grant: Grant, installment: Installment, today: Date) -
       and is_true(blocker, grant, installment, 0, today)
   }
 
+  if grant.has_canceled(installment) { return [:canceled] }
   var blockers = List<Blocker>()
-  if installment.opens is some(opens) {
-    if grant.terminated_on is some(ended) and ended < opens { return [:canceled] }
-    if today < opens { blockers.push(:not_open(opens)) }
-  }
-
+  if installment.opens is some(opens) and today < opens { blockers.push(:not_open(opens)) }
   for name in installment.reports {
     if grant.outstanding(name) is some(report) { blockers.push(:report(report)) }
   }
