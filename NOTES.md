@@ -1,11 +1,7 @@
 # Notes
 
 ## Open questions
-- What should a correction do to a charge that its grant can't keep, because the grant isn't for the
-  new purpose, or that purpose's limit has no room? Keeping the charge would break rule 3 or 10, and
-  dropping it would change what's spent and due back with nothing in the statement to say why. So
-  for now the `reclassify` is a mistake at its line, which names the grant and how much to
-  `uncharge` first. Should it take that much back by itself instead?
+None.
 
 ## Rules that must always hold
 1. No cent of an expense is charged to two grants.
@@ -30,6 +26,7 @@
 15. No deadline or budget moves on an approval that could mean two different dates or amounts.
 16. An installment that's called lapsed can't earn more through a report, or the passing of time.
 17. A grant never pays more of a cost than its funder's latest disallowance left.
+18. A correction never takes a charge back by itself, since I pick each cost's grant.
 
 ## Other rules
 - There's one currency, with two decimal places. Amounts are above zero, and all that a book records
