@@ -250,6 +250,7 @@ The proofs stop there, and these are only tested:
 - Which day is today, which reason a refusal gives, and the exit codes.
 
 The tests compare random histories with a slow, separate model: in the library after each entry, and
-as journals, with every line of each day's statement. Examples cover refusals and exit codes. Three
-scripts run journals of over half a million entries: plain, with budgets and with corrections.
-Another checks that a caller can't get a standing except through `book.standing`.
+as journals, with every line of each day's statement. Examples cover refusals and exit codes. Four
+scripts run journals of over half a million entries: plain, with budgets, with corrections and with
+funders' decisions. Another checks that a caller can't get a standing except through
+`book.standing`.
