@@ -179,7 +179,8 @@ refusals, and [examples/demo.stet](examples/demo.stet) is a whole program:
 
 For a budget, give the `Terms` their `budgets` and `leeway`. The table is a standing's `by_purpose`,
 a grant's `purposes` are those in force, and `book.pending_rebudgets(name)` lists its requests.
-To correct a cost's purpose, record the event `:reclassify(expense, purpose)`.
+To correct a cost's purpose, record the event `:reclassify(expense, purpose)`. The amount in the
+"Even so" line is an installment's `waiting_share`, and an expense's `ceilings` are by grant.
 
 ## What's proved, and what's tested
 These are proved of the library, for the entries that it's given.
@@ -188,7 +189,9 @@ Costs and donations:
 - An expense's charges never add up to more than the expense, and what a grant has spent is just the
   sum of the charges to it.
 - Every charge fits its grant's current purposes and dates, and no more is released than is charged.
-  `max` charges just the most that fits.
+  `max` charges just the most that fits, leaving out canceled installments.
+- A grant never pays more of a cost than its funder's latest disallowance left. An amount that has
+  just been uncharged can always be charged again.
 - A donation counts toward one grant at most, and never moves to another. It counts only if it was
   given within that grant's dates for gifts.
 
@@ -212,12 +215,18 @@ Deadlines:
 - If the funder approves both extensions on one day, their order makes no difference.
 - A termination cuts both deadlines short, and makes neither later.
 
+Requests:
+- An approval that gives no date or amount is accepted only if every request since the last decision
+  named the same one, and that's what it grants.
+
 Figures:
 - Each figure is as [the table of figures](#the-figures) says. A budgeted grant has one row for each
   purpose, with the right figures.
 - An installment is fully earned, and has no blockers, exactly when its conditions are met. Until
   then it earns nothing, or its pro rata share if only the match is lacking. Each blocker that's
   given is true, with the right date, status or shortfall.
+- An installment has lapsed just when [the journal's rules](#the-journal) say, and a share that can
+  still be earned has the right amount. One that has lapsed earns no more through reports or time.
 - A new cost of today's can always be charged, if it's for one of the grant's purposes and within
   what's free to spend on it. That counts only the charges so far. If a journal already has charges
   dated after today, the new one can leave them no room, and the command then stops at their line.
@@ -242,7 +251,7 @@ The proofs stop there, and these are only tested:
 - That the journal is read correctly and without a panic, and that all of its entries up to the day
   are counted, in the right order. So it's partly proved and partly tested that a correction leaves
   earlier days' figures as they were.
-- That an installment lists all of its blockers, and which installment is next or has lapsed.
+- That an installment lists all of its blockers, and which installment is next.
 - Which reports and pending requests are listed, and the order of rebudgets and of rows by purpose.
 - That each grant is printed with its own standing, and is counted once under "In all".
 - Which lines appear, and their wording and digits. That includes the columns of the table by

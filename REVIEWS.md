@@ -1,4 +1,5 @@
 # Reviews
+The owner has since decided gaps 1, 4, 9, 10 and 11 below. README.md and NOTES.md have their rules.
 
 ## 2027-01-09: the whole program, as of b7d6d4a
 **No bug was found.** The gaps that could hurt a treasurer are listed below, for the owner to decide.
