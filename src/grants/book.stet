@@ -110,6 +110,7 @@ spec fn only_budgets_differ(now: Map<Text, Grant>, was: Map<Text, Grant>) -> Boo
   }
 }
 
+// Whether a budgeted grant has spent this much less on a cost's purpose.
 spec fn has_freed(now: Book, was: Book, cost: Text, grant: Text, amount: Amount) -> Bool {
   was.expenses.get(cost) is some(expense)
     and (was.grants.get(grant)?.budget?.lines.get(expense.purpose) is not some(line)
@@ -124,6 +125,13 @@ spec fn keeps_donations(now: Map<Text, Donation>, was: Map<Text, Donation>) -> B
       and after.amount == before.amount
       and (before.use is :unmatched or after.use == before.use or after.use is :reversed)
   }
+}
+
+spec fn starts_on(grants: Map<Text, Grant>, name: Text, terms: Terms) -> Bool {
+  grants.get(name) is some(grant)
+    and identical(grant.terms, terms)
+    and grant.period == terms.period
+    and grant.gift_period == (terms.gift_period else terms.period)
 }
 
 spec fn is_no_wider(after: Period, before: Period) -> Bool {
@@ -227,12 +235,7 @@ pub fn Book.record(edit self, entry: Entry) {
   }
 
   // A grant starts on the terms of its award.
-  claim if succeeds and entry.event is :award(name, terms) {
-    @grants.get(name) is some(grant)
-      and identical(grant.terms, terms)
-      and grant.period == terms.period
-      and grant.gift_period == (terms.gift_period else terms.period)
-  }
+  claim if succeeds and entry.event is :award(name, terms) { starts_on(@grants, name, terms) }
 
   // Each deadline gets later only when the funder approves a request for that very deadline.
   claim only_approval_widens(@grants, old @grants, entry.event, old @requests)
@@ -341,6 +344,7 @@ fn Book.award(edit self, name: Str, terms: Terms, volume: Money) {
   spec event = Event.award(name, terms)
   claim succeeds == is_allowed(old self, event)
   claim if succeeds { effects.follows(self, old self, event) }
+  claim if succeeds { starts_on(@grants, name, terms) }
 
   if @grants.has(name) { fail Refusal.duplicate_grant(name) }
   prove every _, expense in @expenses { cents_charged(expense, name) == 0 }
