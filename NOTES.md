@@ -35,8 +35,8 @@ None.
   grants, two expenses or two donations.
 - A purpose that holds both a comma and a `#` gets the advice for both. Only the plain `,` and `#`
   count, and only in a journal: the library takes any text as a purpose.
-- At the ends of a purpose, letters and decimal digits are as Unicode has them, so `co2` is a purpose
-  and `co₂` isn't. An invisible or enclosing mark isn't an accent.
+- At the ends of a purpose, letters and decimal digits are as Unicode has them, so `co2` is a
+  purpose and `co₂` isn't. An invisible or enclosing mark isn't an accent.
 - A journal's line ends with LF, CR LF, CR or any other of Unicode's line ends, even in a comment.
   Any of Unicode's spaces, such as a no-break space, parts words or indents a term.
 - The treasurer picks the grant for each cost and donation, by charging or matching it. An eligible
@@ -49,8 +49,8 @@ None.
 - A budget in an award is above zero, like any amount. Only a rebudget can bring one to zero.
 - A purpose that an award lists twice has one budget and one row, though the heading repeats it.
 - Budgets and limits go by what's promised, so an installment that lapses lowers none of them.
-- A funder can disallow only what's charged at the time. The ceiling that it sets leaves out anything
-  that the treasurer had uncharged just then, and never rises.
+- A funder can disallow only what's charged at the time. The ceiling that it sets leaves out
+  anything that the treasurer had uncharged just then, and never rises.
 - A charge beyond its ceiling is refused with the ceiling's room, even if another rule leaves less.
 - A correction moves all of an expense's charges or none, including what's left of one that was
   partly disallowed. It goes by each grant's purposes and limits at that entry, even if the grant was
