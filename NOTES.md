@@ -1,65 +1,65 @@
 # Notes
 
-## Open questions
-None.
-
 ## Rules that must always hold
 1. No cent of an expense is charged to two grants.
 2. No donation satisfies two matching requirements.
 3. Spending outside a grant's purpose or dates never releases its money.
-4. A requested extension changes nothing until it's approved.
+4. A requested extension or rebudget changes no figure, deadline, limit or purpose until it's
+   approved, and nothing moves on an approval that could mean two different dates or amounts.
 5. I'm never told that I may spend money that hasn't arrived, isn't earned or is already spent.
 6. Every cent that I hold is either released by a cost or would go back if the grant ended today.
 7. An installment is earned exactly when its conditions are met, and until then I'm told why not.
-8. The deadline for gifts gets later only when the funder approves an extension for gifts, and the
-   deadline for spending only when it approves one for spending.
-9. Approving both extensions on one day gives the same standing in either order, whatever their two
-   dates.
-10. A grant never pays more for a purpose than its limit, and its budgets always add up to what's
-    promised.
-11. A requested rebudget changes no figure, limit or purpose until it's approved.
+   One that's called lapsed can't earn more through a report, or the passing of time.
+8. The deadlines for gifts and for spending each get later only when the funder approves an
+   extension of that very deadline. Approving both on one day gives the same standing in either
+   order, whatever their two dates.
+9. A grant never pays more for a purpose than its limit, and its budgets always add up to what's
+   promised.
+10. A grant never pays more of a cost than its funder's latest disallowance left.
+11. A correction never changes the figures for a day before it, what a cost came to, or what any
+    grant is promised, has earned or has received. Nor does it take a charge back by itself, since I
+    pick each cost's grant.
 12. A new cost of today's, within what I'm told is free to spend on its purpose, can always be
-    charged.
-13. A correction never changes the figures for a day before it.
-14. A correction never changes what a cost came to, or what any grant is promised, has earned or has
-    received.
-15. No deadline or budget moves on an approval that could mean two different dates or amounts.
-16. An installment that's called lapsed can't earn more through a report, or the passing of time.
-17. A grant never pays more of a cost than its funder's latest disallowance left.
-18. A correction never takes a charge back by itself, since I pick each cost's grant.
+    charged. That counts only the charges so far. If the journal already has charges dated after
+    today, the new one can leave them no room, and the command then stops at their line.
 
 ## Other rules
-- There's one currency, with two decimal places. Amounts are above zero, and all that a book records
-  has to add up to less than about 92 quadrillion.
+Amounts, names and text:
+- There's one currency, with two decimal places. Every amount is above zero, including a budget in
+  an award. Only a rebudget can bring a budget to zero.
 - Names and purposes are compared exactly, so `Books` isn't `books`. A name can't be used for two
   grants, two expenses or two donations.
+- A purpose that an award lists twice has one budget and one row, though the heading repeats it.
 - A purpose that holds both a comma and a `#` gets the advice for both. Only the plain `,` and `#`
   count, and only in a journal: the library takes any text as a purpose.
 - At the ends of a purpose, letters and decimal digits are as Unicode has them, so `co2` is a
   purpose and `co₂` isn't. An invisible or enclosing mark isn't an accent.
 - A journal's line ends with LF, CR LF, CR or any other of Unicode's line ends, even in a comment.
   Any of Unicode's spaces, such as a no-break space, parts words or indents a term.
-- The treasurer picks the grant for each cost and donation, by charging or matching it. An eligible
-  expense that she hasn't charged releases nothing, and its money still shows as free to spend.
-- A charge outside a grant's purpose or dates is refused, though its expense can be recorded. The
-  expense's date is what counts, so it can be charged later: after the award, after an extension is
-  approved, or after the end. Donations are matched in the same way.
-- Costs may be charged before the money is earned or received, but not beyond the whole award, or
-  beyond their purpose's limit. A charge that's beyond both is refused with the purpose's room.
-- A budget in an award is above zero, like any amount. Only a rebudget can bring one to zero.
-- A purpose that an award lists twice has one budget and one row, though the heading repeats it.
-- Budgets and limits go by what's promised, so an installment that lapses lowers none of them.
-- A funder can disallow only what's charged at the time. The ceiling that it sets leaves out
-  anything that the treasurer had uncharged just then, and never rises.
-- A charge beyond its ceiling is refused with the ceiling's room, even if another rule leaves less.
-- A correction moves all of an expense's charges or none, including what's left of one that was
-  partly disallowed. It goes by each grant's purposes and limits at that entry, even if the grant was
-  terminated. A grant that no longer pays for any of the expense has no say.
+- Entries after the day that's asked about are left out of the figures, but a mistake in one still
+  stops the command.
+
+Receipts and costs:
 - A receipt beyond the award is recorded, and is returnable. A refund can't exceed what's received.
 - A refund doesn't lower the award. If 300 that's earned is refunded while the grant is open, the
   funder is shown as owing 300 again.
-- A grant has one matching requirement. A donation goes whole to one grant, and the grant's
-  donations fill its installments' shares in order, so a large one can help two installments.
+- An eligible expense that hasn't been charged releases nothing, and its money still shows as free
+  to spend. A cost may be charged before the money is earned or received.
+- An expense outside a grant's purpose or dates can be recorded, but not charged to it. The
+  expense's date is what counts, so it can be charged later: after the award, after an extension is
+  approved, or after the end. Donations are matched in the same way.
+- A charge that breaks several rules is refused for the first of these, even if a later one leaves
+  less room: its ceiling, the grant's purposes, its dates, the purpose's limit, the whole award, and
+  what's uncharged of the expense.
+- A funder can disallow only what's charged at the time. The ceiling that it sets leaves out
+  anything that the treasurer had uncharged just then.
+- A correction moves all of an expense's charges or none. It goes by each grant's purposes and
+  limits at that entry, even if the grant was terminated. A grant that no longer pays for any of the
+  expense has no say.
+
+Donations, reports and installments:
+- A grant has one matching requirement, and only the donations that the treasurer matches count
+  toward it. They fill its installments' shares in order, so a large one can help two installments.
 - An installment that a termination canceled keeps its share of the donations, even if that leaves a
   later one short, since ending a grant shouldn't earn anything.
 - A match can't be taken back. A reversed donation stops counting, which can lock an installment
@@ -75,13 +75,12 @@ None.
 - Conditions can be met after the end, as when a final report is accepted. That releases costs that
   fell within the grant's dates, and so lowers what is due back. An installment that opens after
   the end is due back until it opens.
-- An extension may be requested or approved after the deadline has passed, and then covers the gap.
-  A new request replaces a pending one, and the statement lists only the latest.
-- An extension has to go beyond its own deadline in force, wherever the other deadline is.
+
+Requests and terminations:
+- An extension has to go beyond its own deadline in force, wherever the other deadline is. It may be
+  requested or approved after that deadline has passed, and then covers the gap. A new request
+  replaces a pending one, and the statement lists only the latest.
 - A funder may approve more of a rebudget than was requested, or less. The amount that's approved is
   tested against that day's budget and spending. A request that no longer fits stays pending.
-- Termination cuts both deadlines short, and never makes one later. It keeps that day's costs and
-  gifts if their deadlines hadn't passed, drops pending requests, and rules out extensions and
-  rebudgets.
-- Entries after the day that's asked about are left out of the figures, but a mistake in one still
-  stops the command.
+- Termination cuts both deadlines short. It keeps that day's costs and gifts if their deadlines
+  hadn't passed, drops pending requests, and rules out extensions.
