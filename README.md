@@ -169,11 +169,23 @@ A correction is refused if a grant that pays for the cost isn't for the new purp
 beyond that purpose's limit. The message says what to `uncharge` first. Write that above the
 correction, with the same date. A rebudget can also make room, once it's approved.
 
+## What it can't do
+- A receipt that's entered twice counts twice, since receipts have no names.
+- A backdated correction can shrink a later `max`, with no message. If the corrected cost uses up
+  room in its new purpose, a later `max` for that purpose just charges less.
+- A disallowance can't be lifted. There's no entry for a successful appeal, and a ceiling never
+  rises.
+- A supplier's credit has no entry. An `uncharge` puts the grant right, but that amount then shows
+  under "Expenses not charged to a grant".
+
 ## The library
-It's in src/grants, and uses no files or clock. Make a `Book`, pass each `Entry` to `book.record` in
-order of date, and call `book.standing(name, today)`. For a day before the last entry, make a book
-of just the entries up to that day. [entry.stet](src/grants/entry.stet) lists the events and
-refusals, and [examples/demo.stet](examples/demo.stet) is a whole program:
+The library is in src/grants, and uses no files or clock. Another project uses it by copying that
+folder into its own source, since `stet add` refuses it.
+
+Make a `Book`, pass each `Entry` to `book.record` in order of date, and call
+`book.standing(name, today)`. For a day before the last entry, make a book of just the entries up to
+that day. [entry.stet](src/grants/entry.stet) lists the events and refusals, and
+[examples/demo.stet](examples/demo.stet) is a whole program:
 
     stet build examples/demo.stet -o tmp/demo && tmp/demo
 
