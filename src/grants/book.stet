@@ -60,7 +60,7 @@ pub type Book {
       + @expenses.values().sum(expense => expense.amount.units)
       + @donations.values().sum(donation => donation.amount.units)
   // A change that's refused leaves the book as it was.
-  claim every method except [grant, expense] {
+  claim every method {
     if fails { identical(self, old self) }
   }
 
@@ -280,7 +280,7 @@ pub fn Book.standing(self, name: Str, today: Date) -> Standing {
   claim if succeeds { result == Standing.of(@grants[name], today) }
 
   if today < @latest { fail Refusal.out_of_order(@latest) }
-  Standing.of(@grant(name), today)
+  Standing.of(find_grant(@grants, name), today)
 }
 
 // The extensions that a grant's funder has yet to decide on.
@@ -330,12 +330,17 @@ fn Book.volume_with(self, event: Event) -> Money? {
   volume
 }
 
-fn Book.grant(self, name: Str) -> edit Grant fails Refusal {
-  @grants.get(name) else fail Refusal.unknown_grant(name)
+// These take one Map, and not the book, so that a change can edit a grant and an expense at once.
+fn find_grant(grants: Map<Text, Grant>, name: Str) -> edit Grant fails Refusal {
+  grants.get(name) else fail Refusal.unknown_grant(name)
 }
 
-fn Book.expense(self, name: Str) -> edit Expense fails Refusal {
-  @expenses.get(name) else fail Refusal.unknown_expense(name)
+fn find_expense(expenses: Map<Text, Expense>, name: Str) -> edit Expense fails Refusal {
+  expenses.get(name) else fail Refusal.unknown_expense(name)
+}
+
+fn find_donation(donations: Map<Text, Donation>, name: Str) -> edit Donation fails Refusal {
+  donations.get(name) else fail Refusal.unknown_donation(name)
 }
 
 // Each of the four changes that bring in new money is given the volume that includes it.
@@ -362,7 +367,7 @@ fn Book.receive(edit self, grant: Str, amount: Amount, volume: Money) {
   claim succeeds == is_allowed(old self, event)
   claim if succeeds { effects.follows(self, old self, event) }
 
-  @grant(grant).receive(amount)
+  find_grant(edit @grants, grant).receive(amount)
   @volume = volume
 }
 
@@ -371,7 +376,7 @@ fn Book.refund(edit self, grant: Str, amount: Amount) {
   claim succeeds == is_allowed(old self, event)
   claim if succeeds { effects.follows(self, old self, event) }
 
-  @grant(grant).refund(amount)
+  find_grant(edit @grants, grant).refund(amount)
 }
 
 fn Book.add_expense(edit self, name: Str, date: Date, amount: Amount, purpose: Str, volume: Money) {
@@ -393,7 +398,7 @@ fn Book.reclassify(edit self, name: Str, purpose: Str) {
   claim if succeeds { corrects_only(@expenses, old @expenses, name, purpose) }
   claim only_budgets_differ(@grants, old @grants)
 
-  edit expense = @expenses.get(name) else fail Refusal.unknown_expense(name)
+  edit expense = find_expense(edit @expenses, name)
   if expense.purpose == purpose { fail Refusal.already_classified(purpose) }
 
   // A charge is part of what its grant has spent on the old purpose, so it can come off that.
@@ -448,8 +453,8 @@ fn Book.charge(edit self, expense_name: Str, grant_name: Str, part: Amount?) {
   claim if succeeds { effects.follows(self, old self, event) }
   claim keeps_expenses(@expenses, old @expenses)
 
-  edit expense = @expenses.get(expense_name) else fail Refusal.unknown_expense(expense_name)
-  edit grant = @grants.get(grant_name) else fail Refusal.unknown_grant(grant_name)
+  edit expense = find_expense(edit @expenses, expense_name)
+  edit grant = find_grant(edit @grants, grant_name)
   amount = part else Amount.of(expense.uncharged) else fail Refusal.fully_charged
   check_charge(expense, grant_name, grant, amount)
   expense.charge(grant_name, amount)
@@ -462,8 +467,8 @@ fn Book.charge_max(edit self, expense_name: Str, grant_name: Str) {
   claim if succeeds { effects.follows(self, old self, event) }
   claim keeps_expenses(@expenses, old @expenses)
 
-  expense = @expense(expense_name)
-  grant = @grant(grant_name)
+  expense = find_expense(@expenses, expense_name)
+  grant = find_grant(@grants, grant_name)
   if expense.uncharged == 0 { fail Refusal.fully_charged }
   var room = grant.room_for(expense.purpose)
   if expense.room_below_ceiling(grant_name) is some(left) { room = min(room, left) }
@@ -488,8 +493,8 @@ fn Book.uncharge(edit self, expense_name: Str, grant_name: Str, part: Amount?) {
   claim if succeeds { effects.follows(self, old self, event) }
   claim keeps_expenses(@expenses, old @expenses)
 
-  edit expense = @expenses.get(expense_name) else fail Refusal.unknown_expense(expense_name)
-  edit grant = @grants.get(grant_name) else fail Refusal.unknown_grant(grant_name)
+  edit expense = find_expense(edit @expenses, expense_name)
+  edit grant = find_grant(edit @grants, grant_name)
   amount = expense.uncharge(grant_name, part)
   grant.add_spending(expense.purpose, -amount)
   spec paid_for = expense.purpose
@@ -507,7 +512,7 @@ fn Book.disallow(edit self, expense: Str, grant: Str, part: Amount?) {
   claim keeps_expenses(@expenses, old @expenses)
 
   @uncharge(expense, grant, part)
-  @expense(expense).set_ceiling(grant)
+  find_expense(edit @expenses, expense).set_ceiling(grant)
 }
 
 fn Book.advance_report(edit self, grant: Str, report: Str, step: Step) {
@@ -515,7 +520,7 @@ fn Book.advance_report(edit self, grant: Str, report: Str, step: Step) {
   claim succeeds == is_allowed(old self, event)
   claim if succeeds { effects.follows(self, old self, event) }
 
-  @grant(grant).advance_report(report, step)
+  find_grant(edit @grants, grant).advance_report(report, step)
 }
 
 fn Book.add_donation(edit self, name: Str, date: Date, amount: Amount, volume: Money) {
@@ -536,8 +541,8 @@ fn Book.match_gift(edit self, donation_name: Str, grant_name: Str) {
   claim if succeeds { effects.follows(self, old self, event) }
   claim keeps_donations(@donations, old @donations)
 
-  edit donation = @donations.get(donation_name) else fail Refusal.unknown_donation(donation_name)
-  edit grant = @grants.get(grant_name) else fail Refusal.unknown_grant(grant_name)
+  edit donation = find_donation(edit @donations, donation_name)
+  edit grant = find_grant(edit @grants, grant_name)
   grant.check_gift(donation.date)
   donation.match_to(grant_name)
   grant.add_matched(donation.amount)
@@ -549,7 +554,7 @@ fn Book.reverse_gift(edit self, name: Str) {
   claim if succeeds { effects.follows(self, old self, event) }
   claim keeps_donations(@donations, old @donations)
 
-  edit donation = @donations.get(name) else fail Refusal.unknown_donation(name)
+  edit donation = find_donation(edit @donations, name)
   if donation.reverse() is :matched(grant) { @grants[grant].add_matched(-donation.amount) }
 }
 
@@ -558,7 +563,7 @@ fn Book.waive_match(edit self, grant: Str) {
   claim succeeds == is_allowed(old self, event)
   claim if succeeds { effects.follows(self, old self, event) }
 
-  @grant(grant).waive_match()
+  find_grant(edit @grants, grant).waive_match()
 }
 
 fn Book.request_extension(edit self, grant: Text, deadline: Deadline, until: Date) {
@@ -566,7 +571,7 @@ fn Book.request_extension(edit self, grant: Text, deadline: Deadline, until: Dat
   claim succeeds == is_allowed(old self, event)
   claim if succeeds { effects.follows(self, old self, event) }
 
-  @grant(grant).check_extension(deadline, until)
+  find_grant(@grants, grant).check_extension(deadline, until)
   @requests[(grant, deadline)] = replacing(@requests.get((grant, deadline)), until)
 }
 
@@ -575,7 +580,7 @@ fn Book.approve_extension(edit self, name: Text, deadline: Deadline, until: Date
   claim succeeds == is_allowed(old self, event)
   claim if succeeds { effects.follows(self, old self, event) }
 
-  edit grant = @grants.get(name) else fail Refusal.unknown_grant(name)
+  edit grant = find_grant(edit @grants, name)
   pending = @requests.get((name, deadline)) else fail Refusal.not_requested
   granted = pending.granted(until) else fail Refusal.ambiguous_date
   grant.extend(deadline, granted)
@@ -587,7 +592,7 @@ fn Book.deny_extension(edit self, grant: Text, deadline: Deadline) {
   claim succeeds == is_allowed(old self, event)
   claim if succeeds { effects.follows(self, old self, event) }
 
-  if not @grants.has(grant) { fail Refusal.unknown_grant(grant) }
+  _ = find_grant(@grants, grant)
   if @requests.swap_remove((grant, deadline)) is none { fail Refusal.not_requested }
 }
 
@@ -596,7 +601,7 @@ fn Book.request_rebudget(edit self, grant: Text, from: Text, to: Text, amount: A
   claim succeeds == is_allowed(old self, event)
   claim if succeeds { effects.follows(self, old self, event) }
 
-  @grant(grant).check_rebudget(from, to, amount)
+  find_grant(@grants, grant).check_rebudget(from, to, amount)
   @rebudgets.get_or_insert(grant, Pending.new()).add(from, to, amount)
 }
 
@@ -605,7 +610,7 @@ fn Book.approve_rebudget(edit self, name: Text, from: Text, to: Text, amount: Am
   claim succeeds == is_allowed(old self, event)
   claim if succeeds { effects.follows(self, old self, event) }
 
-  edit grant = @grants.get(name) else fail Refusal.unknown_grant(name)
+  edit grant = find_grant(edit @grants, name)
   edit pending = @rebudgets.get(name) else fail Refusal.rebudget_not_requested
   requested = pending.requests.get((from, to)) else fail Refusal.rebudget_not_requested
   granted = requested.granted(amount) else fail Refusal.ambiguous_amount
@@ -618,7 +623,7 @@ fn Book.deny_rebudget(edit self, grant: Text, from: Text, to: Text) {
   claim succeeds == is_allowed(old self, event)
   claim if succeeds { effects.follows(self, old self, event) }
 
-  if not @grants.has(grant) { fail Refusal.unknown_grant(grant) }
+  _ = find_grant(@grants, grant)
   edit pending = @rebudgets.get(grant) else fail Refusal.rebudget_not_requested
   if not pending.requests.has((from, to)) { fail Refusal.rebudget_not_requested }
   pending.remove(from, to)
@@ -633,7 +638,7 @@ fn Book.terminate(edit self, grant: Text, date: Date) {
     @grants.get(grant) is some(ended) and ended.terminated_on == date
   }
 
-  @grant(grant).terminate(date)
+  find_grant(edit @grants, grant).terminate(date)
   for deadline in Deadline.all { _ = @requests.swap_remove((grant, deadline)) }
   _ = @rebudgets.swap_remove(grant)
 }
