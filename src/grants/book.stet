@@ -2,10 +2,10 @@
 import time { Date }
 import ./allowed { is_allowed, may_keep }
 import ./donation { Donation }
-import ./effects { cents_charged }
+import ./effects { cents_charged, cents_charged_for, has_moved_spending }
 import ./entry { Entry, Event, Refusal, new_cents }
 import ./expense { Expense }
-import ./grant { Grant, has_moved_spending, is_same_but_for_budget }
+import ./grant { Grant }
 import ./rebudgets { Pending, Rebudget }
 import ./reports { Step }
 import ./request { Request, replacing }
@@ -64,10 +64,6 @@ pub type Book {
     if fails { identical(self, old self) }
   }
 
-spec fn cents_charged_for(purpose: Text, expense: Expense, grant: Text) -> Int {
-  if expense.purpose == purpose { cents_charged(expense, grant) } else { 0 }
-}
-
 spec fn covers(grant: Grant, expense: Expense) -> Bool {
   grant.purposes.has(expense.purpose) and grant.period.first <= expense.date <= grant.period.last
 }
@@ -78,90 +74,6 @@ spec fn cents_matched(donation: Donation, grant: Text) -> Int {
 
 spec fn counts(grant: Grant, donation: Donation) -> Bool {
   grant.gift_period.first <= donation.date <= grant.gift_period.last
-}
-
-spec fn keeps_expenses(now: Map<Text, Expense>, was: Map<Text, Expense>) -> Bool {
-  every name, before in was {
-    now.get(name) is some(after)
-      and after.date == before.date
-      and after.amount == before.amount
-      and after.purpose == before.purpose
-  }
-}
-
-// Whether one expense has a new purpose, and all the other facts of every expense have stayed.
-spec fn corrects_only(
-  now: Map<Text, Expense>,
-  was: Map<Text, Expense>,
-  corrected: Text,
-  purpose: Text,
-) -> Bool {
-  every name, before in was {
-    now.get(name) is some(after)
-      and after.date == before.date
-      and after.amount == before.amount
-      and after.purpose == if name == corrected { purpose } else { before.purpose }
-  }
-}
-
-spec fn only_budgets_differ(now: Map<Text, Grant>, was: Map<Text, Grant>) -> Bool {
-  every name, before in was {
-    now.get(name) is some(after) and is_same_but_for_budget(after, before)
-  }
-}
-
-// Whether a budgeted grant has spent this much less on a cost's purpose.
-spec fn has_freed(now: Book, was: Book, cost: Text, grant: Text, amount: Amount) -> Bool {
-  was.expenses.get(cost) is some(expense)
-    and (was.grants.get(grant)?.budget?.lines.get(expense.purpose) is not some(line)
-      or now.grants.get(grant)?.budget?.lines.get(expense.purpose)?.spent.units
-        == line.spent.units - amount.units)
-}
-
-spec fn keeps_donations(now: Map<Text, Donation>, was: Map<Text, Donation>) -> Bool {
-  every name, before in was {
-    now.get(name) is some(after)
-      and after.date == before.date
-      and after.amount == before.amount
-      and (before.use is :unmatched or after.use == before.use or after.use is :reversed)
-  }
-}
-
-spec fn starts_on(grants: Map<Text, Grant>, name: Text, terms: Terms) -> Bool {
-  grants.get(name) is some(grant)
-    and identical(grant.terms, terms)
-    and grant.period == terms.period
-    and grant.gift_period == (terms.gift_period else terms.period)
-}
-
-spec fn is_no_wider(after: Period, before: Period) -> Bool {
-  after.first == before.first and after.last <= before.last
-}
-
-spec fn approves_request(
-  event: Event,
-  request: (Text, Deadline),
-  requests: Map<(Text, Deadline), Request<Date>>,
-) -> Bool {
-  event is :approve_extension(grant, deadline, _)
-    and (grant, deadline) == request
-    and requests.has(request)
-}
-
-spec fn only_approval_widens(
-  now: Map<Text, Grant>,
-  was: Map<Text, Grant>,
-  event: Event,
-  requests: Map<(Text, Deadline), Request<Date>>,
-) -> Bool {
-  every name, before in was {
-    now.get(name) is some(after)
-      and identical(after.terms, before.terms)
-      and (is_no_wider(after.period, before.period)
-        or approves_request(event, (name, :spending), requests))
-      and (is_no_wider(after.gift_period, before.gift_period)
-        or approves_request(event, (name, :gifts), requests))
-  }
 }
 
 pub fn Book.new() -> Book {
@@ -176,12 +88,19 @@ pub fn Book.new() -> Book {
 pub fn Book.record(edit self, entry: Entry) {
   claim never panics
 
-  // An entry is accepted exactly when it's in order, its money can be counted and the rules allow
-  // it.
+  // The first group of claims says just what a call does. The second has the owner's rules. Claims
+  // that only help to prove these are on the changes that this calls.
+
+  // An entry is accepted exactly when it's in order, its money can be counted and allowed.stet
+  // allows it.
   claim succeeds
     == (entry.date >= old @latest
       and old @volume.units + new_cents(entry.event) <= Int.max_value()
       and is_allowed(old self, entry.event))
+
+  // It then has just the effect that effects.stet describes.
+  claim if succeeds { effects.follows(self, old self, entry.event) }
+  claim if succeeds { effects.is_dated(self, entry) }
 
   // The volume grows by just the entry's money, so no entry is refused as too large before its
   // time.
@@ -190,59 +109,28 @@ pub fn Book.record(edit self, entry: Entry) {
   // `latest` is the date of the last entry, so Book.standing never counts an entry before its day.
   claim if succeeds { old @latest <= entry.date and @latest == entry.date }
 
-  // An entry has just the effect that effects.stet describes. An approval, for one, moves only its
-  // own deadline, to the date that's granted or else was requested.
-  claim if succeeds { effects.follows(self, old self, entry.event) }
+  // The owner's rules follow, by their numbers in NOTES.md. They're stated apart from the effects,
+  // so that a slip in those can't excuse a breach. Others are on the types, and in proved.stet.
 
-  // An expense or a donation keeps the facts that it was recorded with, but for a purpose that's
-  // corrected.
-  claim if succeeds and entry.event is :expense(name, amount, purpose) {
-    @expenses.get(name) is some(added)
-      and added.date == entry.date
-      and added.amount == amount
-      and added.purpose == purpose
-  }
+  // Rule 2: a donation that has been used never goes on to another grant.
+  claim effects.moves_no_donation(@donations, old @donations)
 
-  claim if succeeds and entry.event is :reclassify(name, purpose) {
-    corrects_only(@expenses, old @expenses, name, purpose)
-  } else {
-    keeps_expenses(@expenses, old @expenses)
-  }
-
-  claim if succeeds and entry.event is :donation(name, amount) {
-    @donations.get(name) is some(added) and added.date == entry.date and added.amount == amount
-  }
-
-  // A donation that has been used never goes on to another grant.
-  claim keeps_donations(@donations, old @donations)
-
-  // Asking for an extension, or being denied one, leaves every grant as it was.
+  // Rule 4: asking for an extension or a rebudget, or being denied one, leaves every grant as it
+  // was.
   claim if entry.event is :request_extension(_, _, _) | :deny_extension(_, _) {
     identical(@grants, old @grants)
   }
 
-  // So does asking for a rebudget, or being denied one.
   claim if entry.event is :request_rebudget(_, _, _, _) | :deny_rebudget(_, _, _) {
     identical(@grants, old @grants)
   }
 
-  // A correction changes nothing of a grant but its table by purpose.
-  claim if entry.event is :reclassify(_, _) { only_budgets_differ(@grants, old @grants) }
+  // Rule 8: each deadline gets later only when the funder approves a request for that very
+  // deadline.
+  claim effects.only_approval_widens(@grants, old @grants, entry.event, old @requests)
 
-  // What's taken back comes off the spending on its purpose.
-  claim if succeeds and entry.event is :uncharge(expense, grant, some(amount)) {
-    has_freed(self, old self, expense, grant, amount)
-  }
-
-  // A grant starts on the terms of its award.
-  claim if succeeds and entry.event is :award(name, terms) { starts_on(@grants, name, terms) }
-
-  // Each deadline gets later only when the funder approves a request for that very deadline.
-  claim only_approval_widens(@grants, old @grants, entry.event, old @requests)
-
-  claim if succeeds and entry.event is :terminate(name) {
-    @grants.get(name) is some(grant) and grant.terminated_on == entry.date
-  }
+  // Rule 11: a correction changes nothing of a grant but its table by purpose.
+  claim if entry.event is :reclassify(_, _) { effects.only_budgets_differ(@grants, old @grants) }
 
   if entry.date < @latest { fail Refusal.out_of_order(@latest) }
   volume = @volume_with(entry.event) else fail Refusal.too_large
@@ -349,7 +237,6 @@ fn Book.award(edit self, name: Str, terms: Terms, volume: Money) {
   spec event = Event.award(name, terms)
   claim succeeds == is_allowed(old self, event)
   claim if succeeds { effects.follows(self, old self, event) }
-  claim if succeeds { starts_on(@grants, name, terms) }
 
   if @grants.has(name) { fail Refusal.duplicate_grant(name) }
   prove every _, expense in @expenses { cents_charged(expense, name) == 0 }
@@ -395,8 +282,7 @@ fn Book.reclassify(edit self, name: Str, purpose: Str) {
   spec event = Event.reclassify(name, purpose)
   claim succeeds == is_allowed(old self, event)
   claim if succeeds { effects.follows(self, old self, event) }
-  claim if succeeds { corrects_only(@expenses, old @expenses, name, purpose) }
-  claim only_budgets_differ(@grants, old @grants)
+  claim effects.only_budgets_differ(@grants, old @grants)
 
   edit expense = find_expense(edit @expenses, name)
   if expense.purpose == purpose { fail Refusal.already_classified(purpose) }
@@ -451,7 +337,6 @@ fn Book.charge(edit self, expense_name: Str, grant_name: Str, part: Amount?) {
   spec event = Event.charge(expense_name, grant_name, part)
   claim succeeds == is_allowed(old self, event)
   claim if succeeds { effects.follows(self, old self, event) }
-  claim keeps_expenses(@expenses, old @expenses)
 
   edit expense = find_expense(edit @expenses, expense_name)
   edit grant = find_grant(edit @grants, grant_name)
@@ -465,7 +350,6 @@ fn Book.charge_max(edit self, expense_name: Str, grant_name: Str) {
   spec event = Event.charge_max(expense_name, grant_name)
   claim succeeds == is_allowed(old self, event)
   claim if succeeds { effects.follows(self, old self, event) }
-  claim keeps_expenses(@expenses, old @expenses)
 
   expense = find_expense(@expenses, expense_name)
   grant = find_grant(@grants, grant_name)
@@ -486,12 +370,7 @@ fn Book.charge_max(edit self, expense_name: Str, grant_name: Str) {
 fn Book.uncharge(edit self, expense_name: Str, grant_name: Str, part: Amount?) {
   spec event = Event.uncharge(expense_name, grant_name, part)
   claim succeeds == is_allowed(old self, event)
-  claim if succeeds and part is some(cents) {
-    has_freed(self, old self, expense_name, grant_name, cents)
-  }
-
   claim if succeeds { effects.follows(self, old self, event) }
-  claim keeps_expenses(@expenses, old @expenses)
 
   edit expense = find_expense(edit @expenses, expense_name)
   edit grant = find_grant(edit @grants, grant_name)
@@ -509,7 +388,6 @@ fn Book.disallow(edit self, expense: Str, grant: Str, part: Amount?) {
   spec event = Event.disallow(expense, grant, part)
   claim succeeds == is_allowed(old self, event)
   claim if succeeds { effects.follows(self, old self, event) }
-  claim keeps_expenses(@expenses, old @expenses)
 
   @uncharge(expense, grant, part)
   find_expense(edit @expenses, expense).set_ceiling(grant)
@@ -539,7 +417,7 @@ fn Book.match_gift(edit self, donation_name: Str, grant_name: Str) {
   spec event = Event.match_gift(donation_name, grant_name)
   claim succeeds == is_allowed(old self, event)
   claim if succeeds { effects.follows(self, old self, event) }
-  claim keeps_donations(@donations, old @donations)
+  claim effects.moves_no_donation(@donations, old @donations)
 
   edit donation = find_donation(edit @donations, donation_name)
   edit grant = find_grant(edit @grants, grant_name)
@@ -552,7 +430,7 @@ fn Book.reverse_gift(edit self, name: Str) {
   spec event = Event.reverse_gift(name)
   claim succeeds == is_allowed(old self, event)
   claim if succeeds { effects.follows(self, old self, event) }
-  claim keeps_donations(@donations, old @donations)
+  claim effects.moves_no_donation(@donations, old @donations)
 
   edit donation = find_donation(edit @donations, name)
   if donation.reverse() is :matched(grant) { @grants[grant].add_matched(-donation.amount) }

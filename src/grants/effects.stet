@@ -1,29 +1,40 @@
-// What an accepted event does to a book, for the claim on Book.record. None of this runs, and it
-// calls none of the code that it describes.
+// What an accepted entry does to a book, and then what none may do, for the claims on Book.record
+// and its changes. None of this runs, and it calls none of the code that it describes.
 import time { Date }
 import ./book { Book }
 import ./budget { is_as_awarded, limit_cents }
 import ./donation { Donation, Use }
-import ./entry { Event }
+import ./entry { Entry, Event }
 import ./expense { Expense }
-import ./grant { Grant }
+import ./grant { Grant, is_same_but_for_budget }
 import ./installments { is_canceled }
 import ./rebudgets { Pending }
 import ./reports { Status }
 import ./request { Request }
-import ./terms { Amount, Deadline, Period }
+import ./terms { Amount, Deadline, Period, Terms }
 
 type Requests = Map<(Text, Deadline), Request<Date>>
 type Rebudgets = Map<Text, Pending>
 
-// Each change in book.stet claims this for its own event. The five parts are opaque so that the
+// Each change in book.stet claims this for its own event. The six parts are opaque so that the
 // proof of Book.record just passes those claims on, and doesn't search through every case again.
 pub spec fn follows(now: Book, was: Book, event: Event) -> Bool {
   grants_follow(now.grants, was.grants, event, was.requests, was.rebudgets)
+    and spending_follows(now.grants, was.grants, event, was.expenses)
     and requests_follow(now.requests, was.requests, event)
     and rebudgets_follow(now.rebudgets, was.rebudgets, event)
     and expenses_follow(now.expenses, was.expenses, event, was.grants)
     and donations_follow(now.donations, was.donations, event)
+}
+
+// Whether a new expense, a new donation or a termination has the date of its entry.
+pub spec fn is_dated(now: Book, entry: Entry) -> Bool {
+  match entry.event {
+    :expense(name, _, _) => now.expenses.get(name)?.date == entry.date
+    :donation(name, _) => now.donations.get(name)?.date == entry.date
+    :terminate(name) => now.grants.get(name) is some(grant) and grant.terminated_on == entry.date
+    else => true
+  }
 }
 
 spec fn grants_follow(
@@ -43,9 +54,30 @@ spec fn grants_follow(
       and has_dates(after, before, name, event, requests)
       and has_budget(after, before, name, event, rebudgets)
   })
-    and every name, grant in now {
-      was.has(name) or (event is :award(added, _) and added == name and is_untouched(grant))
-    }
+    and (every name, _ in now {
+      was.has(name) or (event is :award(added, _) and added == name)
+    })
+    and (event is not :award(name, terms)
+      or (now.get(name) is some(grant) and is_just_awarded(grant, terms)))
+}
+
+// What a budgeted grant has spent on each purpose changes just as the charges for it do.
+spec fn spending_follows(
+  now: Map<Text, Grant>,
+  was: Map<Text, Grant>,
+  event: Event,
+  expenses: Map<Text, Expense>,
+) -> Bool {
+  opaque
+
+  every name, before in was {
+    now.get(name) is some(after)
+      and (before.budget is none or every purpose: Text {
+        cents_spent_on(after, purpose)
+          == cents_spent_on(before, purpose)
+            + cents_newly_spent(event, name, purpose, expenses, was)
+      })
+  }
 }
 
 // Only a request makes an extension pending, and it stays so until a decision or a termination.
@@ -74,27 +106,37 @@ spec fn expenses_follow(
   opaque
 
   (every name, before in was {
-    now.get(name) is some(after) and has_charges(after, before, name, event, grants)
+    now.get(name) is some(after)
+      and after.date == before.date
+      and after.amount == before.amount
+      and after.purpose == purpose_after(event, name, before.purpose)
+      and has_charges(after, before, name, event, grants)
   })
-    and every name, expense in now {
-      was.has(name)
-        or (event is :expense(added, _, _)
-          and added == name
-          and expense.charges.is_empty()
-          and expense.ceilings.is_empty())
-    }
+    and (every name, _ in now {
+      was.has(name) or (event is :expense(added, _, _) and added == name)
+    })
+    and (event is not :expense(name, amount, purpose)
+      or (now.get(name) is some(expense)
+        and expense.amount == amount
+        and expense.purpose == purpose
+        and expense.charges.is_empty()
+        and expense.ceilings.is_empty()))
 }
 
 spec fn donations_follow(now: Map<Text, Donation>, was: Map<Text, Donation>, event: Event) -> Bool {
   opaque
 
   (every name, before in was {
-    now.get(name) is some(after) and after.use == use_after(event, name, before.use)
+    now.get(name) is some(after)
+      and after.date == before.date
+      and after.amount == before.amount
+      and after.use == use_after(event, name, before.use)
   })
-    and every name, donation in now {
-      was.has(name)
-        or (event is :donation(added, _) and added == name and donation.use is :unmatched)
-    }
+    and (every name, _ in now {
+      was.has(name) or (event is :donation(added, _) and added == name)
+    })
+    and (event is not :donation(name, amount)
+      or (now.get(name) is some(gift) and gift.amount == amount and gift.use is :unmatched))
 }
 
 // The request for one deadline of a grant after an event, given the one before it.
@@ -182,12 +224,38 @@ spec fn cents_budgeted(grant: Grant, purpose: Text) -> Int {
 }
 
 // Whether just this many cents of budget have moved, and a purpose that's new has come last.
-pub spec fn is_moved(after: Grant, before: Grant, from: Text, to: Text, cents: Int) -> Bool {
+pub spec fn has_moved_budget(
+  after: Grant,
+  before: Grant,
+  from: Text,
+  to: Text,
+  cents: Int,
+) -> Bool {
   after.purposes == (if before.purposes.has(to) { before.purposes } else { before.purposes + [to] })
     and every purpose: Text {
       cents_budgeted(after, purpose) - cents_budgeted(before, purpose)
         == if purpose == from { -cents } else if purpose == to { cents } else { 0 }
     }
+}
+
+spec fn cents_spent_on(grant: Grant, purpose: Text) -> Int {
+  grant.budget?.lines.get(purpose)?.spent.units else 0
+}
+
+// Whether this many cents of spending have gone from one purpose to another, and that's all.
+pub spec fn has_moved_spending(
+  after: Grant,
+  before: Grant,
+  from: Text,
+  to: Text,
+  cents: Int,
+) -> Bool {
+  is_same_but_for_budget(after, before) and every purpose: Text {
+    after.budget?.lines.get(purpose)?.amount == before.budget?.lines.get(purpose)?.amount
+      and (before.budget is none
+        or cents_spent_on(after, purpose) - cents_spent_on(before, purpose)
+          == if purpose == from { -cents } else if purpose == to { cents } else { 0 })
+  }
 }
 
 // Whether a grant has the right purposes and budgets after an event. Only an approval changes them.
@@ -201,7 +269,8 @@ spec fn has_budget(
   match event {
     :approve_rebudget(grant, from, to, granted) if grant == name => requested_move(
       rebudgets, name, from, to,
-    ) is some(request) and is_moved(after, before, from, to, (granted else request.asked).units)
+    ) is some(request)
+      and has_moved_budget(after, before, from, to, (granted else request.asked).units)
     else => after.purposes == before.purposes and every purpose: Text {
       cents_budgeted(after, purpose) == cents_budgeted(before, purpose)
     }
@@ -242,8 +311,11 @@ spec fn has_decisions(after: Grant, before: Grant, name: Text, event: Event) -> 
     }
 }
 
-spec fn is_untouched(grant: Grant) -> Bool {
-  grant.received == 0
+spec fn is_just_awarded(grant: Grant, terms: Terms) -> Bool {
+  identical(grant.terms, terms)
+    and grant.period == terms.period
+    and grant.gift_period == (terms.gift_period else terms.period)
+    and grant.received == 0
     and grant.spent == 0
     and grant.matched == 0
     and grant.report_statuses.is_empty()
@@ -255,6 +327,10 @@ spec fn is_untouched(grant: Grant) -> Bool {
 
 pub spec fn cents_charged(expense: Expense, grant: Text) -> Int {
   if expense.charges.get(grant) is some(amount) { amount.units } else { 0 }
+}
+
+pub spec fn cents_charged_for(purpose: Text, expense: Expense, grant: Text) -> Int {
+  if expense.purpose == purpose { cents_charged(expense, grant) } else { 0 }
 }
 
 // All of a grant's installments but those that a termination canceled.
@@ -298,6 +374,30 @@ spec fn cents_charged_after(
   }
 }
 
+spec fn purpose_after(event: Event, name: Text, before: Text) -> Text {
+  if event is :reclassify(expense, purpose) and expense == name { purpose } else { before }
+}
+
+// How many cents an event adds to a grant's charges for one purpose.
+spec fn cents_newly_spent(
+  event: Event,
+  grant: Text,
+  purpose: Text,
+  expenses: Map<Text, Expense>,
+  grants: Map<Text, Grant>,
+) -> Int {
+  name = match event {
+    :charge(cost, _, _) | :charge_max(cost, _) | :reclassify(cost, _) => cost
+    :uncharge(cost, _, _) | :disallow(cost, _, _) => cost
+    else => return 0
+  }
+
+  before = expenses.get(name) else return 0
+  is_for_purpose = purpose_after(event, name, before.purpose) == purpose
+  cents = if is_for_purpose { cents_charged_after(event, name, before, grant, grants) } else { 0 }
+  cents - cents_charged_for(purpose, before, grant)
+}
+
 // Whether an expense has the right charges and ceilings after an event.
 spec fn has_charges(
   after: Expense,
@@ -321,5 +421,46 @@ spec fn use_after(event: Event, name: Text, before: Use) -> Use {
     :match_gift(donation, grant) if donation == name => :matched(grant)
     :reverse_gift(donation) if donation == name => :reversed
     else => before
+  }
+}
+
+// The rest of this file is what no entry may do, for the owner's rules on Book.record.
+
+pub spec fn moves_no_donation(now: Map<Text, Donation>, was: Map<Text, Donation>) -> Bool {
+  every name, before in was {
+    now.get(name) is some(after)
+      and (before.use is :unmatched or after.use == before.use or after.use is :reversed)
+  }
+}
+
+pub spec fn only_budgets_differ(now: Map<Text, Grant>, was: Map<Text, Grant>) -> Bool {
+  every name, before in was {
+    now.get(name) is some(after) and is_same_but_for_budget(after, before)
+  }
+}
+
+spec fn is_no_wider(after: Period, before: Period) -> Bool {
+  after.first == before.first and after.last <= before.last
+}
+
+spec fn approves_request(event: Event, request: (Text, Deadline), requests: Requests) -> Bool {
+  event is :approve_extension(grant, deadline, _)
+    and (grant, deadline) == request
+    and requests.has(request)
+}
+
+pub spec fn only_approval_widens(
+  now: Map<Text, Grant>,
+  was: Map<Text, Grant>,
+  event: Event,
+  requests: Requests,
+) -> Bool {
+  every name, before in was {
+    now.get(name) is some(after)
+      and identical(after.terms, before.terms)
+      and (is_no_wider(after.period, before.period)
+        or approves_request(event, (name, :spending), requests))
+      and (is_no_wider(after.gift_period, before.gift_period)
+        or approves_request(event, (name, :gifts), requests))
   }
 }

@@ -2,7 +2,7 @@
 import time { Date }
 import ./allowed { are_sound, may_keep }
 import ./budget { Budget, limit_cents }
-import ./effects { cents_uncanceled, is_moved }
+import ./effects { cents_uncanceled, has_moved_budget, has_moved_spending }
 import ./entry { Refusal }
 import ./reports { Outstanding, Status, Step }
 import ./terms { Amount, Deadline, Installment, Money, Period, Terms, cents_named }
@@ -39,6 +39,11 @@ pub type Grant {
   claim every installment in @terms.installments {
     every name in installment.reports { @terms.reports.has(name) }
   }
+
+// This is here, and not in effects.stet, because only this module can build a Grant.
+pub spec fn is_same_but_for_budget(after: Grant, before: Grant) -> Bool {
+  identical(after, Grant { ..before, budget: after.budget })
+}
 
 internal fn Grant.new(take terms: Terms) -> Grant {
   proved require cents_named(terms) <= Int.max_value()
@@ -132,27 +137,6 @@ internal fn Grant.check_reclassified(self, name: Str, purpose: Str, charged: Amo
   }
 }
 
-pub spec fn is_same_but_for_budget(after: Grant, before: Grant) -> Bool {
-  identical(after, Grant { ..before, budget: after.budget })
-}
-
-// Whether this many cents of spending have gone from one purpose to another, and that's all.
-pub spec fn has_moved_spending(
-  after: Grant,
-  before: Grant,
-  from: Text,
-  to: Text,
-  cents: Int,
-) -> Bool {
-  is_same_but_for_budget(after, before) and every purpose: Text {
-    after.budget?.lines.get(purpose)?.amount == before.budget?.lines.get(purpose)?.amount
-      and (before.budget is none
-        or (after.budget?.lines.get(purpose)?.spent.units else 0)
-            - (before.budget?.lines.get(purpose)?.spent.units else 0)
-          == if purpose == from { -cents } else if purpose == to { cents } else { 0 })
-  }
-}
-
 internal fn Grant.move_spending(edit self, from: Str, to: Str, amount: Amount) {
   proved require from != to and may_keep(self, to, amount)
   proved require if @budget is some(budget) {
@@ -235,7 +219,7 @@ internal fn Grant.check_rebudget(self, from: Str, to: Str, amount: Amount) {
 
 internal fn Grant.rebudget(edit self, from: Str, to: Str, amount: Amount) {
   claim identical(self, Grant { ..old self, purposes: @purposes, budget: @budget })
-  claim if succeeds { is_moved(self, old self, from, to, amount.units) }
+  claim if succeeds { has_moved_budget(self, old self, from, to, amount.units) }
 
   if @terminated_on is some(date) { fail Refusal.terminated(date) }
   edit budget = @budget else fail Refusal.no_budget
