@@ -16,7 +16,7 @@ import ./terms { Amount, Deadline, Period, Terms }
 type Requests = Map<(Text, Deadline), Request<Date>>
 type Rebudgets = Map<Text, Pending>
 
-// Each change in book.stet claims this for its own event. The six parts are opaque so that the
+// Each change in changes.stet claims this for its own event. The six parts are opaque so that the
 // proof of Book.record just passes those claims on, and doesn't search through every case again.
 pub spec fn follows(now: Book, was: Book, event: Event) -> Bool {
   grants_follow(now.grants, was.grants, event, was.requests, was.rebudgets)
