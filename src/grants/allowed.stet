@@ -83,7 +83,7 @@ pub spec fn is_budget_sound(terms: Terms) -> Bool {
       == terms.installments.sum(each => each.amount.units)
 }
 
-spec fn may_pay(name: Text, grant: Grant, expense: Expense, part: Amount?) -> Bool {
+pub spec fn may_pay(name: Text, grant: Grant, expense: Expense, part: Amount?) -> Bool {
   cents = if part is some(amount) { amount.units } else { expense.uncharged.units }
   0 < cents <= expense.uncharged.units
     and (expense.ceilings.get(name) is not some(ceiling)

@@ -3,6 +3,7 @@ part changes
 
 import time { Date }
 import ./allowed { is_allowed, may_keep }
+import ./charges { Portion }
 import ./donation { Donation }
 import ./effects { cents_charged, cents_charged_for, has_moved_spending }
 import ./entry { Entry, Event, Refusal, new_cents }
@@ -142,8 +143,9 @@ pub fn Book.record(edit self, entry: Entry) {
     :refund(grant, amount) => @refund(grant, amount)
     :expense(name, amount, purpose) => @add_expense(name, entry.date, amount, purpose, volume)
     :reclassify(expense, purpose) => @reclassify(expense, purpose)
-    :charge(expense, grant, amount) => @charge(expense, grant, amount)
-    :charge_max(expense, grant) => @charge_max(expense, grant)
+    :charge(expense, grant, some(amount)) => @charge(expense, grant, :exactly(amount))
+    :charge(expense, grant, none) => @charge(expense, grant, :rest)
+    :charge_max(expense, grant) => @charge(expense, grant, :max)
     :uncharge(expense, grant, amount) => @uncharge(expense, grant, amount)
     :disallow(expense, grant, amount) => @disallow(expense, grant, amount)
     :report(grant, report, step) => @advance_report(grant, report, step)

@@ -85,7 +85,7 @@ fn Book.reclassify(edit self, name: Str, purpose: Str) {
       _rest.has(key) or may_keep(@grants[key], purpose, part)
     }
 
-    @grants[payer].check_reclassified(payer, purpose, amount)
+    charges.check_reclassified(payer, @grants[payer], purpose, amount)
   }
 
   for payer, amount in expense.charges {
@@ -110,47 +110,21 @@ fn Book.reclassify(edit self, name: Str, purpose: Str) {
   expense.reclassify(purpose)
 }
 
-// Fails unless the grant's terms, and any disallowance, let it pay this much more of the expense.
-fn check_charge(expense: Expense, grant_name: Str, grant: Grant, amount: Amount) {
-  if expense.room_below_ceiling(grant_name) is some(room) and amount > room {
-    fail Refusal.disallowed(grant_name, room)
+fn Book.charge(edit self, expense_name: Str, grant_name: Str, portion: Portion) {
+  spec event = match portion {
+    :exactly(part) => Event.charge(expense_name, grant_name, part)
+    :rest => Event.charge(expense_name, grant_name, none)
+    :max => Event.charge_max(expense_name, grant_name)
   }
 
-  grant.check_cost(expense.date, expense.purpose, amount)
-}
-
-fn Book.charge(edit self, expense_name: Str, grant_name: Str, part: Amount?) {
-  spec event = Event.charge(expense_name, grant_name, part)
   claim succeeds == is_allowed(old self, event)
   claim if succeeds { effects.follows(self, old self, event) }
 
   edit expense = find_expense(edit @expenses, expense_name)
   edit grant = find_grant(edit @grants, grant_name)
-  amount = part else Amount.of(expense.uncharged) else fail Refusal.fully_charged
-  check_charge(expense, grant_name, grant, amount)
+  amount = charges.amount_to_charge(expense, grant_name, grant, portion)
   expense.charge(grant_name, amount)
   grant.add_spending(expense.purpose, amount)
-}
-
-fn Book.charge_max(edit self, expense_name: Str, grant_name: Str) {
-  spec event = Event.charge_max(expense_name, grant_name)
-  claim succeeds == is_allowed(old self, event)
-  claim if succeeds { effects.follows(self, old self, event) }
-
-  expense = find_expense(@expenses, expense_name)
-  grant = find_grant(@grants, grant_name)
-  if expense.uncharged == 0 { fail Refusal.fully_charged }
-  var room = grant.room_for(expense.purpose)
-  if expense.room_below_ceiling(grant_name) is some(left) { room = min(room, left) }
-  if room <= 0 {
-    // One cent is tried, so that the refusal says what's in the way.
-    check_charge(expense, grant_name, grant, 0.01)
-    fail Refusal.rest_canceled
-  }
-
-  amount: Amount = min(expense.uncharged, room)
-  prove amount.units == effects.cents_that_fit(expense, grant_name, grant)
-  @charge(expense_name, grant_name, amount)
 }
 
 fn Book.uncharge(edit self, expense_name: Str, grant_name: Str, part: Amount?) {

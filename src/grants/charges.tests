@@ -1,5 +1,4 @@
 import ./book { Book }
-import ./entry { Event }
 import ./samples { book_of, budget_terms, record, spend }
 import ./terms { Amount }
 

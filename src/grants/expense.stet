@@ -32,9 +32,8 @@ internal fn Expense.room_below_ceiling(self, grant: Str) -> Money? {
 
 internal fn Expense.charge(edit self, grant: Str, amount: Amount) {
   proved require @room_below_ceiling(grant) is not some(room) or amount <= room
-  claim fails == (amount > old @uncharged)
+  proved require amount <= @uncharged
 
-  if amount > @uncharged { fail Refusal.exceeds_uncharged(@uncharged) }
   @charges[grant] = @charged_to(grant) + amount
   @uncharged -= amount
 }

@@ -67,7 +67,7 @@ internal fn Grant.has_canceled(self, installment: Installment) -> Bool {
 }
 
 // What's promised, less the installments that a termination canceled.
-fn Grant.uncanceled(self) -> Money {
+internal fn Grant.uncanceled(self) -> Money {
   claim result.units == cents_uncanceled(self)
 
   @terms.installments.sum(each => if @has_canceled(each) { 0 } else { Money(each.amount) })
@@ -82,28 +82,8 @@ internal fn Grant.refund(edit self, amount: Amount) {
 }
 
 // A budget has a line for each purpose, and is quicker to search once rebudgets have added many.
-fn Grant.has_purpose(self, purpose: Str) -> Bool {
+internal fn Grant.has_purpose(self, purpose: Str) -> Bool {
   @budget?.lines.has(purpose) else @purposes.has(purpose)
-}
-
-// Fails unless the grant may pay this much of a cost. The money needn't be earned or received yet.
-internal fn Grant.check_cost(self, date: Date, purpose: Str, amount: Amount) {
-  if not @has_purpose(purpose) { fail Refusal.outside_purpose(purpose, @purposes) }
-  if not @period.has(date) { fail Refusal.outside_dates(date, @period) }
-  if @budget?.room(purpose) is some(left) and amount > left {
-    fail Refusal.exceeds_purpose(purpose, left)
-  }
-
-  // A charge beyond the award could never release anything, and another grant might have used it.
-  room = @promised() - @spent
-  if amount > room { fail Refusal.exceeds_grant(room) }
-}
-
-// The most that `max` may charge for a purpose, as far as its limit and the uncanceled award go.
-// It's below zero if other charges have gone beyond that.
-internal fn Grant.room_for(self, purpose: Str) -> Money {
-  room = @uncanceled() - @spent
-  if @budget is some(budget) { min(room, budget.room(purpose)) } else { room }
 }
 
 internal fn Grant.add_spending(edit self, purpose: Str, change: Money) {
@@ -124,17 +104,6 @@ internal fn Grant.add_spending(edit self, purpose: Str, change: Money) {
 
   @spent += change
   if edit @budget is some(budget) { budget.add_spending(purpose, change) }
-}
-
-// Fails unless the grant could keep a charge whose expense changed to this purpose. The charge's
-// date and its share of the whole award stay as they are, so those aren't tested again.
-internal fn Grant.check_reclassified(self, name: Str, purpose: Str, charged: Amount) {
-  claim succeeds == may_keep(self, purpose, charged)
-
-  if not @has_purpose(purpose) { fail Refusal.charge_outside_purpose(name, purpose) }
-  if @budget?.room(purpose) is some(left) and charged > left {
-    fail Refusal.charge_exceeds_purpose(name, purpose, charged - left)
-  }
 }
 
 internal fn Grant.move_spending(edit self, from: Str, to: Str, amount: Amount) {
