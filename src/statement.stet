@@ -4,7 +4,7 @@ import time { Date }
 import ./grants/book { Book }
 import ./grants/grant { Grant }
 import ./grants/installments { Blocker }
-import ./grants/rebudgets { Rebudget }
+import ./grants/pending { Rebudget }
 import ./grants/reports { Outstanding }
 import ./grants/standing { Standing }
 import ./grants/terms { Money }

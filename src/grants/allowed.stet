@@ -3,7 +3,7 @@
 import time { Date }
 import ./book { Book }
 import ./budget { limit_cents }
-import ./effects { cents_charged, cents_uncanceled, requested_move }
+import ./effects { cents_charged, cents_uncanceled, pending_extension, pending_rebudget }
 import ./entry { Event }
 import ./expense { Expense }
 import ./grant { Grant }
@@ -48,18 +48,19 @@ pub spec fn is_allowed(book: Book, event: Event) -> Bool {
     :request_extension(name, deadline, until) =>
       book.grants.get(name) is some(grant) and may_extend(grant, deadline, until)
     :approve_extension(name, deadline, granted) => book.grants.get(name) is some(grant)
-      and book.requests.get((name, deadline)) is some(request)
+      and pending_extension(book.pending, name, deadline) is some(request)
       and (granted is not none or not request.is_ambiguous)
       and may_extend(grant, deadline, granted else request.asked)
-    :deny_extension(name, deadline) => book.grants.has(name) and book.requests.has((name, deadline))
+    :deny_extension(name, deadline) =>
+      book.grants.has(name) and pending_extension(book.pending, name, deadline) is not none
     :request_rebudget(name, from, to, amount) =>
-      book.grants.get(name) is some(grant) and may_move(grant, from, to, amount)
+      book.grants.get(name) is some(grant) and may_rebudget(grant, from, to, amount)
     :approve_rebudget(name, from, to, granted) => book.grants.get(name) is some(grant)
-      and requested_move(book.rebudgets, name, from, to) is some(request)
+      and pending_rebudget(book.pending, name, from, to) is some(request)
       and (granted is not none or not request.is_ambiguous)
-      and may_move(grant, from, to, granted else request.asked)
+      and may_rebudget(grant, from, to, granted else request.asked)
     :deny_rebudget(name, from, to) =>
-      book.grants.has(name) and requested_move(book.rebudgets, name, from, to) is not none
+      book.grants.has(name) and pending_rebudget(book.pending, name, from, to) is not none
     :terminate(name) => book.grants.get(name) is some(grant) and grant.terminated_on is none
   }
 }
@@ -122,7 +123,7 @@ spec fn may_extend(grant: Grant, deadline: Deadline, until: Date) -> Bool {
   }
 }
 
-spec fn may_move(grant: Grant, from: Text, to: Text, amount: Amount) -> Bool {
+spec fn may_rebudget(grant: Grant, from: Text, to: Text, amount: Amount) -> Bool {
   grant.terminated_on is none
     and from != to
     and grant.budget is some(budget)

@@ -9,9 +9,8 @@ import ./effects { cents_charged, cents_charged_for, has_moved_spending }
 import ./entry { Entry, Event, Refusal, new_cents }
 import ./expense { Expense }
 import ./grant { Grant }
-import ./rebudgets { Pending, Rebudget }
+import ./pending { Pending, Rebudget }
 import ./reports { Step }
-import ./request { Request, replacing }
 import ./standing { Standing }
 import ./terms { Amount, Deadline, Money, Period, Terms, cents_named }
 
@@ -22,9 +21,8 @@ pub type Book {
   pub readonly grants: Map<Text, Grant> = Map(),
   pub readonly expenses: Map<Text, Expense> = Map(),
   pub readonly donations: Map<Text, Donation> = Map(),
-  // Extensions that wait for a decision. They're kept out of Grant so that no figure can read them.
-  pub readonly requests: Map<(Text, Deadline), Request<Date>> = Map(),
-  pub readonly rebudgets: Map<Text, Pending> = Map(),  // So are these, which are by grant.
+  // By grant. Requests are kept out of Grant so that no figure can read them.
+  pub readonly pending: Map<Text, Pending> = Map(),
 }
   // What a grant has spent is just what's charged to it.
   claim every name, grant in @grants {
@@ -81,7 +79,7 @@ spec fn counts(grant: Grant, donation: Donation) -> Bool {
 
 pub fn Book.new() -> Book {
   claim result.latest == Date { year: 0, month: 1, day: 1 } and result.volume == 0
-  claim result.grants.is_empty() and result.requests.is_empty() and result.rebudgets.is_empty()
+  claim result.grants.is_empty() and result.pending.is_empty()
   claim result.expenses.is_empty() and result.donations.is_empty()
 
   Book {}
@@ -130,7 +128,7 @@ pub fn Book.record(edit self, entry: Entry) {
 
   // Rule 8: each deadline gets later only when the funder approves a request for that very
   // deadline.
-  claim effects.only_approval_widens(@grants, old @grants, entry.event, old @requests)
+  claim effects.only_approval_widens(@grants, old @grants, entry.event, old @pending)
 
   // Rule 11: a correction changes nothing of a grant but its table by purpose.
   claim if entry.event is :reclassify(_, _) { effects.only_budgets_differ(@grants, old @grants) }
@@ -176,13 +174,13 @@ pub fn Book.standing(self, name: Str, today: Date) -> Standing {
 }
 
 // The extensions that a grant's funder has yet to decide on.
-pub fn Book.pending_extensions(self, grant: Text) -> List<(Deadline, Date)> {
-  Deadline.all.filter_map(deadline => (deadline, try @requests.get((grant, deadline))?.asked))
+pub fn Book.pending_extensions(self, grant: Str) -> List<(Deadline, Date)> {
+  @pending.get(grant)?.list_extensions() else []
 }
 
 // The rebudgets that a grant's funder has yet to decide on, oldest first.
 pub fn Book.pending_rebudgets(self, grant: Str) -> List<Rebudget> {
-  @rebudgets.get(grant)?.oldest_first() else []
+  @pending.get(grant)?.list_rebudgets() else []
 }
 
 // The costs that no grant has been charged for, and that so release nothing.

@@ -210,7 +210,7 @@ fn Book.request_extension(edit self, grant: Text, deadline: Deadline, until: Dat
   claim if succeeds { effects.follows(self, old self, event) }
 
   find_grant(@grants, grant).check_extension(deadline, until)
-  @requests[(grant, deadline)] = replacing(@requests.get((grant, deadline)), until)
+  @pending.get_or_insert(grant, Pending.new()).add_extension(deadline, until)
 }
 
 fn Book.approve_extension(edit self, name: Text, deadline: Deadline, until: Date?) {
@@ -219,10 +219,11 @@ fn Book.approve_extension(edit self, name: Text, deadline: Deadline, until: Date
   claim if succeeds { effects.follows(self, old self, event) }
 
   edit grant = find_grant(edit @grants, name)
-  pending = @requests.get((name, deadline)) else fail Refusal.not_requested
-  granted = pending.granted(until) else fail Refusal.ambiguous_date
+  edit pending = @pending.get(name) else fail Refusal.extension_not_requested
+  request = pending.extensions.get(deadline) else fail Refusal.extension_not_requested
+  granted = request.granted(until) else fail Refusal.ambiguous_date
   grant.extend(deadline, granted)
-  _ = @requests.swap_remove((name, deadline))
+  pending.remove_extension(deadline)
 }
 
 fn Book.deny_extension(edit self, grant: Text, deadline: Deadline) {
@@ -231,7 +232,9 @@ fn Book.deny_extension(edit self, grant: Text, deadline: Deadline) {
   claim if succeeds { effects.follows(self, old self, event) }
 
   _ = find_grant(@grants, grant)
-  if @requests.swap_remove((grant, deadline)) is none { fail Refusal.not_requested }
+  edit pending = @pending.get(grant) else fail Refusal.extension_not_requested
+  if not pending.extensions.has(deadline) { fail Refusal.extension_not_requested }
+  pending.remove_extension(deadline)
 }
 
 fn Book.request_rebudget(edit self, grant: Text, from: Text, to: Text, amount: Amount) {
@@ -240,7 +243,7 @@ fn Book.request_rebudget(edit self, grant: Text, from: Text, to: Text, amount: A
   claim if succeeds { effects.follows(self, old self, event) }
 
   find_grant(@grants, grant).check_rebudget(from, to, amount)
-  @rebudgets.get_or_insert(grant, Pending.new()).add(from, to, amount)
+  @pending.get_or_insert(grant, Pending.new()).add_rebudget(from, to, amount)
 }
 
 fn Book.approve_rebudget(edit self, name: Text, from: Text, to: Text, amount: Amount?) {
@@ -249,11 +252,11 @@ fn Book.approve_rebudget(edit self, name: Text, from: Text, to: Text, amount: Am
   claim if succeeds { effects.follows(self, old self, event) }
 
   edit grant = find_grant(edit @grants, name)
-  edit pending = @rebudgets.get(name) else fail Refusal.rebudget_not_requested
-  requested = pending.requests.get((from, to)) else fail Refusal.rebudget_not_requested
-  granted = requested.granted(amount) else fail Refusal.ambiguous_amount
+  edit pending = @pending.get(name) else fail Refusal.rebudget_not_requested
+  request = pending.rebudgets.get((from, to)) else fail Refusal.rebudget_not_requested
+  granted = request.granted(amount) else fail Refusal.ambiguous_amount
   grant.rebudget(from, to, granted)
-  pending.remove(from, to)
+  pending.remove_rebudget(from, to)
 }
 
 fn Book.deny_rebudget(edit self, grant: Text, from: Text, to: Text) {
@@ -262,9 +265,9 @@ fn Book.deny_rebudget(edit self, grant: Text, from: Text, to: Text) {
   claim if succeeds { effects.follows(self, old self, event) }
 
   _ = find_grant(@grants, grant)
-  edit pending = @rebudgets.get(grant) else fail Refusal.rebudget_not_requested
-  if not pending.requests.has((from, to)) { fail Refusal.rebudget_not_requested }
-  pending.remove(from, to)
+  edit pending = @pending.get(grant) else fail Refusal.rebudget_not_requested
+  if not pending.rebudgets.has((from, to)) { fail Refusal.rebudget_not_requested }
+  pending.remove_rebudget(from, to)
 }
 
 fn Book.terminate(edit self, grant: Text, date: Date) {
@@ -277,6 +280,5 @@ fn Book.terminate(edit self, grant: Text, date: Date) {
   }
 
   find_grant(edit @grants, grant).terminate(date)
-  for deadline in Deadline.all { _ = @requests.swap_remove((grant, deadline)) }
-  _ = @rebudgets.swap_remove(grant)
+  _ = @pending.swap_remove(grant)
 }

@@ -8,21 +8,19 @@ import ./entry { Entry, Event }
 import ./expense { Expense }
 import ./grant { Grant, is_same_but_for_budget }
 import ./installments { is_canceled }
-import ./rebudgets { Pending }
+import ./pending { Pending, Request }
 import ./reports { Status }
-import ./request { Request }
 import ./terms { Amount, Deadline, Period, Terms }
 
-type Requests = Map<(Text, Deadline), Request<Date>>
-type Rebudgets = Map<Text, Pending>
+type Requests = Map<Text, Pending>  // By grant.
 
 // Each change in changes.stet claims this for its own event. The six parts are opaque so that the
 // proof of Book.record just passes those claims on, and doesn't search through every case again.
 pub spec fn follows(now: Book, was: Book, event: Event) -> Bool {
-  grants_follow(now.grants, was.grants, event, was.requests, was.rebudgets)
+  grants_follow(now.grants, was.grants, event, was.pending)
     and spending_follows(now.grants, was.grants, event, was.expenses)
-    and requests_follow(now.requests, was.requests, event)
-    and rebudgets_follow(now.rebudgets, was.rebudgets, event)
+    and extensions_follow(now.pending, was.pending, event)
+    and rebudgets_follow(now.pending, was.pending, event)
     and expenses_follow(now.expenses, was.expenses, event, was.grants)
     and donations_follow(now.donations, was.donations, event)
 }
@@ -42,7 +40,6 @@ spec fn grants_follow(
   was: Map<Text, Grant>,
   event: Event,
   requests: Requests,
-  rebudgets: Rebudgets,
 ) -> Bool {
   opaque
 
@@ -52,7 +49,7 @@ spec fn grants_follow(
       and after.received.units == before.received.units + cents_received(event, name)
       and has_decisions(after, before, name, event)
       and has_dates(after, before, name, event, requests)
-      and has_budget(after, before, name, event, rebudgets)
+      and has_budget(after, before, name, event, requests)
   })
     and (every name, _ in now {
       was.has(name) or (event is :award(added, _) and added == name)
@@ -81,19 +78,22 @@ spec fn spending_follows(
 }
 
 // Only a request makes an extension pending, and it stays so until a decision or a termination.
-spec fn requests_follow(now: Requests, was: Requests, event: Event) -> Bool {
+spec fn extensions_follow(now: Requests, was: Requests, event: Event) -> Bool {
   opaque
 
-  every key: (Text, Deadline) { now.get(key) == pending_after(event, key, was.get(key)) }
+  every name: Text, deadline: Deadline {
+    pending_extension(now, name, deadline)
+      == extension_after(event, (name, deadline), pending_extension(was, name, deadline))
+  }
 }
 
 // The same goes for a rebudget.
-spec fn rebudgets_follow(now: Rebudgets, was: Rebudgets, event: Event) -> Bool {
+spec fn rebudgets_follow(now: Requests, was: Requests, event: Event) -> Bool {
   opaque
 
   every name: Text, from: Text, to: Text {
-    requested_move(now, name, from, to)
-      == requested_after(event, (name, from, to), requested_move(was, name, from, to))
+    pending_rebudget(now, name, from, to)
+      == rebudget_after(event, (name, from, to), pending_rebudget(was, name, from, to))
   }
 }
 
@@ -139,8 +139,16 @@ spec fn donations_follow(now: Map<Text, Donation>, was: Map<Text, Donation>, eve
       or (now.get(name) is some(gift) and gift.amount == amount and gift.use is :unmatched))
 }
 
+pub spec fn pending_extension(
+  requests: Requests,
+  grant: Text,
+  deadline: Deadline,
+) -> Request<Date>? {
+  if requests.get(grant) is some(pending) { pending.extensions.get(deadline) } else { none }
+}
+
 // The request for one deadline of a grant after an event, given the one before it.
-spec fn pending_after(
+spec fn extension_after(
   event: Event,
   key: (Text, Deadline),
   before: Request<Date>?,
@@ -157,17 +165,17 @@ spec fn pending_after(
   }
 }
 
-pub spec fn requested_move(
-  rebudgets: Rebudgets,
+pub spec fn pending_rebudget(
+  requests: Requests,
   grant: Text,
   from: Text,
   to: Text,
 ) -> Request<Amount>? {
-  if rebudgets.get(grant) is some(pending) { pending.requests.get((from, to)) } else { none }
+  if requests.get(grant) is some(pending) { pending.rebudgets.get((from, to)) } else { none }
 }
 
 // The request for one move of budget after an event, given the one before it.
-spec fn requested_after(
+spec fn rebudget_after(
   event: Event,
   key: (Text, Text, Text),
   before: Request<Amount>?,
@@ -209,9 +217,9 @@ spec fn has_dates(
   requests: Requests,
 ) -> Bool {
   match event {
-    :approve_extension(grant, deadline, granted) if grant == name => requests.get((name, deadline))
-        is some(request)
-      and is_extended(after, before, deadline, granted else request.asked)
+    :approve_extension(grant, deadline, granted) if grant == name => pending_extension(
+      requests, name, deadline,
+    ) is some(request) and is_extended(after, before, deadline, granted else request.asked)
     :terminate(grant) if grant == name => after.terminated_on is some(end)
       and after.period == cut_short(before.period, end)
       and after.gift_period == cut_short(before.gift_period, end)
@@ -264,11 +272,11 @@ spec fn has_budget(
   before: Grant,
   name: Text,
   event: Event,
-  rebudgets: Rebudgets,
+  requests: Requests,
 ) -> Bool {
   match event {
-    :approve_rebudget(grant, from, to, granted) if grant == name => requested_move(
-      rebudgets, name, from, to,
+    :approve_rebudget(grant, from, to, granted) if grant == name => pending_rebudget(
+      requests, name, from, to,
     ) is some(request)
       and has_moved_budget(after, before, from, to, (granted else request.asked).units)
     else => after.purposes == before.purposes and every purpose: Text {
@@ -443,10 +451,15 @@ spec fn is_no_wider(after: Period, before: Period) -> Bool {
   after.first == before.first and after.last <= before.last
 }
 
-spec fn approves_request(event: Event, request: (Text, Deadline), requests: Requests) -> Bool {
-  event is :approve_extension(grant, deadline, _)
-    and (grant, deadline) == request
-    and requests.has(request)
+spec fn approves_extension(
+  event: Event,
+  name: Text,
+  deadline: Deadline,
+  requests: Requests,
+) -> Bool {
+  event is :approve_extension(grant, which, _)
+    and (grant, which) == (name, deadline)
+    and pending_extension(requests, name, deadline) is not none
 }
 
 pub spec fn only_approval_widens(
@@ -459,8 +472,8 @@ pub spec fn only_approval_widens(
     now.get(name) is some(after)
       and identical(after.terms, before.terms)
       and (is_no_wider(after.period, before.period)
-        or approves_request(event, (name, :spending), requests))
+        or approves_extension(event, name, :spending, requests))
       and (is_no_wider(after.gift_period, before.gift_period)
-        or approves_request(event, (name, :gifts), requests))
+        or approves_extension(event, name, :gifts, requests))
   }
 }

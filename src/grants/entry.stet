@@ -69,7 +69,7 @@ pub type Refusal =
   | no_match_required
   | outside_gift_dates(date: Date, allowed: Period)
   | not_later(deadline: Date)
-  | not_requested
+  | extension_not_requested
   | ambiguous_date
   | no_budget
   | same_purpose
@@ -118,7 +118,7 @@ pub Refusal is Shown {
       :outside_gift_dates(date, allowed) =>
         "the match counts gifts from {allowed}, and not on {date}"
       :not_later(deadline) => "an extension has to go beyond {deadline}"
-      :not_requested => "no such extension is waiting for a decision"
+      :extension_not_requested => "no such extension is waiting for a decision"
       :ambiguous_date => "more than one date was requested, so the approval has to give its date"
       :no_budget => "the grant has no budget"
       :same_purpose => "a rebudget has to be between two different purposes"

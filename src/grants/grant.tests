@@ -39,8 +39,12 @@ test "a denied extension can't be approved without a new request" {
     edit book,
     "2026-12-11",
     :approve_extension("reading", :spending, none),
-  ) fails :not_requested
-  expect record(edit book, "2026-12-11", :deny_extension("reading", :spending)) fails :not_requested
+  ) fails :extension_not_requested
+  expect record(
+    edit book,
+    "2026-12-11",
+    :deny_extension("reading", :spending),
+  ) fails :extension_not_requested
 }
 
 test "the funder may approve another date than the one requested" {
@@ -69,7 +73,7 @@ test "going back to the first date doesn't make a bare approval clear, and one w
   expect record(edit book, "2026-12-10", bare) fails :ambiguous_date
   record(edit book, "2026-12-10", :approve_extension("reading", :spending, day("2027-01-31")))
   expect standing_on(book, "2026-12-10").period.last == day("2027-01-31")
-  expect record(edit book, "2026-12-10", bare) fails :not_requested
+  expect record(edit book, "2026-12-10", bare) fails :extension_not_requested
 }
 
 fn match_terms() -> Terms {

@@ -7,7 +7,7 @@ import ./budget { Row }
 import ./dice { Dice }
 import ./entry { Entry, Event }
 import ./installments { Blocker, Progress }
-import ./rebudgets { Rebudget }
+import ./pending { Rebudget }
 import ./reports { Outstanding, Step }
 import ./standing { Standing }
 import ./terms { Amount, Deadline, Money, Period, Terms }

@@ -3,7 +3,7 @@ import time { Date }
 import ./allowed { is_allowed }
 import ./book { Book }
 import ./budget { limit_cents }
-import ./effects { cents_charged, requested_move }
+import ./effects { cents_charged, pending_extension, pending_rebudget }
 import ./entry { Entry }
 import ./installments { Progress }
 import ./reports { Step }
@@ -11,7 +11,7 @@ import ./standing { Standing }
 import ./terms { Amount, Deadline, Money }
 
 // A request for an extension makes no difference to any grant's standing, on any later day.
-pub fn a_request_changes_no_standing(
+pub fn a_requested_extension_changes_no_standing(
   edit book: Book,
   date: Date,
   asking: Text,
@@ -59,7 +59,7 @@ pub fn a_bare_approval_has_one_date(
 
   for at, until in requested {
     invariant every earlier in requested[..at] {
-      book.requests.get((grant, deadline)) is some(pending)
+      pending_extension(book.pending, grant, deadline) is some(pending)
         and (pending.is_ambiguous or pending.asked == earlier)
     }
 
@@ -88,7 +88,7 @@ pub fn a_bare_approval_has_one_amount(
 
   for at, amount in requested {
     invariant every earlier in requested[..at] {
-      requested_move(book.rebudgets, grant, from, to) is some(pending)
+      pending_rebudget(book.pending, grant, from, to) is some(pending)
         and (pending.is_ambiguous or pending.asked == earlier)
     }
 
@@ -262,7 +262,7 @@ pub fn both_deadlines_can_be_extended(
     return false
   }
 
-  prove book.requests.has((grant, second))
+  prove pending_extension(book.pending, grant, second) is not none
   prove book.grants[grant].terminated_on is none and book.grants[grant].needs_match()
   prove if first is :spending {
     book.grants[grant].period.last == until and book.grants[grant].gift_period.last < until

@@ -1,5 +1,6 @@
 import ./book { Book }
 import ./samples { book_of, budget_terms, plain_book, record, spend, standing_on }
+import ./terms { Amount }
 
 fn budgeted_book() -> Book { book_of(budget_terms(books: 400, tutoring: 600, leeway: 10)) }
 
