@@ -121,7 +121,12 @@ internal fn Budget.check_move(self, from: Str, to: Str, amount: Amount) {
 }
 
 internal fn Budget.move(edit self, from: Str, to: Str, amount: Amount) {
-  @check_move(from, to, amount)
+  // Budget.check_move has passed.
+  proved require from != to
+    and @lines.get(from) is some(line)
+    and amount <= line.amount
+    and line.spent.units <= limit_cents(self, line.amount.units - amount.units)
+
   @lines[from].amount -= amount
   @lines.get_or_insert(to, Line { amount: 0 }).amount += amount
 }

@@ -190,8 +190,8 @@ internal fn Grant.rebudget(edit self, from: Str, to: Str, amount: Amount) {
   claim identical(self, Grant { ..old self, purposes: @purposes, budget: @budget })
   claim if succeeds { has_moved_budget(self, old self, from, to, amount.units) }
 
-  if @terminated_on is some(date) { fail Refusal.terminated(date) }
-  edit budget = @budget else fail Refusal.no_budget
+  @check_rebudget(from, to, amount)
+  edit budget = @budget else panic("only a grant with a budget passes the check")
   is_new = not budget.lines.has(to)
   budget.move(from, to, amount)
   if is_new { @purposes.push(to) }
