@@ -2,7 +2,7 @@
 import time { Date }
 import ./grant { Grant }
 import ./reports { Outstanding }
-import ./terms { Amount, Installment, Money, target_cents }
+import ./terms { Amount, Installment, Match, Money, target_cents }
 
 pub type Blocker =
   | not_open(opens: Date)
@@ -37,7 +37,28 @@ spec fn is_cleared(grant: Grant, installment: Installment, today: Date) -> Bool 
     }
 }
 
-// Whether `progress` is right for an installment, when earlier ones take `taken` cents of gifts.
+// In these, `taken` is how many cents of the grant's donations go to earlier installments.
+spec fn cents_raised(grant: Grant, taken: Int) -> Int { max(grant.matched.units - taken, 0) }
+
+spec fn is_matched(grant: Grant, installment: Installment, taken: Int) -> Bool {
+  grant.is_match_waived or cents_raised(grant, taken) >= target_cents(installment)
+}
+
+spec fn has_closed_short(grant: Grant, installment: Installment, taken: Int, today: Date) -> Bool {
+  not is_matched(grant, installment, taken) and today > grant.gift_period.last
+}
+
+// Whether `part` is what a match that's short is worth: the same part of a pro rata installment,
+// rounded down to a cent, and nothing of any other.
+spec fn is_share(part: Money, installment: Installment, raised: Int) -> Bool {
+  if installment.matching is some(matching) and matching.is_pro_rata {
+    target = matching.target.units
+    part.units * target <= installment.amount.units * raised < (part.units + 1) * target
+  } else {
+    part == 0
+  }
+}
+
 spec fn is_right(
   progress: Progress,
   grant: Grant,
@@ -45,31 +66,67 @@ spec fn is_right(
   taken: Int,
   today: Date,
 ) -> Bool {
-  cleared = is_cleared(grant, installment, today)
-  target = target_cents(installment)
-  raised = max(grant.matched.units - taken, 0)
-  matched = grant.is_match_waived or raised >= target
-  earned = progress.earned.units
-  amount = installment.amount.units
-  canceled = is_canceled(grant, installment)
-  missed = not matched and today > grant.gift_period.last
-  is_pro_rata = installment.matching is some(matching) and matching.is_pro_rata
-  waiting = progress.waiting_share.units
   progress.amount == installment.amount
-    and (earned == amount) == (cleared and matched)
-    and progress.blockers.is_empty() == (cleared and matched)
-    and (every blocker in progress.blockers { is_true(blocker, grant, installment, taken, today) })
-    and progress.has_lapsed() == (canceled or (missed and waiting == 0))
-    and (if is_pro_rata and missed and not cleared and not canceled {
-      waiting * target <= amount * raised < (waiting + 1) * target
-    } else {
-      waiting == 0
-    })
-    and if is_pro_rata and cleared and not matched {
-      earned * target <= amount * raised < (earned + 1) * target
-    } else {
-      earned == amount or earned == 0
-    }
+    and is_earned_right(progress.earned, grant, installment, taken, today)
+    and are_blockers_right(progress.blockers, grant, installment, taken, today)
+    and is_waiting_share_right(progress.waiting_share, grant, installment, taken, today)
+    and is_lapse_right(progress, grant, installment, taken, today)
+}
+
+// An installment is fully earned just when all its conditions are met. Until then it earns nothing,
+// or its share if only the match is lacking.
+spec fn is_earned_right(
+  earned: Money,
+  grant: Grant,
+  installment: Installment,
+  taken: Int,
+  today: Date,
+) -> Bool {
+  if not is_cleared(grant, installment, today) { return earned == 0 }
+  if is_matched(grant, installment, taken) { return earned == installment.amount }
+  earned < installment.amount and is_share(earned, installment, cents_raised(grant, taken))
+}
+
+// It has a blocker just when it isn't fully earned, and each one is true.
+spec fn are_blockers_right(
+  blockers: [Blocker],
+  grant: Grant,
+  installment: Installment,
+  taken: Int,
+  today: Date,
+) -> Bool {
+  are_met = is_cleared(grant, installment, today) and is_matched(grant, installment, taken)
+  blockers.is_empty() == are_met
+    and every blocker in blockers { is_true(blocker, grant, installment, taken, today) }
+}
+
+// Its share waits if its match has closed short, and a report or its opening date is still to come.
+spec fn is_waiting_share_right(
+  share: Money,
+  grant: Grant,
+  installment: Installment,
+  taken: Int,
+  today: Date,
+) -> Bool {
+  is_waiting = not is_cleared(grant, installment, today) and not is_canceled(grant, installment)
+  if is_waiting and has_closed_short(grant, installment, taken, today) {
+    is_share(share, installment, cents_raised(grant, taken))
+  } else {
+    share == 0
+  }
+}
+
+// It has lapsed if it's canceled, or if its match has closed short and no share waits.
+spec fn is_lapse_right(
+  progress: Progress,
+  grant: Grant,
+  installment: Installment,
+  taken: Int,
+  today: Date,
+) -> Bool {
+  progress.has_lapsed()
+    == (is_canceled(grant, installment)
+      or (has_closed_short(grant, installment, taken, today) and progress.waiting_share == 0))
 }
 
 // Whether a blocker tells the truth about an installment.
@@ -167,36 +224,43 @@ fn progress_of(grant: Grant, installment: Installment, taken: Money, today: Date
   claim is_right(result, grant, installment, taken.units, today)
 
   amount = installment.amount
-  var blockers = blockers_besides_match(grant, installment, today)
-  var earned: Money = if blockers.is_empty() { amount } else { 0 }
-  var waiting_share: Money = 0
-  shortfall = taken + installment.match_target() - grant.matched
-  if installment.matching is some(matching) and shortfall > 0 and not grant.is_match_waived {
-    raised = max(grant.matched - taken, 0)
-    part = if matching.is_pro_rata { share(amount, raised, matching.target) } else { 0 }
-    blocker = match_blocker(shortfall, grant.gift_period.last, today)
-    if blockers.is_empty() {
-      earned = part
-    } else if blocker is :match_missed(_, _) and not blockers.has(:canceled) {
-      waiting_share = part
-    }
-
-    blockers.push(blocker)
+  was_canceled = grant.has_canceled(installment)
+  var blockers: List<Blocker> = if was_canceled {
+    [:canceled]
+  } else {
+    still_awaited(grant, installment, today)
   }
 
-  Progress { amount, earned, blockers, waiting_share }
+  is_clear = blockers.is_empty()
+  shortfall = taken + installment.match_target() - grant.matched
+  if installment.matching is not some(matching) or shortfall <= 0 or grant.is_match_waived {
+    return Progress { amount, earned: if is_clear { amount } else { 0 }, blockers }
+  }
+
+  // The match is short, so its share is all that the installment can earn for now.
+  share = share_of(amount, matching, max(grant.matched - taken, 0))
+  deadline = grant.gift_period.last
+  has_closed = today > deadline
+  blockers.push(
+    if has_closed { :match_missed(shortfall, deadline) } else { :match_short(shortfall, deadline) }
+  )
+  Progress {
+    amount,
+    earned: if is_clear { share } else { 0 },
+    blockers,
+    waiting_share: if has_closed and not is_clear and not was_canceled { share } else { 0 },
+  }
 }
 
-fn blockers_besides_match(grant: Grant, installment: Installment, today: Date) -> List<Blocker> {
+// The opening date and the reports that an installment is waiting for.
+fn still_awaited(grant: Grant, installment: Installment, today: Date) -> List<Blocker> {
   proved require every name in installment.reports { grant.terms.reports.has(name) }
+  proved require not is_canceled(grant, installment)
   claim result.is_empty() == is_cleared(grant, installment, today)
-  claim result.has(:canceled) == is_canceled(grant, installment)
   claim every blocker in result {
-    blocker is :not_open(_) | :canceled | :report(_)
-      and is_true(blocker, grant, installment, 0, today)
+    blocker is :not_open(_) | :report(_) and is_true(blocker, grant, installment, 0, today)
   }
 
-  if grant.has_canceled(installment) { return [:canceled] }
   var blockers = List<Blocker>()
   if installment.opens is some(opens) and today < opens { blockers.push(:not_open(opens)) }
   for name in installment.reports {
@@ -206,15 +270,9 @@ fn blockers_besides_match(grant: Grant, installment: Installment, today: Date) -
   blockers
 }
 
-fn match_blocker(shortfall: Money, deadline: Date, today: Date) -> Blocker {
-  if today > deadline {
-    :match_missed(shortfall, deadline)
-  } else {
-    :match_short(shortfall, deadline)
-  }
-}
-
 // This rounds down, so that the charity never counts on a cent that it hasn't earned.
-fn share(amount: Money, raised: Money, target: Amount) -> Money {
+fn share_of(amount: Money, matching: Match, raised: Money) -> Money {
+  if not matching.is_pro_rata { return 0 }
+  target = matching.target
   amount.mul_div(raised.units, target.units, :floor) else panic("a share is less than the whole")
 }
