@@ -220,7 +220,7 @@ fn Book.approve_extension(edit self, name: Text, deadline: Deadline, until: Date
 
   edit grant = find_grant(edit @grants, name)
   edit pending = @pending.get(name) else fail Refusal.extension_not_requested
-  request = pending.extensions.get(deadline) else fail Refusal.extension_not_requested
+  request = pending.extension(deadline) else fail Refusal.extension_not_requested
   granted = request.granted(until) else fail Refusal.ambiguous_date
   grant.extend(deadline, granted)
   pending.remove_extension(deadline)
@@ -233,7 +233,7 @@ fn Book.deny_extension(edit self, grant: Text, deadline: Deadline) {
 
   _ = find_grant(@grants, grant)
   edit pending = @pending.get(grant) else fail Refusal.extension_not_requested
-  if not pending.extensions.has(deadline) { fail Refusal.extension_not_requested }
+  if pending.extension(deadline) is none { fail Refusal.extension_not_requested }
   pending.remove_extension(deadline)
 }
 
@@ -253,7 +253,7 @@ fn Book.approve_rebudget(edit self, name: Text, from: Text, to: Text, amount: Am
 
   edit grant = find_grant(edit @grants, name)
   edit pending = @pending.get(name) else fail Refusal.rebudget_not_requested
-  request = pending.rebudgets.get((from, to)) else fail Refusal.rebudget_not_requested
+  request = pending.rebudget(from, to) else fail Refusal.rebudget_not_requested
   granted = request.granted(amount) else fail Refusal.ambiguous_amount
   grant.rebudget(from, to, granted)
   pending.remove_rebudget(from, to)
@@ -266,7 +266,7 @@ fn Book.deny_rebudget(edit self, grant: Text, from: Text, to: Text) {
 
   _ = find_grant(@grants, grant)
   edit pending = @pending.get(grant) else fail Refusal.rebudget_not_requested
-  if not pending.rebudgets.has((from, to)) { fail Refusal.rebudget_not_requested }
+  if pending.rebudget(from, to) is none { fail Refusal.rebudget_not_requested }
   pending.remove_rebudget(from, to)
 }
 

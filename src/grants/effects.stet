@@ -144,7 +144,7 @@ pub spec fn pending_extension(
   grant: Text,
   deadline: Deadline,
 ) -> Request<Date>? {
-  if requests.get(grant) is some(pending) { pending.extensions.get(deadline) } else { none }
+  if requests.get(grant) is some(pending) { pending.extensions[Int(deadline)] } else { none }
 }
 
 // The request for one deadline of a grant after an event, given the one before it.

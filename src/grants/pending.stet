@@ -23,7 +23,8 @@ internal fn Request.granted(self, given: T?) -> T? {
 pub data Rebudget { from: Text, to: Text, amount: Amount }
 
 pub type Pending {
-  pub readonly extensions: Map<Deadline, Request<Date>> = Map(),
+  // By the position of its Deadline. A Map would cost each grant an allocation.
+  pub readonly extensions: [Request<Date>?; 2] = [none, none],
   pub readonly rebudgets: Map<(Text, Text), Request<Amount>> = Map(),  // By `from` and `to`.
   // The key of every rebudget that was ever requested, oldest first. `rebudgets` can't give that
   // order, since a Map fills a gap with its last entry. The keys of decided and replaced requests
@@ -33,20 +34,28 @@ pub type Pending {
 
 internal fn Pending.new() -> Pending { Pending {} }
 
+internal fn Pending.extension(self, deadline: Deadline) -> Request<Date>? {
+  @extensions[Int(deadline)]
+}
+
 internal fn Pending.add_extension(edit self, deadline: Deadline, until: Date) {
-  @extensions[deadline] = replacing(@extensions.get(deadline), until)
+  @extensions[Int(deadline)] = replacing(@extension(deadline), until)
 }
 
 internal fn Pending.remove_extension(edit self, deadline: Deadline) {
-  _ = @extensions.swap_remove(deadline)
+  @extensions[Int(deadline)] = none
 }
 
 internal fn Pending.list_extensions(self) -> List<(Deadline, Date)> {
-  Deadline.all.filter_map(deadline => (deadline, try @extensions.get(deadline)?.asked))
+  Deadline.all.filter_map(deadline => (deadline, try @extension(deadline)?.asked))
+}
+
+internal fn Pending.rebudget(self, from: Text, to: Text) -> Request<Amount>? {
+  @rebudgets.get((from, to))
 }
 
 internal fn Pending.add_rebudget(edit self, from: Text, to: Text, amount: Amount) {
-  @rebudgets[(from, to)] = replacing(@rebudgets.get((from, to)), amount)
+  @rebudgets[(from, to)] = replacing(@rebudget(from, to), amount)
   @rebudget_order.push((from, to))
 }
 
