@@ -35,6 +35,8 @@ pub spec fn is_dated(now: Book, entry: Entry) -> Bool {
   }
 }
 
+// What an event does to grants.
+
 spec fn grants_follow(
   now: Map<Text, Grant>,
   was: Map<Text, Grant>,
@@ -58,6 +60,129 @@ spec fn grants_follow(
       or (now.get(name) is some(grant) and is_just_awarded(grant, terms)))
 }
 
+spec fn is_just_awarded(grant: Grant, terms: Terms) -> Bool {
+  identical(grant.terms, terms)
+    and grant.period == terms.period
+    and grant.gift_period == (terms.gift_period else terms.period)
+    and grant.received == 0
+    and grant.spent == 0
+    and grant.matched == 0
+    and grant.report_statuses.is_empty()
+    and not grant.is_match_waived
+    and grant.terminated_on is none
+    and grant.purposes == grant.terms.purposes
+    and (grant.budget is not some(budget) or is_as_awarded(budget, grant.terms))
+}
+
+// How many cents an event adds to what a grant has received.
+spec fn cents_received(event: Event, name: Text) -> Int {
+  match event {
+    :receipt(grant, amount) if grant == name => amount.units
+    :refund(grant, amount) if grant == name => -amount.units
+    else => 0
+  }
+}
+
+// Whether a grant holds the right decisions of its funder after an event.
+spec fn has_decisions(after: Grant, before: Grant, name: Text, event: Event) -> Bool {
+  is_waived = event is :waive_match(grant) and grant == name
+  is_terminated = event is :terminate(grant) and grant == name
+  after.is_match_waived == (before.is_match_waived or is_waived)
+    and (is_terminated or after.terminated_on == before.terminated_on)
+    and every report: Text {
+      after.report_statuses.get(report)
+        == status_after(event, name, report, before.report_statuses.get(report))
+    }
+}
+
+// The status of one of a grant's reports after an event. It's none while the report is unsent.
+spec fn status_after(event: Event, name: Text, report: Text, before: Status?) -> Status? {
+  match event {
+    :report(grant, which, step) if grant == name and which == report => match step {
+      :submit => Status.submitted
+      :accept => Status.accepted
+      :reject => Status.rejected
+      :waive => Status.waived
+    }
+    else => before
+  }
+}
+
+// Whether a grant has the right dates after an event. `requests` are those from before the event.
+spec fn has_dates(
+  after: Grant,
+  before: Grant,
+  name: Text,
+  event: Event,
+  requests: Requests,
+) -> Bool {
+  match event {
+    :approve_extension(grant, deadline, granted) if grant == name => pending_extension(
+      requests, name, deadline,
+    ) is some(request) and is_extended(after, before, deadline, granted else request.asked)
+    :terminate(grant) if grant == name => after.terminated_on is some(end)
+      and after.period == cut_short(before.period, end)
+      and after.gift_period == cut_short(before.gift_period, end)
+    else => after.period == before.period and after.gift_period == before.gift_period
+  }
+}
+
+// Whether one deadline of a grant has moved on to `until`, and its other dates have stayed.
+spec fn is_extended(after: Grant, before: Grant, deadline: Deadline, until: Date) -> Bool {
+  match deadline {
+    :spending => until > before.period.last
+      and after.period == Period { ..before.period, last: until }
+      and after.gift_period == before.gift_period
+    :gifts => until > before.gift_period.last
+      and after.gift_period == Period { ..before.gift_period, last: until }
+      and after.period == before.period
+  }
+}
+
+spec fn cut_short(period: Period, end: Date) -> Period {
+  Period { ..period, last: min(period.last, end) }
+}
+
+// Whether a grant has the right purposes and budgets after an event. Only an approval changes them.
+spec fn has_budget(
+  after: Grant,
+  before: Grant,
+  name: Text,
+  event: Event,
+  requests: Requests,
+) -> Bool {
+  match event {
+    :approve_rebudget(grant, from, to, granted) if grant == name => pending_rebudget(
+      requests, name, from, to,
+    ) is some(request)
+      and has_moved_budget(after, before, from, to, (granted else request.asked).units)
+    else => after.purposes == before.purposes and every purpose: Text {
+      cents_budgeted(after, purpose) == cents_budgeted(before, purpose)
+    }
+  }
+}
+
+// Whether just this many cents of budget have moved, and a purpose that's new has come last.
+pub spec fn has_moved_budget(
+  after: Grant,
+  before: Grant,
+  from: Text,
+  to: Text,
+  cents: Int,
+) -> Bool {
+  after.purposes == (if before.purposes.has(to) { before.purposes } else { before.purposes + [to] })
+    and every purpose: Text {
+      cents_budgeted(after, purpose) - cents_budgeted(before, purpose)
+        == if purpose == from { -cents } else if purpose == to { cents } else { 0 }
+    }
+}
+
+spec fn cents_budgeted(grant: Grant, purpose: Text) -> Int {
+  grant.budget?.lines.get(purpose)?.amount.units else 0
+}
+
+// What it does to their spending by purpose.
+
 // What a budgeted grant has spent on each purpose changes just as the charges for it do.
 spec fn spending_follows(
   now: Map<Text, Grant>,
@@ -77,6 +202,48 @@ spec fn spending_follows(
   }
 }
 
+// How many cents an event adds to a grant's charges for one purpose.
+spec fn cents_newly_spent(
+  event: Event,
+  grant: Text,
+  purpose: Text,
+  expenses: Map<Text, Expense>,
+  grants: Map<Text, Grant>,
+) -> Int {
+  name = match event {
+    :charge(cost, _, _) | :charge_max(cost, _) | :reclassify(cost, _) => cost
+    :uncharge(cost, _, _) | :disallow(cost, _, _) => cost
+    else => return 0
+  }
+
+  before = expenses.get(name) else return 0
+  is_for_purpose = purpose_after(event, name, before.purpose) == purpose
+  cents = if is_for_purpose { cents_charged_after(event, name, before, grant, grants) } else { 0 }
+  cents - cents_charged_for(purpose, before, grant)
+}
+
+// Whether this many cents of spending have gone from one purpose to another, and that's all.
+pub spec fn has_moved_spending(
+  after: Grant,
+  before: Grant,
+  from: Text,
+  to: Text,
+  cents: Int,
+) -> Bool {
+  is_same_but_for_budget(after, before) and every purpose: Text {
+    after.budget?.lines.get(purpose)?.amount == before.budget?.lines.get(purpose)?.amount
+      and (before.budget is none
+        or cents_spent_on(after, purpose) - cents_spent_on(before, purpose)
+          == if purpose == from { -cents } else if purpose == to { cents } else { 0 })
+  }
+}
+
+spec fn cents_spent_on(grant: Grant, purpose: Text) -> Int {
+  grant.budget?.lines.get(purpose)?.spent.units else 0
+}
+
+// What it does to pending requests.
+
 // Only a request makes an extension pending, and it stays so until a decision or a termination.
 spec fn extensions_follow(now: Requests, was: Requests, event: Event) -> Bool {
   opaque
@@ -85,58 +252,6 @@ spec fn extensions_follow(now: Requests, was: Requests, event: Event) -> Bool {
     pending_extension(now, name, deadline)
       == extension_after(event, (name, deadline), pending_extension(was, name, deadline))
   }
-}
-
-// The same goes for a rebudget.
-spec fn rebudgets_follow(now: Requests, was: Requests, event: Event) -> Bool {
-  opaque
-
-  every name: Text, from: Text, to: Text {
-    pending_rebudget(now, name, from, to)
-      == rebudget_after(event, (name, from, to), pending_rebudget(was, name, from, to))
-  }
-}
-
-spec fn expenses_follow(
-  now: Map<Text, Expense>,
-  was: Map<Text, Expense>,
-  event: Event,
-  grants: Map<Text, Grant>,
-) -> Bool {
-  opaque
-
-  (every name, before in was {
-    now.get(name) is some(after)
-      and after.date == before.date
-      and after.amount == before.amount
-      and after.purpose == purpose_after(event, name, before.purpose)
-      and has_charges(after, before, name, event, grants)
-  })
-    and (every name, _ in now {
-      was.has(name) or (event is :expense(added, _, _) and added == name)
-    })
-    and (event is not :expense(name, amount, purpose)
-      or (now.get(name) is some(expense)
-        and expense.amount == amount
-        and expense.purpose == purpose
-        and expense.charges.is_empty()
-        and expense.ceilings.is_empty()))
-}
-
-spec fn donations_follow(now: Map<Text, Donation>, was: Map<Text, Donation>, event: Event) -> Bool {
-  opaque
-
-  (every name, before in was {
-    now.get(name) is some(after)
-      and after.date == before.date
-      and after.amount == before.amount
-      and after.use == use_after(event, name, before.use)
-  })
-    and (every name, _ in now {
-      was.has(name) or (event is :donation(added, _) and added == name)
-    })
-    and (event is not :donation(name, amount)
-      or (now.get(name) is some(gift) and gift.amount == amount and gift.use is :unmatched))
 }
 
 pub spec fn pending_extension(
@@ -162,6 +277,16 @@ spec fn extension_after(
       if (grant, deadline) == key => none
     :terminate(grant) if grant == key.0 => none
     else => before
+  }
+}
+
+// Only a request makes a rebudget pending, and it stays so until a decision or a termination.
+spec fn rebudgets_follow(now: Requests, was: Requests, event: Event) -> Bool {
+  opaque
+
+  every name: Text, from: Text, to: Text {
+    pending_rebudget(now, name, from, to)
+      == rebudget_after(event, (name, from, to), pending_rebudget(was, name, from, to))
   }
 }
 
@@ -192,169 +317,53 @@ spec fn rebudget_after(
   }
 }
 
-// Whether one deadline of a grant has moved on to `until`, and its other dates have stayed.
-spec fn is_extended(after: Grant, before: Grant, deadline: Deadline, until: Date) -> Bool {
-  match deadline {
-    :spending => until > before.period.last
-      and after.period == Period { ..before.period, last: until }
-      and after.gift_period == before.gift_period
-    :gifts => until > before.gift_period.last
-      and after.gift_period == Period { ..before.gift_period, last: until }
-      and after.period == before.period
-  }
+// What it does to expenses.
+
+spec fn expenses_follow(
+  now: Map<Text, Expense>,
+  was: Map<Text, Expense>,
+  event: Event,
+  grants: Map<Text, Grant>,
+) -> Bool {
+  opaque
+
+  (every name, before in was {
+    now.get(name) is some(after)
+      and after.date == before.date
+      and after.amount == before.amount
+      and after.purpose == purpose_after(event, name, before.purpose)
+      and has_charges(after, before, name, event, grants)
+  })
+    and (every name, _ in now {
+      was.has(name) or (event is :expense(added, _, _) and added == name)
+    })
+    and (event is not :expense(name, amount, purpose)
+      or (now.get(name) is some(expense)
+        and expense.amount == amount
+        and expense.purpose == purpose
+        and expense.charges.is_empty()
+        and expense.ceilings.is_empty()))
 }
 
-spec fn cut_short(period: Period, end: Date) -> Period {
-  Period { ..period, last: min(period.last, end) }
+spec fn purpose_after(event: Event, name: Text, before: Text) -> Text {
+  if event is :reclassify(expense, purpose) and expense == name { purpose } else { before }
 }
 
-// Whether a grant has the right dates after an event. `requests` are those from before the event.
-spec fn has_dates(
-  after: Grant,
-  before: Grant,
+// Whether an expense has the right charges and ceilings after an event.
+spec fn has_charges(
+  after: Expense,
+  before: Expense,
   name: Text,
   event: Event,
-  requests: Requests,
+  grants: Map<Text, Grant>,
 ) -> Bool {
-  match event {
-    :approve_extension(grant, deadline, granted) if grant == name => pending_extension(
-      requests, name, deadline,
-    ) is some(request) and is_extended(after, before, deadline, granted else request.asked)
-    :terminate(grant) if grant == name => after.terminated_on is some(end)
-      and after.period == cut_short(before.period, end)
-      and after.gift_period == cut_short(before.gift_period, end)
-    else => after.period == before.period and after.gift_period == before.gift_period
-  }
-}
-
-spec fn cents_budgeted(grant: Grant, purpose: Text) -> Int {
-  grant.budget?.lines.get(purpose)?.amount.units else 0
-}
-
-// Whether just this many cents of budget have moved, and a purpose that's new has come last.
-pub spec fn has_moved_budget(
-  after: Grant,
-  before: Grant,
-  from: Text,
-  to: Text,
-  cents: Int,
-) -> Bool {
-  after.purposes == (if before.purposes.has(to) { before.purposes } else { before.purposes + [to] })
-    and every purpose: Text {
-      cents_budgeted(after, purpose) - cents_budgeted(before, purpose)
-        == if purpose == from { -cents } else if purpose == to { cents } else { 0 }
-    }
-}
-
-spec fn cents_spent_on(grant: Grant, purpose: Text) -> Int {
-  grant.budget?.lines.get(purpose)?.spent.units else 0
-}
-
-// Whether this many cents of spending have gone from one purpose to another, and that's all.
-pub spec fn has_moved_spending(
-  after: Grant,
-  before: Grant,
-  from: Text,
-  to: Text,
-  cents: Int,
-) -> Bool {
-  is_same_but_for_budget(after, before) and every purpose: Text {
-    after.budget?.lines.get(purpose)?.amount == before.budget?.lines.get(purpose)?.amount
-      and (before.budget is none
-        or cents_spent_on(after, purpose) - cents_spent_on(before, purpose)
-          == if purpose == from { -cents } else if purpose == to { cents } else { 0 })
-  }
-}
-
-// Whether a grant has the right purposes and budgets after an event. Only an approval changes them.
-spec fn has_budget(
-  after: Grant,
-  before: Grant,
-  name: Text,
-  event: Event,
-  requests: Requests,
-) -> Bool {
-  match event {
-    :approve_rebudget(grant, from, to, granted) if grant == name => pending_rebudget(
-      requests, name, from, to,
-    ) is some(request)
-      and has_moved_budget(after, before, from, to, (granted else request.asked).units)
-    else => after.purposes == before.purposes and every purpose: Text {
-      cents_budgeted(after, purpose) == cents_budgeted(before, purpose)
-    }
-  }
-}
-
-// How many cents an event adds to what a grant has received.
-spec fn cents_received(event: Event, name: Text) -> Int {
-  match event {
-    :receipt(grant, amount) if grant == name => amount.units
-    :refund(grant, amount) if grant == name => -amount.units
-    else => 0
-  }
-}
-
-// The status of one of a grant's reports after an event. It's none while the report is unsent.
-spec fn status_after(event: Event, name: Text, report: Text, before: Status?) -> Status? {
-  match event {
-    :report(grant, which, step) if grant == name and which == report => match step {
-      :submit => Status.submitted
-      :accept => Status.accepted
-      :reject => Status.rejected
-      :waive => Status.waived
-    }
-    else => before
-  }
-}
-
-// Whether a grant holds the right decisions of its funder after an event.
-spec fn has_decisions(after: Grant, before: Grant, name: Text, event: Event) -> Bool {
-  is_waived = event is :waive_match(grant) and grant == name
-  is_terminated = event is :terminate(grant) and grant == name
-  after.is_match_waived == (before.is_match_waived or is_waived)
-    and (is_terminated or after.terminated_on == before.terminated_on)
-    and every report: Text {
-      after.report_statuses.get(report)
-        == status_after(event, name, report, before.report_statuses.get(report))
-    }
-}
-
-spec fn is_just_awarded(grant: Grant, terms: Terms) -> Bool {
-  identical(grant.terms, terms)
-    and grant.period == terms.period
-    and grant.gift_period == (terms.gift_period else terms.period)
-    and grant.received == 0
-    and grant.spent == 0
-    and grant.matched == 0
-    and grant.report_statuses.is_empty()
-    and not grant.is_match_waived
-    and grant.terminated_on is none
-    and grant.purposes == grant.terms.purposes
-    and (grant.budget is not some(budget) or is_as_awarded(budget, grant.terms))
-}
-
-pub spec fn cents_charged(expense: Expense, grant: Text) -> Int {
-  if expense.charges.get(grant) is some(amount) { amount.units } else { 0 }
-}
-
-pub spec fn cents_charged_for(purpose: Text, expense: Expense, grant: Text) -> Int {
-  if expense.purpose == purpose { cents_charged(expense, grant) } else { 0 }
-}
-
-// All of a grant's installments but those that a termination canceled.
-pub spec fn cents_uncanceled(grant: Grant) -> Int {
-  grant.terms.installments.sum(each => if is_canceled(grant, each) { 0 } else { each.amount.units })
-}
-
-// The least of what's uncharged of an expense, and the room in its ceiling, purpose and award.
-pub spec fn cents_that_fit(expense: Expense, name: Text, grant: Grant) -> Int {
-  room = cents_uncanceled(grant) - grant.spent.units
-  ceiling = expense.ceilings.get(name) else expense.amount
-  cents = min(min(expense.uncharged.units, ceiling.units - cents_charged(expense, name)), room)
-  if grant.budget is some(budget) and budget.lines.get(expense.purpose) is some(line) {
-    min(cents, limit_cents(budget, line.amount.units) - line.spent.units)
-  } else {
-    cents
+  every grant: Text {
+    cents_charged(after, grant) == cents_charged_after(event, name, before, grant, grants)
+      and if event is :disallow(expense, funder, _) and expense == name and funder == grant {
+        after.ceilings.get(grant)?.units == cents_charged(after, grant)
+      } else {
+        after.ceilings.get(grant) == before.ceilings.get(grant)
+      }
   }
 }
 
@@ -382,46 +391,47 @@ spec fn cents_charged_after(
   }
 }
 
-spec fn purpose_after(event: Event, name: Text, before: Text) -> Text {
-  if event is :reclassify(expense, purpose) and expense == name { purpose } else { before }
+// The least of what's uncharged of an expense, and the room in its ceiling, purpose and award.
+pub spec fn cents_that_fit(expense: Expense, name: Text, grant: Grant) -> Int {
+  room = cents_uncanceled(grant) - grant.spent.units
+  ceiling = expense.ceilings.get(name) else expense.amount
+  cents = min(min(expense.uncharged.units, ceiling.units - cents_charged(expense, name)), room)
+  if grant.budget is some(budget) and budget.lines.get(expense.purpose) is some(line) {
+    min(cents, limit_cents(budget, line.amount.units) - line.spent.units)
+  } else {
+    cents
+  }
 }
 
-// How many cents an event adds to a grant's charges for one purpose.
-spec fn cents_newly_spent(
-  event: Event,
-  grant: Text,
-  purpose: Text,
-  expenses: Map<Text, Expense>,
-  grants: Map<Text, Grant>,
-) -> Int {
-  name = match event {
-    :charge(cost, _, _) | :charge_max(cost, _) | :reclassify(cost, _) => cost
-    :uncharge(cost, _, _) | :disallow(cost, _, _) => cost
-    else => return 0
-  }
-
-  before = expenses.get(name) else return 0
-  is_for_purpose = purpose_after(event, name, before.purpose) == purpose
-  cents = if is_for_purpose { cents_charged_after(event, name, before, grant, grants) } else { 0 }
-  cents - cents_charged_for(purpose, before, grant)
+// All of a grant's installments but those that a termination canceled.
+pub spec fn cents_uncanceled(grant: Grant) -> Int {
+  grant.terms.installments.sum(each => if is_canceled(grant, each) { 0 } else { each.amount.units })
 }
 
-// Whether an expense has the right charges and ceilings after an event.
-spec fn has_charges(
-  after: Expense,
-  before: Expense,
-  name: Text,
-  event: Event,
-  grants: Map<Text, Grant>,
-) -> Bool {
-  every grant: Text {
-    cents_charged(after, grant) == cents_charged_after(event, name, before, grant, grants)
-      and if event is :disallow(expense, funder, _) and expense == name and funder == grant {
-        after.ceilings.get(grant)?.units == cents_charged(after, grant)
-      } else {
-        after.ceilings.get(grant) == before.ceilings.get(grant)
-      }
-  }
+pub spec fn cents_charged(expense: Expense, grant: Text) -> Int {
+  if expense.charges.get(grant) is some(amount) { amount.units } else { 0 }
+}
+
+pub spec fn cents_charged_for(purpose: Text, expense: Expense, grant: Text) -> Int {
+  if expense.purpose == purpose { cents_charged(expense, grant) } else { 0 }
+}
+
+// What it does to donations.
+
+spec fn donations_follow(now: Map<Text, Donation>, was: Map<Text, Donation>, event: Event) -> Bool {
+  opaque
+
+  (every name, before in was {
+    now.get(name) is some(after)
+      and after.date == before.date
+      and after.amount == before.amount
+      and after.use == use_after(event, name, before.use)
+  })
+    and (every name, _ in now {
+      was.has(name) or (event is :donation(added, _) and added == name)
+    })
+    and (event is not :donation(name, amount)
+      or (now.get(name) is some(gift) and gift.amount == amount and gift.use is :unmatched))
 }
 
 spec fn use_after(event: Event, name: Text, before: Use) -> Use {
@@ -432,7 +442,7 @@ spec fn use_after(event: Event, name: Text, before: Use) -> Use {
   }
 }
 
-// The rest of this file is what no entry may do, for the owner's rules on Book.record.
+// What no entry may do, for the owner's rules on Book.record.
 
 pub spec fn moves_no_donation(now: Map<Text, Donation>, was: Map<Text, Donation>) -> Bool {
   every name, before in was {
