@@ -1,5 +1,6 @@
-// Which events a book accepts, for the claim on Book.record. A book that refused everything would
-// keep all the other rules. None of this runs, and it calls none of the code that it describes.
+// Which events a book accepts, for the claims on Book.record and the code that it calls. A book
+// that refused everything would keep all the other rules. None of this runs, and it calls none of
+// the code that it describes.
 import time { Date }
 import ./book { Book }
 import ./budget { limit_cents }

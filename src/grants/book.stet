@@ -16,7 +16,7 @@ import ./terms { Amount, Deadline, Money, Period, Terms, cents_named }
 
 pub type Book {
   pub readonly latest: Date = Date { year: 0, month: 1, day: 1 },  // The date of the last entry.
-  // All the amounts that were ever recorded. Since this fits in a Money, so does any other total.
+  // All the money that entries have brought in. Since this fits in a Money, so does any total.
   volume: Money = 0,
   pub readonly grants: Map<Text, Grant> = Map(),
   pub readonly expenses: Map<Text, Expense> = Map(),

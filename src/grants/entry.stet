@@ -150,7 +150,7 @@ pub fn Event.amounts(self) -> List<Money> {
     :award(_, terms) =>
       terms.installments.flat_map(each => [Money(each.amount), each.match_target()])
     :receipt(_, amount) | :expense(_, amount, _) | :donation(_, amount) => [amount]
-    // These only move money that the book already knows of.
+    // Any amount in the others is money that the book already knows of.
     else => []
   }
 }

@@ -1,4 +1,5 @@
-// Rules that compare a grant's standing before and after an entry. Nothing calls this code.
+// Rules that span several calls of a book. Each function makes those calls and returns whether its
+// rule held, and its claim is that it always does. Nothing calls this code.
 import time { Date }
 import ./allowed { is_allowed }
 import ./book { Book }
@@ -10,7 +11,7 @@ import ./reports { Step }
 import ./standing { Standing }
 import ./terms { Amount, Deadline, Money }
 
-// A request for an extension makes no difference to any grant's standing, on any later day.
+// A request for an extension makes no difference to any grant's standing, that day or later.
 pub fn a_requested_extension_changes_no_standing(
   edit book: Book,
   date: Date,
