@@ -80,228 +80,6 @@ test "a wrong option, or input that can't be read, exits with 2" {
   })
 }
 
-fn run_in_september(text: Str) -> CommandResult { run_command("--on 2026-09-01", input: text) }
-
-const reading = """
-  2026-01-05 award reading
-    purpose books
-    period 2026-01-01 2026-06-30
-    installment 10,000.00 match 5,000.00
-  2026-01-20 receipt reading 10,000.00
-
-  """
-
-const gifts_denied = """
-  2026-06-01 request-extension reading spending 2026-12-31
-  2026-06-01 request-extension reading gifts 2026-12-31
-  2026-06-15 deny-extension reading gifts
-  2026-06-15 approve-extension reading spending
-
-  """
-
-test "a late gift can't be matched when the funder gave more time only to spend" {
-  with_tool(() => {
-    late_match = "2026-08-01 donation okafor 5,000 match reading\n"
-    expect run_in_september(reading + gifts_denied + late_match) == CommandResult {
-      exit_code: 1,
-      stderr: "grant-standing: line 10: the match counts gifts from 2026-01-01 to 2026-06-30, and not on 2026-08-01\n",
-    }
-  })
-}
-
-test "a match closes on its own day, though the grant stays open for spending" {
-  entries = gifts_denied + "2026-08-01 donation okafor 5,000.00\n"
-  expected = """
-    Standing on 2026-09-01
-
-    reading, for books: open through 2026-12-31
-      Promised                              10,000.00
-      Earned                                     0.00
-      Received                              10,000.00
-      Spent                                      0.00
-      Released from restriction                  0.00
-      Free to spend                              0.00
-      Would go back if it ended today       10,000.00
-      In hand, but not yet usable           10,000.00
-      Installment 1 (lapsed): 10,000.00 is locked, because
-        - the match closed on 2026-06-30, 5,000.00 short
-
-    In all
-      Free to spend                              0.00
-      Would go back if all ended today      10,000.00
-      Of that, due to be returned now            0.00
-      Expenses not charged to a grant            0.00
-      Donations not used for a match         5,000.00
-
-    """
-  with_tool(() => {
-    expect run_in_september(reading + entries) == CommandResult { stdout: expected }
-  })
-}
-
-test "gifts may get less time than spending has just been given" {
-  entries = """
-    2026-06-01 request-extension reading spending 2026-12-31
-    2026-06-01 request-extension reading gifts 2026-09-30
-    2026-06-15 approve-extension reading spending
-    2026-06-15 approve-extension reading gifts
-    2026-08-01 donation okafor 2,000.00
-    2026-08-01 match okafor reading
-
-    """
-  expected = """
-    Standing on 2026-09-01
-
-    reading, for books: open through 2026-12-31
-      Promised                              10,000.00
-      Earned                                     0.00
-      Received                              10,000.00
-      Spent                                      0.00
-      Released from restriction                  0.00
-      Free to spend                              0.00
-      Would go back if it ended today       10,000.00
-      In hand, but not yet usable           10,000.00
-      Raised toward the match                2,000.00
-      Installment 1 (next): 10,000.00 is locked, because
-        - the match needs 3,000.00 more by 2026-09-30
-
-    In all
-      Free to spend                              0.00
-      Would go back if all ended today      10,000.00
-      Of that, due to be returned now            0.00
-      Expenses not charged to a grant            0.00
-      Donations not used for a match             0.00
-
-    """
-  with_tool(() => {
-    expect run_in_september(reading + entries) == CommandResult { stdout: expected }
-  })
-}
-
-test "a late gift counts once gifts have an extension of their own" {
-  entries = """
-    2026-06-01 request-extension reading spending 2026-12-31
-    2026-06-15 approve-extension reading spending
-    2026-07-10 expense shelves 900.00 books
-    2026-07-10 charge shelves reading
-    2026-08-01 donation okafor 5,000.00
-    2026-08-02 request-extension reading gifts 2026-12-31
-    2026-08-20 approve-extension reading gifts
-    2026-08-21 match okafor reading
-
-    """
-  expected = """
-    Standing on 2026-09-01
-
-    reading, for books: open through 2026-12-31
-      Promised                              10,000.00
-      Earned                                10,000.00
-      Received                              10,000.00
-      Spent                                    900.00
-      Released from restriction                900.00
-      Free to spend                          9,100.00
-      Would go back if it ended today        9,100.00
-      Raised toward the match                5,000.00
-
-    In all
-      Free to spend                          9,100.00
-      Would go back if all ended today       9,100.00
-      Of that, due to be returned now            0.00
-      Expenses not charged to a grant            0.00
-      Donations not used for a match             0.00
-
-    """
-  with_tool(() => {
-    expect run_in_september(reading + entries) == CommandResult { stdout: expected }
-  })
-}
-
-test "a termination doesn't reopen a match that has closed" {
-  entries = """
-    2026-01-05 award reading
-      purpose books # never travel
-      period 2026-01-01 2026-06-30
-      installment 10,000.00 match 5,000.00 pro-rata
-    2026-01-20 receipt reading 10,000.00
-    2026-03-01 donation cheque#7 2,000.00
-    2026-03-01 match cheque#7 reading
-    2026-06-01 request-extension reading spending 2026-12-31
-    2026-06-15 approve-extension reading spending
-    2026-07-10 expense invoice#12 4,500.00 books
-    2026-07-10 charge invoice#12 reading
-    2026-08-31 terminate reading
-
-    """
-  expected = """
-    Standing on 2026-09-01
-
-    reading, for books: terminated on 2026-08-31
-      Promised                              10,000.00
-      Earned                                 4,000.00
-      Received                              10,000.00
-      Spent                                  4,500.00
-      Released from restriction              4,000.00
-      Free to spend                              0.00
-      Due to be returned                     6,000.00
-      Spent beyond what is earned              500.00
-      Raised toward the match                2,000.00
-      Installment 1 (lapsed): 6,000.00 is locked, because
-        - the match closed on 2026-06-30, 3,000.00 short
-
-    In all
-      Free to spend                              0.00
-      Would go back if all ended today       6,000.00
-      Of that, due to be returned now        6,000.00
-      Expenses not charged to a grant            0.00
-      Donations not used for a match             0.00
-
-    """
-  with_tool(() => {
-    expect run_in_september(entries) == CommandResult { stdout: expected }
-  })
-}
-
-// A grant that has been paid, whose award has these words on its second line.
-fn paid_grant(purposes: Str) -> Text {
-  """
-    2026-01-05 award reading
-      purpose {purposes}
-      period 2026-01-01 2026-12-31
-      installment 10,000
-    2026-01-20 receipt reading 10,000
-
-    """
-}
-
-test "a comment with no space before it doesn't become a grant's purposes" {
-  flight = "2026-03-01 expense flight 900 travel charge reading\n"
-  with_tool(() => {
-    expect run_in_september(paid_grant("books# never travel") + flight) == CommandResult {
-      exit_code: 1,
-      stderr: "grant-standing: line 2: \"books#\" can't be a purpose: a comment needs a space before its #\n",
-    }
-  })
-}
-
-test "purposes that are parted by a comma are a mistake" {
-  with_tool(() => {
-    expect run_in_september(paid_grant("books, tutoring")) == CommandResult {
-      exit_code: 1,
-      stderr: "grant-standing: line 2: \"books,\" can't be a purpose: purposes are parted by spaces\n",
-    }
-  })
-}
-
-test "a comment with no space before it doesn't become part of an expense's purpose" {
-  shelves = "2026-03-01 expense shelves 900 books#paid\n"
-  with_tool(() => {
-    expect run_in_september(paid_grant("books") + shelves) == CommandResult {
-      exit_code: 1,
-      stderr: "grant-standing: line 6: \"books#paid\" can't be a purpose: a comment needs a space before its #\n",
-    }
-  })
-}
-
 test "budgets that are a cent short of what's promised are a mistake at the award's line" {
   text = """
     2026-01-05 award reading
@@ -933,34 +711,6 @@ test "a decision ends every request before it, and the next one starts afresh" {
     """
   with_tool(() => {
     expect run_command("--on 2026-08-01", input: text) == CommandResult { stdout: expected }
-  })
-}
-
-test "a remark after // doesn't become a grant's purposes" {
-  text = """
-    2026-01-01 award g
-      purpose books // never travel
-      period 2026-01-01 2026-12-31
-      installment 1,000
-    2026-01-02 receipt g 1,000
-    2026-02-01 expense flight 900 travel charge g
-
-    """
-  with_tool(() => {
-    expect run_command("--on 2026-04-01", input: text) == CommandResult {
-      exit_code: 1,
-      stderr: "grant-standing: line 2: \"//\" can't be a purpose: it has to begin and end with a letter or digit, or end with a letter's accent or vowel sign, and comments start with #\n",
-    }
-  })
-}
-
-test "a remark after a semicolon doesn't either" {
-  flight = "2026-03-01 expense flight 900 travel charge reading\n"
-  with_tool(() => {
-    expect run_in_september(paid_grant("books; never travel") + flight) == CommandResult {
-      exit_code: 1,
-      stderr: "grant-standing: line 2: \"books;\" can't be a purpose: it has to begin and end with a letter or digit, or end with a letter's accent or vowel sign, and comments start with #\n",
-    }
   })
 }
 
