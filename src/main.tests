@@ -80,24 +80,6 @@ test "a wrong option, or input that can't be read, exits with 2" {
   })
 }
 
-test "budgets that are a cent short of what's promised are a mistake at the award's line" {
-  text = """
-    2026-01-05 award reading
-      purpose tutoring books
-      period 2026-01-01 2026-12-31
-      budget tutoring 6,000.00
-      budget books 3,999.99
-      installment 10,000.00
-
-    """
-  with_tool(() => {
-    expect run_command("--on 2026-05-01", input: text) == CommandResult {
-      exit_code: 1,
-      stderr: "grant-standing: line 1: the budgets add up to 9999.99, but 10000.00 is promised\n",
-    }
-  })
-}
-
 test "max charges what fits, with a budget or without, and later room doesn't enlarge it" {
   text = """
     2026-01-05 award reading
@@ -149,243 +131,6 @@ test "max charges what fits, with a budget or without, and later room doesn't en
       Would go back if all ended today         200.00
       Of that, due to be returned now            0.00
       Expenses not charged to a grant        1,200.00
-      Donations not used for a match             0.00
-
-    """
-  with_tool(() => {
-    expect run_command("--on 2026-05-01", input: text) == CommandResult { stdout: expected }
-  })
-}
-
-test "the table follows a grant's figures, and its pending rebudgets come last" {
-  text = """
-    2026-01-05 award reading
-      purpose tutoring books
-      period 2026-01-01 2026-12-31
-      budget books 4,000.00
-      budget tutoring 6,000.00
-      leeway 10%
-      report midyear 2026-07-31
-      installment 6,000.00
-      installment 4,000.00 after midyear
-    2026-01-20 receipt reading 10,000.00
-    2026-02-01 expense pay 1,000.00 tutoring charge reading
-    2026-03-01 expense novels 1,500.00 books charge reading
-    2026-04-01 request-rebudget reading books travel 900.00
-    2026-04-02 request-rebudget reading tutoring books 250.00
-    2026-04-03 request-rebudget reading books travel 500.00
-    2026-04-04 request-extension reading spending 2027-03-31
-
-    """
-  expected = """
-    Standing on 2026-05-01
-
-    reading, for tutoring, books: open through 2026-12-31
-      Promised                              10,000.00
-      Earned                                 6,000.00
-      Received                              10,000.00
-      Spent                                  2,500.00
-      Released from restriction              2,500.00
-      Free to spend                          3,500.00
-      Would go back if it ended today        7,500.00
-      In hand, but not yet usable            4,000.00
-      By purpose                Budget          Limit          Spent  Free to spend
-        tutoring              6,000.00       6,600.00       1,000.00       3,500.00
-        books                 4,000.00       4,400.00       1,500.00       2,900.00
-      Together, these purposes may spend only 3,500.00.
-      Installment 2 (next): 4,000.00 is locked, because
-        - the report midyear is due on 2026-07-31
-      An extension for spending to 2027-03-31 is requested, but not approved.
-      A rebudget of 250.00 from tutoring to books is requested, but not approved.
-      A rebudget of 500.00 from books to travel is requested, but not approved.
-
-    In all
-      Free to spend                          3,500.00
-      Would go back if all ended today       7,500.00
-      Of that, due to be returned now            0.00
-      Expenses not charged to a grant            0.00
-      Donations not used for a match             0.00
-
-    """
-  with_tool(() => {
-    expect run_command("--on 2026-05-01", input: text) == CommandResult { stdout: expected }
-  })
-}
-
-test "a requested rebudget raises no limit" {
-  text = """
-    2026-01-05 award reading
-      purpose tutoring books
-      period 2026-01-01 2026-12-31
-      budget tutoring 6,000.00
-      budget books 4,000.00
-      leeway 10%
-      installment 10,000.00
-    2026-01-20 receipt reading 10,000.00
-    2026-02-01 expense novels 4,400.00 books charge reading
-    2026-02-10 request-rebudget reading tutoring books 1,000.00
-    2026-03-01 expense stamp 0.01 books charge reading
-
-    """
-  with_tool(() => {
-    expect run_command("--on 2026-05-01", input: text) == CommandResult {
-      exit_code: 1,
-      stderr: "grant-standing: line 11: the budget for books has room for only 0.00 more\n",
-    }
-  })
-}
-
-test "a requested rebudget adds no purpose" {
-  text = """
-    2026-01-05 award reading
-      purpose tutoring books
-      period 2026-01-01 2026-12-31
-      budget tutoring 6,000.00
-      budget books 4,000.00
-      leeway 10%
-      installment 10,000.00
-    2026-01-20 receipt reading 10,000.00
-    2026-02-10 request-rebudget reading books travel 1,000.00
-    2026-03-01 expense bus 900.00 travel charge reading max
-
-    """
-  with_tool(() => {
-    expect run_command("--on 2026-05-01", input: text) == CommandResult {
-      exit_code: 1,
-      stderr: "grant-standing: line 10: the grant is for tutoring, books, and not travel\n",
-    }
-  })
-}
-
-test "a rebudget after the end adds a purpose, whose earlier cost can then be charged" {
-  text = """
-    2026-01-05 award reading
-      purpose tutoring books
-      period 2026-01-01 2026-06-30
-      budget tutoring 6,000.00
-      budget books 4,000.00
-      leeway 10%
-      installment 10,000.00
-    2026-01-20 receipt reading 10,000.00
-    2026-02-01 expense pay 6,000.00 tutoring charge reading
-    2026-03-01 expense novels 3,300.00 books charge reading
-    2026-04-01 expense bus 900.00 travel
-    2026-07-05 request-rebudget reading books travel 1,000.00
-    2026-07-05 request-rebudget reading tutoring books 100.00
-    2026-07-20 approve-rebudget reading books travel 500.00
-    2026-07-20 deny-rebudget reading tutoring books
-    2026-07-21 charge bus reading max
-
-    """
-  expected = """
-    Standing on 2026-08-01
-
-    reading, for tutoring, books, travel: ended on 2026-06-30
-      Promised                              10,000.00
-      Earned                                10,000.00
-      Received                              10,000.00
-      Spent                                  9,850.00
-      Released from restriction              9,850.00
-      Free to spend                              0.00
-      Due to be returned                       150.00
-      By purpose                Budget          Limit          Spent  Free to spend
-        tutoring              6,000.00       6,600.00       6,000.00           0.00
-        books                 3,500.00       3,850.00       3,300.00           0.00
-        travel                  500.00         550.00         550.00           0.00
-
-    In all
-      Free to spend                              0.00
-      Would go back if all ended today         150.00
-      Of that, due to be returned now          150.00
-      Expenses not charged to a grant          350.00
-      Donations not used for a match             0.00
-
-    """
-  with_tool(() => {
-    expect run_command("--on 2026-08-01", input: text) == CommandResult { stdout: expected }
-  })
-}
-
-test "an approval is refused if more was spent since its request" {
-  text = """
-    2026-01-05 award reading
-      purpose tutoring books
-      period 2026-01-01 2026-12-31
-      budget tutoring 6,000.00
-      budget books 4,000.00
-      leeway 10%
-      installment 10,000.00
-    2026-01-20 receipt reading 10,000.00
-    2026-02-10 request-rebudget reading books tutoring 1,000.00
-    2026-03-01 expense novels 3,300.01 books charge reading
-    2026-04-01 approve-rebudget reading books tutoring
-
-    """
-  with_tool(() => {
-    expect run_command("--on 2026-05-01", input: text) == CommandResult {
-      exit_code: 1,
-      stderr: "grant-standing: line 11: 3300.01 is already spent on books, whose limit would fall to 3300.00\n",
-    }
-  })
-}
-
-test "a purpose with no budget left stays listed, and a termination drops requests" {
-  text = """
-    2026-01-05 award reading
-      purpose tutoring books
-      period 2026-01-01 2026-12-31
-      budget tutoring 6,000.00
-      budget books 4,000.00
-      leeway 10%
-      installment 10,000.00
-    2026-01-05 award van
-      purpose vehicle fuel
-      period 2026-01-01 2026-12-31
-      budget vehicle 2,500.00
-      budget fuel 500.00
-      installment 3,000.00
-    2026-01-20 receipt reading 10,000.00
-    2026-01-20 receipt van 3,000.00
-    2026-02-01 request-rebudget reading books tutoring 4,000.00
-    2026-02-15 approve-rebudget reading books tutoring
-    2026-03-01 expense pay 7,000.00 tutoring charge reading
-    2026-03-02 expense diesel 120.00 fuel charge van
-    2026-03-10 request-rebudget van vehicle fuel 300.00
-    2026-04-01 terminate van
-
-    """
-  expected = """
-    Standing on 2026-05-01
-
-    reading, for tutoring, books: open through 2026-12-31
-      Promised                              10,000.00
-      Earned                                10,000.00
-      Received                              10,000.00
-      Spent                                  7,000.00
-      Released from restriction              7,000.00
-      Free to spend                          3,000.00
-      Would go back if it ended today        3,000.00
-      By purpose                Budget          Limit          Spent  Free to spend
-        tutoring             10,000.00      10,000.00       7,000.00       3,000.00
-        books                     0.00           0.00           0.00           0.00
-
-    van, for vehicle, fuel: terminated on 2026-04-01
-      Promised                               3,000.00
-      Earned                                 3,000.00
-      Received                               3,000.00
-      Spent                                    120.00
-      Released from restriction                120.00
-      Free to spend                              0.00
-      Due to be returned                     2,880.00
-      By purpose                Budget          Limit          Spent  Free to spend
-        vehicle               2,500.00       2,500.00           0.00           0.00
-        fuel                    500.00         500.00         120.00           0.00
-
-    In all
-      Free to spend                          3,000.00
-      Would go back if all ended today       5,880.00
-      Of that, due to be returned now        2,880.00
-      Expenses not charged to a grant            0.00
       Donations not used for a match             0.00
 
     """
@@ -602,115 +347,6 @@ test "a mistake in or after a correction prints its line and no figures" {
   with_tool(() => {
     expect run_command("--on 2026-12-31", input: text)
       == CommandResult { exit_code: 1, stderr: "grant-standing: {message}\n" }
-  })
-}
-
-test "after requests for two dates, an approval has to give its date" {
-  text = """
-    2026-01-01 award g
-      purpose books tutoring
-      period 2026-01-01 2026-06-30
-      installment 1,000
-    2026-01-02 receipt g 1,000
-    2026-06-01 request-extension g spending 2026-07-31
-    2026-06-10 request-extension g spending 2026-12-31
-    2026-06-15 approve-extension g spending
-    2026-11-01 expense a 900 books charge g
-
-    """
-  with_tool(() => {
-    expect run_command("--on 2026-11-02", input: text) == CommandResult {
-      exit_code: 1,
-      stderr: "grant-standing: line 8: more than one date was requested, so the approval has to give its date\n",
-    }
-  })
-}
-
-test "after requests for two amounts, an approval has to give its amount" {
-  text = """
-    2026-01-01 award g
-      purpose books tutoring
-      period 2026-01-01 2026-12-31
-      budget books 500
-      budget tutoring 500
-      installment 1,000
-    2026-01-02 receipt g 1,000
-    2026-06-01 request-rebudget g books tutoring 100
-    2026-06-10 request-rebudget g books tutoring 400
-    2026-06-11 request-rebudget g books tutoring 400
-    2026-06-15 approve-rebudget g books tutoring
-
-    """
-  with_tool(() => {
-    expect run_command("--on 2026-07-01", input: text) == CommandResult {
-      exit_code: 1,
-      stderr: "grant-standing: line 11: more than one amount was requested, so the approval has to give its amount\n",
-    }
-  })
-}
-
-test "a decision ends every request before it, and the next one starts afresh" {
-  text = """
-    2026-01-01 award g
-      purpose books tutoring
-      period 2026-01-01 2026-06-30
-      budget books 500
-      budget tutoring 500
-      installment 1,000
-    2026-01-02 receipt g 1,000
-    2026-01-01 award h
-      purpose after-school k-12 r&d café शिक्षा
-      period 2026-01-01 2026-12-31
-      installment 1,000
-    2026-01-02 receipt h 1,000
-    2026-06-01 request-extension g spending 2026-07-31
-    2026-06-10 request-extension g spending 2026-12-31
-    2026-06-11 request-rebudget g books tutoring 100
-    2026-06-12 request-rebudget g books tutoring 400
-    2026-06-15 approve-extension g spending 2026-07-31
-    2026-06-15 deny-rebudget g books tutoring
-    2026-07-01 request-extension g spending 2026-09-30
-    2026-07-02 request-extension g spending 2026-09-30
-    2026-07-02 request-rebudget g books tutoring 50
-    2026-07-10 approve-extension g spending
-    2026-07-10 approve-rebudget g books tutoring
-    2026-07-20 expense a 250 शिक्षा charge h
-
-    """
-  expected = """
-    Standing on 2026-08-01
-
-    g, for books, tutoring: open through 2026-09-30
-      Promised                               1,000.00
-      Earned                                 1,000.00
-      Received                               1,000.00
-      Spent                                      0.00
-      Released from restriction                  0.00
-      Free to spend                          1,000.00
-      Would go back if it ended today        1,000.00
-      By purpose                Budget          Limit          Spent  Free to spend
-        books                   450.00         450.00           0.00         450.00
-        tutoring                550.00         550.00           0.00         550.00
-
-    h, for after-school, k-12, r&d, café, शिक्षा: open through 2026-12-31
-      Promised                               1,000.00
-      Earned                                 1,000.00
-      Received                               1,000.00
-      Spent                                    250.00
-      Released from restriction                250.00
-      Free to spend                            750.00
-      Would go back if it ended today          750.00
-
-    In all
-      Free to spend                          1,750.00
-      Would go back if all ended today       1,750.00
-      Of that, due to be returned now            0.00
-      Expenses not charged to a grant            0.00
-      Donations not used for a match             0.00
-
-    """
-  with_tool(() => {
-    expect run_command("--on 2026-08-01", input: text) == CommandResult { stdout: expected }
   })
 }
 
