@@ -80,65 +80,6 @@ test "a wrong option, or input that can't be read, exits with 2" {
   })
 }
 
-test "max charges what fits, with a budget or without, and later room doesn't enlarge it" {
-  text = """
-    2026-01-05 award reading
-      purpose tutoring books
-      period 2026-01-01 2026-12-31
-      budget tutoring 6,666.61
-      budget books 3,333.39
-      leeway 10%
-      installment 10,000.00
-    2026-01-05 award van
-      purpose books
-      period 2026-01-01 2026-12-31
-      installment 1,000.00
-    2026-01-20 receipt reading 10,000.00
-    2026-01-20 receipt van 1,000.00
-    2026-02-01 expense novels 5,000.00 books charge reading max
-    2026-02-02 charge novels van max
-    2026-03-01 expense pay 7,000.00 tutoring charge reading max
-    2026-04-01 disallow novels reading 200.00
-
-    """
-  expected = """
-    Standing on 2026-05-01
-
-    reading, for tutoring, books: open through 2026-12-31
-      Promised                              10,000.00
-      Earned                                10,000.00
-      Received                              10,000.00
-      Spent                                  9,800.00
-      Released from restriction              9,800.00
-      Free to spend                            200.00
-      Would go back if it ended today          200.00
-      By purpose                Budget          Limit          Spent  Free to spend
-        tutoring              6,666.61       7,333.27       6,333.28         200.00
-        books                 3,333.39       3,666.72       3,466.72         200.00
-      Together, these purposes may spend only 200.00.
-
-    van, for books: open through 2026-12-31
-      Promised                               1,000.00
-      Earned                                 1,000.00
-      Received                               1,000.00
-      Spent                                  1,000.00
-      Released from restriction              1,000.00
-      Free to spend                              0.00
-      Would go back if it ended today            0.00
-
-    In all
-      Free to spend                            200.00
-      Would go back if all ended today         200.00
-      Of that, due to be returned now            0.00
-      Expenses not charged to a grant        1,200.00
-      Donations not used for a match             0.00
-
-    """
-  with_tool(() => {
-    expect run_command("--on 2026-05-01", input: text) == CommandResult { stdout: expected }
-  })
-}
-
 // A tutor's invoice was entered under books.
 const misfiled = """
   2026-01-05 award reading
@@ -347,185 +288,5 @@ test "a mistake in or after a correction prints its line and no figures" {
   with_tool(() => {
     expect run_command("--on 2026-12-31", input: text)
       == CommandResult { exit_code: 1, stderr: "grant-standing: {message}\n" }
-  })
-}
-
-test "a pro rata installment that closed short hasn't lapsed while its share waits for a report" {
-  text = """
-    2026-01-01 award g
-      purpose books tutoring
-      period 2026-01-01 2026-06-30
-      report final 2026-09-30
-      installment 1,000 after final match 500 pro-rata
-      installment 600 after final match 300 pro-rata
-      installment 400 after final
-    2026-01-02 receipt g 1,000
-    2026-02-01 expense a 1,000 books charge g
-    2026-02-01 donation d 499 match g
-
-    """
-  expected = """
-    Standing on 2026-08-01
-
-    g, for books, tutoring: ended on 2026-06-30
-      Promised                               2,000.00
-      Earned                                     0.00
-      Received                               1,000.00
-      Spent                                  1,000.00
-      Released from restriction                  0.00
-      Free to spend                              0.00
-      Due to be returned                     1,000.00
-      Spent beyond what is earned            1,000.00
-      Raised toward the match                  499.00
-      Installment 1 (next): 1,000.00 is locked, because
-        - the report final is due on 2026-09-30
-        - the match closed on 2026-06-30, 1.00 short
-        Even so, 998.00 of it can still be earned.
-      Installment 2 (lapsed): 600.00 is locked, because
-        - the report final is due on 2026-09-30
-        - the match closed on 2026-06-30, 301.00 short
-      Installment 3: 400.00 is locked, because
-        - the report final is due on 2026-09-30
-
-    In all
-      Free to spend                              0.00
-      Would go back if all ended today       1,000.00
-      Of that, due to be returned now        1,000.00
-      Expenses not charged to a grant            0.00
-      Donations not used for a match             0.00
-
-    """
-  with_tool(() => {
-    expect run_command("--on 2026-08-01", input: text) == CommandResult { stdout: expected }
-  })
-}
-
-test "what's uncharged for a correction can be charged again, up to what the funder left" {
-  text = """
-    2026-01-01 award g
-      purpose books tutoring
-      period 2026-01-01 2026-12-31
-      budget books 500
-      budget tutoring 500
-      installment 1,000
-    2026-01-02 receipt g 1,000
-    2026-02-01 expense a 500 books charge g
-    2026-02-01 expense b 500 tutoring charge g
-    2026-03-01 disallow a g 100
-    2026-03-01 disallow b g 100
-    2026-04-01 uncharge a g 300
-    2026-04-01 reclassify a tutoring
-    2026-04-01 reclassify b books
-    2026-04-01 charge a g 100
-    2026-04-01 charge a g max
-
-    """
-  expected = """
-    Standing on 2026-04-01
-
-    g, for books, tutoring: open through 2026-12-31
-      Promised                               1,000.00
-      Earned                                 1,000.00
-      Received                               1,000.00
-      Spent                                    800.00
-      Released from restriction                800.00
-      Free to spend                            200.00
-      Would go back if it ended today          200.00
-      By purpose                Budget          Limit          Spent  Free to spend
-        books                   500.00         500.00         400.00         100.00
-        tutoring                500.00         500.00         400.00         100.00
-
-    In all
-      Free to spend                            200.00
-      Would go back if all ended today         200.00
-      Of that, due to be returned now            0.00
-      Expenses not charged to a grant          200.00
-      Donations not used for a match             0.00
-
-    """
-  with_tool(() => {
-    expect run_command("--on 2026-04-01", input: text) == CommandResult { stdout: expected }
-  })
-}
-
-test "a charge beyond what the funder left is refused, with the room that there is" {
-  text = """
-    2026-01-01 award g
-      purpose books tutoring
-      period 2026-01-01 2026-12-31
-      budget books 500
-      budget tutoring 500
-      installment 1,000
-    2026-01-02 receipt g 1,000
-    2026-02-01 expense a 500 books charge g
-    2026-02-01 expense b 500 tutoring charge g
-    2026-03-01 disallow a g 100
-    2026-03-01 disallow b g 100
-    2026-04-01 uncharge a g 300
-    2026-04-01 reclassify a tutoring
-    2026-04-01 reclassify b books
-    2026-04-01 charge a g 300.01
-
-    """
-  with_tool(() => {
-    expect run_command("--on 2026-04-01", input: text) == CommandResult {
-      exit_code: 1,
-      stderr: "grant-standing: line 15: the funder of g disallowed the rest of this expense, which leaves room for only 300.00 more\n",
-    }
-  })
-}
-
-test "max leaves out a canceled installment, so another grant can pay the rest" {
-  text = """
-    2026-01-01 award g
-      purpose books tutoring
-      period 2026-01-01 2026-06-30
-      installment 1,000
-      installment 4,000 opens 2026-05-01
-    2026-01-02 receipt g 1,000
-    2026-01-01 award h
-      purpose books
-      period 2026-01-01 2026-06-30
-      installment 4,000
-    2026-01-02 receipt h 4,000
-    2026-02-01 expense a 5,000 books
-    2026-03-01 terminate g
-    2026-03-02 charge a g max
-    2026-03-02 charge a h max
-
-    """
-  expected = """
-    Standing on 2026-08-01
-
-    g, for books, tutoring: terminated on 2026-03-01
-      Promised                               5,000.00
-      Earned                                 1,000.00
-      Received                               1,000.00
-      Spent                                  1,000.00
-      Released from restriction              1,000.00
-      Free to spend                              0.00
-      Due to be returned                         0.00
-      Installment 2 (lapsed): 4,000.00 is locked, because
-        - the grant was terminated before it opened
-
-    h, for books: ended on 2026-06-30
-      Promised                               4,000.00
-      Earned                                 4,000.00
-      Received                               4,000.00
-      Spent                                  4,000.00
-      Released from restriction              4,000.00
-      Free to spend                              0.00
-      Due to be returned                         0.00
-
-    In all
-      Free to spend                              0.00
-      Would go back if all ended today           0.00
-      Of that, due to be returned now            0.00
-      Expenses not charged to a grant            0.00
-      Donations not used for a match             0.00
-
-    """
-  with_tool(() => {
-    expect run_command("--on 2026-08-01", input: text) == CommandResult { stdout: expected }
   })
 }

@@ -57,6 +57,53 @@ test "only an accepted or waived report unlocks its installment, and each other 
     """
 }
 
+test "a pro rata installment that closed short hasn't lapsed while its share waits for a report" {
+  journal = """
+    2026-01-01 award g
+      purpose books tutoring
+      period 2026-01-01 2026-06-30
+      report final 2026-09-30
+      installment 1,000 after final match 500 pro-rata
+      installment 600 after final match 300 pro-rata
+      installment 400 after final
+    2026-01-02 receipt g 1,000
+    2026-02-01 expense a 1,000 books charge g
+    2026-02-01 donation d 499 match g
+
+    """
+  expect statement_on("2026-08-01", journal) == """
+    Standing on 2026-08-01
+
+    g, for books, tutoring: ended on 2026-06-30
+      Promised                               2,000.00
+      Earned                                     0.00
+      Received                               1,000.00
+      Spent                                  1,000.00
+      Released from restriction                  0.00
+      Free to spend                              0.00
+      Due to be returned                     1,000.00
+      Spent beyond what is earned            1,000.00
+      Raised toward the match                  499.00
+      Installment 1 (next): 1,000.00 is locked, because
+        - the report final is due on 2026-09-30
+        - the match closed on 2026-06-30, 1.00 short
+        Even so, 998.00 of it can still be earned.
+      Installment 2 (lapsed): 600.00 is locked, because
+        - the report final is due on 2026-09-30
+        - the match closed on 2026-06-30, 301.00 short
+      Installment 3: 400.00 is locked, because
+        - the report final is due on 2026-09-30
+
+    In all
+      Free to spend                              0.00
+      Would go back if all ended today       1,000.00
+      Of that, due to be returned now        1,000.00
+      Expenses not charged to a grant            0.00
+      Donations not used for a match             0.00
+
+    """
+}
+
 test "a waiting share of just one cent has its \"Even so\" line" {
   journal = """
     2026-01-01 award g
