@@ -36,3 +36,18 @@ pub fn even_grant(last_day: Str = "2026-12-31") -> Text {
 
     """
 }
+
+// A grant that's awarded before it starts, and is terminated before its second installment opens.
+pub const roof = """
+  2026-01-05 award roof
+    purpose slates
+    period 2026-02-01 2026-12-31
+    report photos 2026-03-31
+    installment 600
+    installment 400 opens 2026-07-01
+  2026-02-02 expense slates-1 700 slates charge roof
+  2026-03-01 submit-report roof photos
+  2026-03-15 reject-report roof photos
+  2026-05-01 terminate roof
+
+  """

@@ -1,8 +1,27 @@
 // A grant's figures before it starts, while it's open and after it ends.
 import server/scenarios
 import ./helpers { statement_on }
+import ./journals { roof }
 
 with scenarios
+
+fn roof_on(date: Str) -> Text { statement_on(date, roof) }
+
+test "a grant is described from before its start until its termination" {
+  expect not roof_on("2026-01-04").contains("roof")
+  expect roof_on("2026-01-05").contains("roof, for slates: starts on 2026-02-01\n")
+  expect roof_on("2026-01-05")
+    .contains("(next): 400.00 is locked, because\n    - it opens on 2026-07-01\n")
+  expect roof_on("2026-03-01").contains("  The report photos is waiting for the funder.\n")
+  expect roof_on("2026-03-31").contains("photos was rejected, and is due on 2026-03-31.\n")
+  ended = roof_on("2026-05-01")
+  expect ended.contains("roof, for slates: terminated on 2026-05-01\n")
+  expect ended.contains("  Spent beyond what is earned              100.00\n")
+  expect ended.contains("  Owed by the funder                       600.00\n")
+  expect ended.contains(
+    "(lapsed): 400.00 is locked, because\n    - the grant was terminated before it opened\n"
+  )
+}
 
 test "a refund lowers what an ended grant owes, and a grant that hasn't started frees nothing" {
   journal = """
