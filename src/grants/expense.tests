@@ -1,110 +1,80 @@
-import ./book { Book }
+// An expense's charges and ceilings. Whether a grant has room for a charge is in charges.tests.
 import ./entry { Event }
-import ./samples { book_of, budget_terms, day, plain_book, record, spend }
+import ./samples { book_with_invoice, record }
 
-fn reclassify(edit book: Book, expense: Text, purpose: Text) {
-  record(edit book, "2027-02-01", :reclassify(expense, purpose))
-}
-
-// What a budgeted grant has spent on each of its purposes, of which books is the first.
-fn spending(book: Book, grant: Str) -> List<Money> {
-  book.standing(grant, day("2027-02-01")).by_purpose.map(row => row.spent)
-}
-
-// Two grants with limits of 440 for books and 660 for tutoring. Of an "invoice" of 500 for
-// tutoring, 300 is charged to "reading" and 150 to "library".
-fn book_with_split_invoice() -> Book {
-  var book = book_of(budget_terms(books: 400, tutoring: 600, leeway: 10))
-  record(edit book, "2026-02-01", :expense("invoice", 500, "tutoring"))
-  record(edit book, "2026-02-01", :charge("invoice", "reading", 300))
-  record(edit book, "2026-02-01", :charge("invoice", "library", 150))
-  book
-}
-
-test "a correction moves each grant's share to the new purpose, and can be undone" {
-  var book = book_with_split_invoice()
-  reclassify(edit book, "invoice", "books")
-  expect spending(book, "reading") == [300, 0] and spending(book, "library") == [150, 0]
-  expect book.uncharged_expenses() == 50
-  reclassify(edit book, "invoice", "tutoring")
-  expect spending(book, "reading") == [0, 300] and spending(book, "library") == [0, 150]
-}
-
-test "a correction needs a known expense, and a purpose that it doesn't have" {
-  var book = book_with_split_invoice()
-  expect reclassify(edit book, "bill", "books") fails :unknown_expense("bill")
-  expect reclassify(edit book, "invoice", "tutoring") fails :already_classified("tutoring")
-}
-
-test "later charges go by the new purpose, and by the expense's own date" {
-  var book = plain_book()
-  record(edit book, "2026-02-01", :expense("novels", 5, "rent"))
-  record(edit book, "2026-02-01", :expense("gala", 7, "books"))
-  reclassify(edit book, "novels", "books")
-  reclassify(edit book, "gala", "catering")
-  record(edit book, "2027-02-01", :charge("novels", "reading", none))
-  expect record(edit book, "2027-02-01", :charge("gala", "reading", none)) fails :outside_purpose(
-    "catering",
-    _,
+test "an expense is recorded once, before it's charged" {
+  var book = book_with_invoice("2026-02-01")
+  expect record(
+    edit book,
+    "2026-02-01",
+    :expense("invoice", 300, "books"),
+  ) fails :duplicate_expense("invoice")
+  expect record(edit book, "2026-02-01", :charge("bill", "reading", none)) fails :unknown_expense(
+    "bill"
   )
 }
 
-test "a grant that's terminated, and has spent its whole award, keeps a corrected charge" {
-  var book = book_of(budget_terms(books: 500, tutoring: 500, leeway: 100))
-  spend(edit book, "2026-02-01", 1000)
-  record(edit book, "2026-03-01", :terminate("reading"))
-  reclassify(edit book, "invoice-0", "tutoring")
-  expect spending(book, "reading") == [0, 1000]
+test "an expense can be split between grants, but no cent goes to both" {
+  var book = book_with_invoice("2026-02-01")
+  record(edit book, "2026-02-01", :charge("invoice", "reading", 200))
+  expect record(
+    edit book,
+    "2026-02-01",
+    :charge("invoice", "library", 100.01),
+  ) fails :exceeds_uncharged(100)
+  record(edit book, "2026-02-01", :charge("invoice", "library", none))
+  expect record(edit book, "2026-02-01", :charge("invoice", "reading", none)) fails :fully_charged
+  expect book.grants["reading"].spent == 200 and book.grants["library"].spent == 100
 }
 
-test "what's left of a disallowed charge moves, and the disallowance stands" {
-  var book = book_with_split_invoice()
-  record(edit book, "2026-03-01", :disallow("invoice", "reading", 100))
-  reclassify(edit book, "invoice", "books")
-  expect spending(book, "reading") == [200, 0]
-  expect record(edit book, "2027-02-01", :charge("invoice", "reading", 1)) fails :disallowed(
+test "a charge that's taken back can go to another grant" {
+  var book = book_with_invoice("2026-02-01")
+  record(edit book, "2026-02-01", :charge("invoice", "reading", none))
+  expect record(edit book, "2026-03-01", :uncharge("invoice", "library", none)) fails :not_charged(
+    "library"
+  )
+  expect record(
+    edit book,
+    "2026-03-01",
+    :uncharge("invoice", "reading", 300.01),
+  ) fails :exceeds_charge(300)
+  record(edit book, "2026-03-01", :uncharge("invoice", "reading", none))
+  record(edit book, "2026-03-01", :charge("invoice", "library", none))
+  expect book.grants["reading"].spent == 0 and book.grants["library"].spent == 300
+}
+
+test "taking back part of a charge leaves the rest" {
+  var book = book_with_invoice("2026-02-01")
+  record(edit book, "2026-02-01", :charge("invoice", "reading", none))
+  record(edit book, "2026-03-01", :uncharge("invoice", "reading", 120))
+  expect book.expenses["invoice"].charged_to("reading") == 180
+  record(edit book, "2026-03-01", :uncharge("invoice", "reading", none))
+  expect book.grants["reading"].spent == 0 and book.uncharged_expenses() == 300
+}
+
+test "a disallowed cost can go to another grant, but not back to the same one" {
+  var book = book_with_invoice("2026-02-01")
+  record(edit book, "2026-02-01", :charge("invoice", "reading", none))
+  record(edit book, "2026-03-01", :disallow("invoice", "reading", 50))
+  expect record(edit book, "2026-03-01", :charge("invoice", "reading", 1)) fails :disallowed(
     "reading",
     0,
   )
+  record(edit book, "2026-03-01", :charge("invoice", "library", none))
+  expect book.grants["reading"].spent == 250 and book.grants["library"].spent == 50
 }
 
-test "a cost can't be corrected to a purpose that a grant isn't for, while that grant pays for it" {
-  var book = if each(true, false) { plain_book() } else { book_of(budget_terms(400, 600)) }
-  spend(edit book, "2026-02-01", 300)
-  expect reclassify(edit book, "invoice-0", "rent") fails :charge_outside_purpose("reading", "rent")
-  record(
-    edit book,
-    "2026-03-01",
-    each(
-      Event.uncharge("invoice-0", "reading", none),
-      Event.disallow("invoice-0", "reading", none),
-    ),
-  )
-  reclassify(edit book, "invoice-0", "rent")
-}
+test "a charge can be made again up to the latest ceiling, where max stops" {
+  var book = book_with_invoice("2026-02-01")
+  record(edit book, "2026-02-01", :charge("invoice", "reading", none))
+  record(edit book, "2026-03-01", :disallow("invoice", "reading", 50))
+  record(edit book, "2026-03-01", :uncharge("invoice", "reading", none))
+  record(edit book, "2026-03-01", :charge("invoice", "reading", 100))
+  too_much = Event.charge("invoice", "reading", each<Amount?>(150.01, 1000.01, none))
+  expect record(edit book, "2026-03-01", too_much) fails :disallowed("reading", 150)
 
-test "if one grant's limit is a cent short, no grant's share moves until that cent is uncharged" {
-  var book = book_with_split_invoice()
-  record(edit book, "2026-03-01", :expense("novels", 290.01, "books"))
-  record(edit book, "2026-03-01", :charge("novels", "library", none))
-  expect reclassify(edit book, "invoice", "books") fails :charge_exceeds_purpose(
-    "library",
-    "books",
-    0.01,
-  )
-  expect spending(book, "reading") == [0, 300] and book.expenses["invoice"].purpose == "tutoring"
-
-  record(edit book, "2026-03-01", :uncharge("invoice", "library", 0.01))
-  reclassify(edit book, "invoice", "books")
-  expect spending(book, "reading") == [300, 0] and spending(book, "library") == [440, 0]
-}
-
-test "a charge can move to a purpose that a rebudget adds, but only once that's approved" {
-  var book = book_of(budget_terms(books: 400, tutoring: 600))
-  spend(edit book, "2026-02-01", 300)
-  record(edit book, "2026-03-01", :request_rebudget("reading", "tutoring", "rent", 300))
-  expect reclassify(edit book, "invoice-0", "rent") fails :charge_outside_purpose("reading", "rent")
-  record(edit book, "2026-04-01", :approve_rebudget("reading", "tutoring", "rent", none))
-  reclassify(edit book, "invoice-0", "rent")
-  expect spending(book, "reading") == [0, 0, 300]
+  record(edit book, "2026-04-01", :disallow("invoice", "reading", 10))
+  record(edit book, "2026-04-01", :uncharge("invoice", "reading", 40))
+  record(edit book, "2026-04-01", :charge_max("invoice", "reading"))
+  expect book.grants["reading"].spent == 90
 }

@@ -137,31 +137,6 @@ test "on termination, what would have gone back is due" {
   expect standing.installments[1].blockers == [:canceled] and standing.next_installment() is none
 }
 
-// Of 1,000, a termination cancels 400. Another 100 opened on its last day, and 200 missed a match.
-fn book_with_canceled_installment() -> Book {
-  var book = book_of(terms_of([
-    Installment { amount: 300 },
-    Installment { amount: 400, opens: day("2026-07-01") },
-    Installment { amount: 100, opens: day("2026-06-30") },
-    Installment { amount: 200, matching: Match { target: 50 } },
-  ]))
-  record(edit book, "2026-02-01", :expense("salary", 2000, "tutoring"))
-  record(edit book, "2026-06-30", :terminate("reading"))
-  book
-}
-
-test "max leaves out a canceled installment, but not one that missed its match" {
-  var book = book_with_canceled_installment()
-  record(edit book, "2026-08-01", :charge_max("salary", "reading"))
-  expect book.grants["reading"].spent == 600
-}
-
-test "a charge with an amount may still reach a canceled installment, and max is then refused" {
-  var book = book_with_canceled_installment()
-  record(edit book, "2026-08-01", :charge("salary", "reading", each<Amount>(600, 999.99)))
-  expect record(edit book, "2026-08-01", :charge_max("salary", "reading")) fails :rest_canceled
-}
-
 test "costs and gifts count up to the day of termination" {
   var book = book_of(Terms { ..match_terms(), gift_period: match_terms().period })
   record(edit book, "2026-06-30", :terminate("reading"))

@@ -1,3 +1,4 @@
+// Requests to move budget between purposes, and the funder's decisions on them.
 import ./book { Book }
 import ./samples { book_of, budget_terms, plain_book, record, spend, standing_on }
 import ./terms { Amount }

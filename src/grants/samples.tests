@@ -36,10 +36,17 @@ pub fn book_of(terms: Terms) -> Book {
 // The same, where each grant is for 1,000 with no conditions.
 pub fn plain_book() -> Book { book_of(terms_of([Installment { amount: 1000 }])) }
 
-// Records an expense for books, and charges all of it to "reading".
-pub fn spend(edit book: Book, date: Str, amount: Amount) {
+// A plain book with an expense of 300 for books, named "invoice".
+pub fn book_with_invoice(date: Str) -> Book {
+  var book = plain_book()
+  record(edit book, date, :expense("invoice", 300, "books"))
+  book
+}
+
+// Records an expense, and charges all of it to "reading". The book's first is named "invoice-0".
+pub fn spend(edit book: Book, date: Str, amount: Amount, purpose: Str = "books") {
   name = "invoice-{book.expenses.size}"
-  record(edit book, date, :expense(name, amount, "books"))
+  record(edit book, date, :expense(name, amount, purpose))
   record(edit book, date, :charge(name, "reading", none))
 }
 
