@@ -212,113 +212,111 @@ test "a mistake gives its line" {
   }
 }
 
-// Returns why a journal is refused, when these entries follow the award on one day.
-fn refusal_of(entries: Str, more_terms: Str = "") -> Text {
-  lines = entries.split(';').map(entry => "2026-02-01 {entry.trim()}\n")
-  _ = Journal.parse(award + more_terms + lines.join("")).book_on(day("2026-02-01")) catch mistake {
-    return mistake.message
-  }
-
-  "nothing is refused"
-}
-
-test "a refusal gives the name, date or amount that the treasurer has to act on" {
-  expect refusal_of("receipt reading 7; refund reading 9")
-    == "only 7.00 has been received and not refunded"
-  expect refusal_of("receipt reading 92,233,720,368,547,000")
-    == "the book's amounts add up to more than can be counted"
-  expect refusal_of("charge e reading") == "no expense named e has occurred by this date"
-  expect refusal_of("expense e 7 books; expense e 9 books") == "there's already an expense named e"
-  expect refusal_of("expense e 7 tea charge reading") == "the grant is for books, and not tea"
-  expect refusal_of("expense e 7 books charge reading; charge e reading")
-    == "all of the expense is already charged"
-  expect refusal_of("expense e 7 books; charge e reading 2; charge e reading 6")
-    == "only 5.00 of the expense isn't charged yet"
-  expect refusal_of("expense e 7 books charge reading; expense f 994 books charge reading")
-    == "the grant has room for only 993.00 more in costs"
-  expect refusal_of("expense e 7 books; uncharge e reading")
-    == "none of the expense is charged to reading"
-  expect refusal_of("expense e 7 books; charge e reading 2; uncharge e reading 3")
-    == "only 2.00 of the expense is charged to that grant"
-  expect refusal_of("expense e 7 books charge reading; disallow e reading; charge e reading")
-    == "the funder of reading disallowed the rest of this expense, which leaves room for only 0.00 more"
-  expect refusal_of("submit-report reading r") == "the grant has no report named r"
-  expect refusal_of("reverse d") == "no donation named d has been given by this date"
-  expect refusal_of("donation d 7; donation d 9") == "there's already a donation named d"
-  expect refusal_of("donation d 7; reverse d; reverse d") == "the donation has been reversed"
-  expect refusal_of("donation d 7 match reading")
-    == "the grant has no matching requirement, or it has been waived"
-  expect refusal_of("request-extension reading spending 2026-06-30")
-    == "an extension has to go beyond 2026-12-31"
-  expect refusal_of("approve-extension reading spending 2027-06-30")
-    == "no such extension is waiting for a decision"
-  expect refusal_of("deny-extension roof gifts")
-    == "no grant named roof has been awarded by this date"
-  expect refusal_of("terminate reading; terminate reading")
-    == "the grant was terminated on 2026-02-01"
-}
-
-test "max says when only canceled installments have room" {
-  entries = "expense e 1,200 books charge reading max; uncharge e reading 200; terminate reading"
-  expect refusal_of("{entries}; charge e reading max", "  installment 500 opens 2026-07-01\n")
-    == "the grant has no room left but in installments that its termination canceled"
-}
-
-// Returns the mistake in a journal, when these terms follow those of the award.
-fn mistake_in_terms(terms: Str) -> Text {
-  lines = terms.split(';').map(term => "  {term.trim()}\n")
-  _ = Journal.parse(award + lines.join("")).book_on(day("2026-02-01")) catch mistake {
+// Returns the line and message of a journal's mistake. The terms follow the award's from line 7,
+// and the entries follow those, on one day. Each is a list with a semicolon between its lines.
+fn mistake_in(entries: Str = "", terms: Str = "") -> Text {
+  text = award + lines_of(terms, "  ") + lines_of(entries, "2026-02-01 ")
+  _ = Journal.parse(text).book_on(day("2026-02-01")) catch mistake {
     return "{mistake.line}: {mistake.message}"
   }
 
   "none"
 }
 
+fn lines_of(list: Str, prefix: Str) -> Text {
+  if list.is_empty() { return "" }
+  list.split(';').map(line => "{prefix}{line.trim()}\n").join("")
+}
+
+test "a refusal gives the name, date or amount that the treasurer has to act on" {
+  expect mistake_in("receipt reading 7; refund reading 9")
+    == "8: only 7.00 has been received and not refunded"
+  expect mistake_in("receipt reading 92,233,720,368,547,000")
+    == "7: the book's amounts add up to more than can be counted"
+  expect mistake_in("charge e reading") == "7: no expense named e has occurred by this date"
+  expect mistake_in("expense e 7 books; expense e 9 books")
+    == "8: there's already an expense named e"
+  expect mistake_in("expense e 7 tea charge reading") == "7: the grant is for books, and not tea"
+  expect mistake_in("expense e 7 books charge reading; charge e reading")
+    == "8: all of the expense is already charged"
+  expect mistake_in("expense e 7 books; charge e reading 2; charge e reading 6")
+    == "9: only 5.00 of the expense isn't charged yet"
+  expect mistake_in("expense e 7 books charge reading; expense f 994 books charge reading")
+    == "8: the grant has room for only 993.00 more in costs"
+  expect mistake_in("expense e 7 books; uncharge e reading")
+    == "8: none of the expense is charged to reading"
+  expect mistake_in("expense e 7 books; charge e reading 2; uncharge e reading 3")
+    == "9: only 2.00 of the expense is charged to that grant"
+  expect mistake_in("expense e 7 books charge reading; disallow e reading; charge e reading")
+    == "9: the funder of reading disallowed the rest of this expense, which leaves room for only 0.00 more"
+  expect mistake_in("submit-report reading r") == "7: the grant has no report named r"
+  expect mistake_in("reverse d") == "7: no donation named d has been given by this date"
+  expect mistake_in("donation d 7; donation d 9") == "8: there's already a donation named d"
+  expect mistake_in("donation d 7; reverse d; reverse d") == "9: the donation has been reversed"
+  expect mistake_in("donation d 7 match reading")
+    == "7: the grant has no matching requirement, or it has been waived"
+  expect mistake_in("request-extension reading spending 2026-06-30")
+    == "7: an extension has to go beyond 2026-12-31"
+  expect mistake_in("approve-extension reading spending 2027-06-30")
+    == "7: no such extension is waiting for a decision"
+  expect mistake_in("deny-extension roof gifts")
+    == "7: no grant named roof has been awarded by this date"
+  expect mistake_in("terminate reading; terminate reading")
+    == "8: the grant was terminated on 2026-02-01"
+}
+
+test "max says when only canceled installments have room" {
+  entries = "expense e 1,200 books charge reading max; uncharge e reading 200; terminate reading"
+  expect mistake_in("{entries}; charge e reading max", terms: "installment 500 opens 2026-07-01")
+    == "11: the grant has no room left but in installments that its termination canceled"
+}
+
 test "a budget that doesn't fit its award is a mistake at the award's line" {
-  expect mistake_in_terms("leeway {each(0, 10)}%") == "1: leeway needs a budget"
-  expect mistake_in_terms("purpose rent; budget books 1,000") == "1: the purpose rent has no budget"
-  expect mistake_in_terms("budget books 900; budget rent 100")
+  expect mistake_in(terms: "leeway {each(0, 10)}%") == "1: leeway needs a budget"
+  expect mistake_in(terms: "purpose rent; budget books 1,000")
+    == "1: the purpose rent has no budget"
+  expect mistake_in(terms: "budget books 900; budget rent 100")
     == "1: rent has a budget, but isn't one of the grant's purposes"
-  expect mistake_in_terms("budget books 1,000.01")
+  expect mistake_in(terms: "budget books 1,000.01")
     == "1: the budgets add up to 1000.01, but 1000.00 is promised"
   huge = "90,000,000,000,000,000"
-  expect mistake_in_terms("purpose rent; budget books {huge}; budget rent {huge}")
+  expect mistake_in(terms: "purpose rent; budget books {huge}; budget rent {huge}")
     == "1: the grant's amounts add up to more than can be counted"
 }
 
 test "a budget or a leeway that's repeated or malformed is a mistake at its own line" {
-  expect mistake_in_terms("budget books 500; budget books 500") == "8: budget books is given twice"
-  expect mistake_in_terms("leeway 0%; budget books 1,000; leeway 0%") == "9: leeway is given twice"
-  expect mistake_in_terms("budget books 1,000; leeway 101%")
+  expect mistake_in(terms: "budget books 500; budget books 500") == "8: budget books is given twice"
+  expect mistake_in(terms: "leeway 0%; budget books 1,000; leeway 0%") == "9: leeway is given twice"
+  expect mistake_in(terms: "budget books 1,000; leeway 101%")
     == "8: expected a whole percentage from 0% to 100%, but found \"101%\""
   malformed = each("budget books", "budget books 0", "budget books 1 000", "leeway", "leeway 10 %")
-  expect mistake_in_terms(malformed).starts_with("7: expected ")
+  expect mistake_in(terms: malformed).starts_with("7: expected ")
 }
 
 test "terms may come in any order, and a purpose that's listed twice has one budget" {
   terms = "leeway 5%; budget rent 500; purpose books rent; budget books 600; installment 100"
-  expect mistake_in_terms(terms) == "none"
+  expect mistake_in(terms: terms) == "none"
 }
 
 test "a rebudget that's refused says why" {
-  expect refusal_of("request-rebudget reading books rent 5") == "the grant has no budget"
-  expect refusal_of("{each("approve", "deny")}-rebudget reading books rent")
-    == "no such rebudget is waiting for a decision"
-  expect refusal_of("{each("request", "approve")}-rebudget roof books rent 5")
-    == "no grant named roof has been awarded by this date"
+  expect mistake_in("request-rebudget reading books rent 5") == "7: the grant has no budget"
+  expect mistake_in("{each("approve", "deny")}-rebudget reading books rent")
+    == "7: no such rebudget is waiting for a decision"
+  expect mistake_in("{each("request", "approve")}-rebudget roof books rent 5")
+    == "7: no grant named roof has been awarded by this date"
 
-  budget = "  budget books 1,000\n"
-  expect refusal_of("request-rebudget reading books books 5", budget)
-    == "a rebudget has to be between two different purposes"
-  expect refusal_of("request-rebudget reading books rent 1,001", budget)
-    == "the budget for books is only 1000.00"
+  budget = "budget books 1,000"
+  expect mistake_in("request-rebudget reading books books 5", terms: budget)
+    == "8: a rebudget has to be between two different purposes"
+  expect mistake_in("request-rebudget reading books rent 1,001", terms: budget)
+    == "8: the budget for books is only 1000.00"
 }
 
 test "a correction that a grant can't bear says what to uncharge" {
-  expect refusal_of("expense e 7 books charge reading; reclassify e rent")
-    == "reading isn't for rent, so first uncharge the expense from it"
+  expect mistake_in("expense e 7 books charge reading; reclassify e rent")
+    == "8: reading isn't for rent, so first uncharge the expense from it"
 
-  budget = "  purpose rent\n  budget books 995\n  budget rent 5\n"
-  expect refusal_of("expense e 7 books charge reading; reclassify e rent", budget)
-    == "reading would go beyond its limit for rent, so first uncharge 2.00 from it"
+  budget = "purpose rent; budget books 995; budget rent 5"
+  expect mistake_in("expense e 7 books charge reading; reclassify e rent", terms: budget)
+    == "11: reading would go beyond its limit for rent, so first uncharge 2.00 from it"
 }

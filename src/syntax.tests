@@ -5,7 +5,7 @@ fn events_of(line: Str) -> List<Event> {
   read_events(edit words)
 }
 
-fn terms_of(lines: [Str]) -> Terms? {
+fn terms_from(lines: [Str]) -> Terms? {
   var draft = Draft.new()
   for line in lines {
     var words = Words.new(line)
@@ -63,7 +63,7 @@ test "a word that's wrong, missing or left over is refused" {
 }
 
 test "every kind of term is read" {
-  terms = terms_of([
+  terms = terms_from([
     "purpose books tutoring",
     "period 2026-01-01 2026-12-31",
     "gifts 2025-11-01 2026-03-31",
@@ -94,7 +94,7 @@ test "every kind of term is read" {
 }
 
 test "purposes and awaited reports add up" {
-  terms = terms_of([
+  terms = terms_from([
     "purpose books",
     "purpose tutoring",
     "period 2026-01-01 2026-12-31",
@@ -106,10 +106,12 @@ test "purposes and awaited reports add up" {
 
 test "a term can't be given twice" {
   line = each("period 2026-01-01 2026-12-31", "gifts 2026-01-01 2026-12-31", "report r 2026-01-01")
-  expect terms_of([line, line]) fails Repeated { .. }
-  expect terms_of(["installment 10 match 5 match 6"]) fails Repeated { term: "match" }
+  expect terms_from([line, line]) fails Repeated { .. }
+  expect terms_from(["installment 10 match 5 match 6"]) fails Repeated { term: "match" }
 }
 
 test "an unknown term or condition is refused" {
-  expect terms_of([each("overhead 5", "budget 5", "installment 10 unless")]) fails Unexpected { .. }
+  expect terms_from([each("overhead 5", "budget 5", "installment 10 unless")]) fails Unexpected {
+    ..,
+  }
 }
