@@ -1,7 +1,7 @@
 // Writes random histories out as journals, and expects each line of their statements to say what
 // the slow model does. It ignores the padding, which the files in test/golden show.
 import random
-import ./grants/dice { Dice }
+import ./grants/dice { Dice, History }
 import ./grants/entry { Entry, Event }
 import ./grants/installments { Progress }
 import ./grants/model { Expected, Model }
@@ -208,14 +208,15 @@ fn expected_statement(model: Model, today: Date) -> List<Text> {
   ]
 }
 
-fn compare_statements(seed: u64, draw: fn(edit Dice) -> Event) {
+// On each day of a journal, the statement has to say what the model does.
+fn compare_statements(seed: u64, history: History) {
   var dice = Dice { rng: random.new(seed) }, model = Model {}
   var days = List<Text>(), statements = List<List<Text>>()
   for number in 0..20 {
     date = Date.from_day_number(number)
     var lines = ""
     for _ in 0..12 {
-      event = draw(edit dice)
+      event = dice.event(history)
       if model.record(Entry { date, event }) { lines += "{date} {written(event)}\n" }
     }
 
@@ -233,16 +234,28 @@ fn compare_statements(seed: u64, draw: fn(edit Dice) -> Event) {
   }
 }
 
-test "on each day of a journal, the statement says what the model does" (seed: u64) {
-  compare_statements(seed, dice => dice.event())
+test "statements agree with the model in a general history" (seed: u64) {
+  compare_statements(seed, :general)
 }
 
-test "it does so for grants with budgets too" (seed: u64) {
-  compare_statements(seed, dice => dice.budget_event())
+test "statements agree with the model when grants have budgets" (seed: u64) {
+  compare_statements(seed, :budgets)
 }
 
-test "it does so when costs are corrected" (seed: u64) {
-  compare_statements(seed, dice => dice.correction_event())
+test "statements agree with the model when costs are corrected" (seed: u64) {
+  compare_statements(seed, :corrections)
+}
+
+test "statements agree with the model when requests replace one another" (seed: u64) {
+  compare_statements(seed, :requests)
+}
+
+test "statements agree with the model when costs are disallowed and charged again" (seed: u64) {
+  compare_statements(seed, :disallowances)
+}
+
+test "statements agree with the model when grants are terminated, and then charged" (seed: u64) {
+  compare_statements(seed, :terminations)
 }
 
 test "the table cuts nothing, even where its last column adds up to more than can be counted" {

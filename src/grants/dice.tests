@@ -5,6 +5,20 @@ import ./entry { Event }
 import ./reports { Step }
 import ./terms { Amount, Deadline, Installment, Match, Money, Percent, Period, Terms }
 
+// A subject whose events are too rare to meet one another, unless a history favors them.
+pub type Subject = budgets | corrections | requests | disallowances | terminations
+
+// The kinds of history. Each subject that one favors has a chance to give the next event, in this
+// order. If none does, the event is a general one.
+pub table History | favored: List<Subject> {
+  general         | []
+  budgets         | [:budgets]
+  corrections     | [:corrections, :budgets]
+  requests        | [:requests, :budgets]
+  disallowances   | [:disallowances, :corrections, :budgets]
+  terminations    | [:terminations, :budgets]
+}
+
 pub data Dice { rng: random.Rng }
 
 fn Dice.one_in(edit self, n: Int) -> Bool { @rng.below(n) == 0 }
@@ -71,8 +85,24 @@ fn Dice.budgeted_terms(edit self) -> Terms {
   terms
 }
 
-// The events of a history that's mostly about one grant's budget.
-pub fn Dice.budget_event(edit self) -> Event {
+pub fn Dice.event(edit self, history: History) -> Event {
+  for subject in history.favored {
+    drawn = match subject {
+      :budgets => @budget_event()
+      :corrections => @correction_event()
+      :requests => @request_event()
+      :disallowances => @disallowance_event()
+      :terminations => @termination_event()
+    }
+
+    if drawn is some(event) { return event }
+  }
+
+  @general_event()
+}
+
+// One grant's budget is often spent and moved.
+fn Dice.budget_event(edit self) -> Event? {
   (grant, expense) = ("grant0", @name("expense", 12))
   (from, to) = (@name("purpose", 3), @name("purpose", 3))
   match @rng.below(32) {
@@ -85,58 +115,59 @@ pub fn Dice.budget_event(edit self) -> Event {
     14..=18 => :request_rebudget(grant, from, to, Money.units(1 + @rng.below(6)))
     19..=22 => :approve_rebudget(grant, from, to, @part())
     23 => :deny_rebudget(grant, from, to)
-    else => @event()
+    else => none
   }
 }
 
-// The events of a history in which costs are often split between grants, and then corrected.
-pub fn Dice.correction_event(edit self) -> Event {
+// Costs are often split between grants, and then corrected.
+fn Dice.correction_event(edit self) -> Event? {
   (grant, expense) = (@name("grant", 3), @name("expense", 8))
   match @rng.below(12) {
     0..=2 => :reclassify(expense, @name("purpose", 3))
     3..=6 => :charge(expense, grant, Money.units(1 + @rng.below(4)))
     7 => :expense(expense, @amount(), @name("purpose", 3))
-    else => @budget_event()
+    else => none
   }
 }
 
-// The events of a history in which requests often repeat or replace others, and approvals are bare.
-pub fn Dice.request_event(edit self) -> Event {
+// Requests often repeat or replace others, and approvals are bare.
+fn Dice.request_event(edit self) -> Event? {
   (grant, from, to) = (@name("grant", 2), @name("purpose", 2), @name("purpose", 2))
   match @rng.below(12) {
     0..=2 => :request_extension(grant, @deadline(), Date.from_day_number(18 + @rng.below(2)))
     3 => :approve_extension(grant, @deadline(), none)
     4..=6 => :request_rebudget(grant, from, to, Money.units(1 + @rng.below(2)))
     7 => :approve_rebudget(grant, from, to, none)
-    else => @budget_event()
+    else => none
   }
 }
 
-// The events of a history in which charges are often disallowed in part, taken back and made again.
-pub fn Dice.disallowance_event(edit self) -> Event {
+// Charges are often disallowed in part, taken back and made again.
+fn Dice.disallowance_event(edit self) -> Event? {
   (grant, expense) = (@name("grant", 2), @name("expense", 4))
   match @rng.below(12) {
     0 => :disallow(expense, grant, 0.01)
     1 | 2 => :uncharge(expense, grant, Money.units(1 + @rng.below(3)))
     3 | 4 => :charge(expense, grant, Money.units(1 + @rng.below(3)))
     5 => :charge_max(expense, grant)
-    else => @correction_event()
+    else => none
   }
 }
 
-// The events of a history in which grants soon end, and are then charged as much as fits.
-pub fn Dice.termination_event(edit self) -> Event {
+// Grants soon end, and are then charged as much as fits.
+fn Dice.termination_event(edit self) -> Event? {
   (grant, expense) = (@name("grant", 3), @name("expense", 8))
   match @rng.below(16) {
     0 => if @one_in(3) { :terminate(grant) } else { :award(grant, @terms()) }
     1..=3 => :expense(expense, @amount(), @name("purpose", 3))
     4..=6 => :charge_max(expense, grant)
     7 | 8 => :uncharge(expense, grant, none)
-    else => @budget_event()
+    else => none
   }
 }
 
-pub fn Dice.event(edit self) -> Event {
+// This leaves corrections, rebudgets and `max` to the subjects above.
+fn Dice.general_event(edit self) -> Event {
   (grant, expense, gift) = (@name("grant", 3), @name("expense", 8), @name("gift", 8))
   match @rng.below(40) {
     0..=3 => :award(grant, @terms())

@@ -4,7 +4,7 @@ import random
 import time { Date }
 import ./book { Book }
 import ./budget { Row }
-import ./dice { Dice }
+import ./dice { Dice, History }
 import ./entry { Entry, Event }
 import ./installments { Blocker, Progress }
 import ./pending { Rebudget }
@@ -520,10 +520,11 @@ fn never_released(take book: Book, grant: Text) -> Money {
   book.standing(grant, date).spent_ahead()
 }
 
-fn compare_history(seed: u64, draw: fn(edit Dice) -> Event) {
+// A book has to accept the same entries as the model, and give the same figures after each.
+fn compare_history(seed: u64, history: History) {
   var dice = Dice { rng: random.new(seed) }, book = Book.new(), model = Model {}
   for step in 0..240 {
-    entry = Entry { date: Date.from_day_number(step / 12), event: draw(edit dice) }
+    entry = Entry { date: Date.from_day_number(step / 12), event: dice.event(history) }
     is_allowed = model.record(entry)
     is_accepted = is_recorded(edit book, entry)
     if is_accepted and entry.event is :charge_max(_, grant) {
@@ -541,26 +542,26 @@ fn compare_history(seed: u64, draw: fn(edit Dice) -> Event) {
   }
 }
 
-test "a book accepts the same entries as the model, and gives the same figures" (seed: u64) {
-  compare_history(seed, dice => dice.event())
+test "a book agrees with the model in a general history" (seed: u64) {
+  compare_history(seed, :general)
 }
 
-test "it does so for grants with budgets too" (seed: u64) {
-  compare_history(seed, dice => dice.budget_event())
+test "a book agrees with the model when grants have budgets" (seed: u64) {
+  compare_history(seed, :budgets)
 }
 
-test "it does so when costs are corrected" (seed: u64) {
-  compare_history(seed, dice => dice.correction_event())
+test "a book agrees with the model when costs are corrected" (seed: u64) {
+  compare_history(seed, :corrections)
 }
 
-test "it does so when requests replace one another" (seed: u64) {
-  compare_history(seed, dice => dice.request_event())
+test "a book agrees with the model when requests replace one another" (seed: u64) {
+  compare_history(seed, :requests)
 }
 
-test "it does so when costs are disallowed, and charged again" (seed: u64) {
-  compare_history(seed, dice => dice.disallowance_event())
+test "a book agrees with the model when costs are disallowed and charged again" (seed: u64) {
+  compare_history(seed, :disallowances)
 }
 
-test "it does so when grants are terminated early, and then charged" (seed: u64) {
-  compare_history(seed, dice => dice.termination_event())
+test "a book agrees with the model when grants are terminated, and then charged" (seed: u64) {
+  compare_history(seed, :terminations)
 }
