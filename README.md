@@ -1,35 +1,69 @@
 # Restricted Grant Standing
 
-A library, with a small command, that tells a charity's treasurer how much of each grant is
-promised, earned, free to spend or due to be returned, and what blocks the next installment.
+A charity's treasurer can have money in hand that she isn't yet allowed to use. This program tells
+her how much of each grant is promised, earned, free to spend or due to be returned, and what blocks
+the next installment. It's a library, with a small command that drives it.
+
+She keeps a journal, which is a text file of dated entries. In this one, a funder awards 10,000 and
+pays it all at once, though 4,000 of it waits for a report. The charity then pays its tutors. The
+journal is in [examples/first.journal](examples/first.journal).
+
+```
+2026-01-05 award reading
+  purpose tutoring books
+  period 2026-01-01 2026-12-31
+  report midyear 2026-07-31
+  installment 6,000
+  installment 4,000 after midyear
+2026-01-20 receipt reading 10,000
+2026-03-31 expense payroll-q1 2,500 tutoring charge reading
+```
+
+To see where the grant stood on May 1, build the command and run it from the project's top folder:
 
     stet build
-    tmp/main examples/charity.journal --on 2026-08-15
+    tmp/main examples/first.journal --on 2026-05-01
+
+It prints this statement:
 
 ```
-Standing on 2026-08-15
+Standing on 2026-05-01
 
 reading, for tutoring, books: open through 2026-12-31
-  Promised                              40,000.00
-  Earned                                20,000.00
-  Received                              35,000.00
-  Spent                                 16,800.00
-  Released from restriction             16,800.00
-  Free to spend                          3,200.00
-  Would go back if it ended today       18,200.00
-  In hand, but not yet usable           15,000.00
-  Raised toward the match                6,500.00
-  Installment 2 (next): 15,000.00 is locked, because
-    - the report midyear is waiting for the funder
-    - the match needs 3,500.00 more by 2026-12-31
-…
+  Promised                              10,000.00
+  Earned                                 6,000.00
+  Received                              10,000.00
+  Spent                                  2,500.00
+  Released from restriction              2,500.00
+  Free to spend                          3,500.00
+  Would go back if it ended today        7,500.00
+  In hand, but not yet usable            4,000.00
+  Installment 2 (next): 4,000.00 is locked, because
+    - the report midyear is due on 2026-07-31
+
+In all
+  Free to spend                          3,500.00
+  Would go back if all ended today       7,500.00
+  Of that, due to be returned now            0.00
+  Expenses not charged to a grant            0.00
+  Donations not used for a match             0.00
 ```
+
+Of the 7,500 that she still holds, she may spend 3,500. The other 4,000 is locked until the funder
+accepts the report. [examples/charity.journal](examples/charity.journal) is a longer journal, with
+two grants and their matching gifts.
+
+The rest of this page explains the figures and the entries, [what the program can't
+do](#what-it-cant-do), and [what's proved and what's only tested](#whats-proved-and-whats-tested).
+[NOTES.md](NOTES.md) has the rules that must always hold, and the finer points.
 
 The command reads a journal, or standard input, and changes no file. Without `--on` it uses today's
 local date. It exits with 1 for a mistake in the journal, giving one line's number and no figures,
 with 2 for a wrong option or input that it can't read, and with 3 if output was lost.
 
 ## The figures
+A statement gives these figures for each grant.
+
 | Figure | What it is |
 |-|-|
 | Promised | All of the grant's installments, including any that have lapsed |
@@ -126,6 +160,9 @@ An award may give each of its purposes a budget. They have to add up to just wha
   leeway 10%                      # a whole number from 0 to 100, and 0 if it's left out
   installment 6,000
   installment 4,000 opens 2026-07-01
+2026-01-20 receipt reading 10,000
+2026-02-01 expense pay 1,000 tutoring charge reading
+2026-03-01 expense novels 1,500 books charge reading
 ```
 
 A purpose's limit is its budget in force plus the leeway, rounded down to a cent, and never more
@@ -136,7 +173,7 @@ refused if that comes to nothing, and later room doesn't enlarge it. For `max` a
 room leaves out installments that a termination has canceled. One that missed its match still
 counts, since the funder may waive that.
 
-The statement has a table after the grant's figures:
+The statement has a table after the grant's figures. For that journal, on 2026-05-01, it's this:
 
 ```
   By purpose                Budget          Limit          Spent  Free to spend
@@ -156,6 +193,8 @@ ones, can then be charged. A purpose whose budget falls to zero stays listed. A 
 rebudgeted after its period ends, but not once it's terminated, or if it has no budget.
 
 ## Correcting a cost's purpose
+If a cost was entered under the wrong purpose, add an entry that gives it the right one:
+
 ```
 2026-07-10 reclassify inv-88 tutoring
 ```
@@ -195,6 +234,9 @@ To correct a cost's purpose, record the event `:reclassify(expense, purpose)`. T
 "Even so" line is an installment's `waiting_share`, and an expense's `ceilings` are by grant.
 
 ## What's proved, and what's tested
+What's proved holds for every possible input, and `stet prove --thorough` checks it. What's tested
+has been tried on examples and on random histories, by `stet test --thorough --scripts`.
+
 These are proved of the library, for the entries that it's given.
 
 Costs and donations:
@@ -268,10 +310,12 @@ The proofs stop there, and these are only tested:
 - That each grant is printed with its own standing, and is counted once under "In all".
 - Which lines appear, and their wording and digits. That includes the columns of the table by
   purpose, and its last line.
-- Which day is today, which reason a refusal gives, and the exit codes.
+- Which day is today, which reason a refusal gives, and the exit codes. For a charge,
+  [charges.stet](src/grants/charges.stet) has the reasons in their order.
 
-The tests compare random histories with a slow, separate model: in the library after each entry, and
-as journals, with every line of each day's statement. Examples cover refusals and exit codes. Four
-scripts run journals of over half a million entries: plain, with budgets, with corrections and with
-funders' decisions. Another checks that a caller can't get a standing except through
-`book.standing`.
+The tests compare six kinds of random history with a slow, separate model: in the library after each
+entry, and as journals, with every line of each day's statement. The examples in src/command cover
+whole statements, refusals and exit codes, by subject, and one test runs the example at the top of
+this page. Four scripts run journals of over half a million entries: plain, with budgets, with
+corrections and with funders' decisions. Another checks that a caller can't get a standing except
+through `book.standing`.

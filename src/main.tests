@@ -3,6 +3,8 @@
 import server/scenarios { CommandResult, run_command }
 import ./command/journals { roof }
 
+const readme: [u8] = embed "../README.md"
+const first: [u8] = embed "../examples/first.journal"
 const example: [u8] = embed "../examples/charity.journal"
 const mid_year: [u8] = embed "../test/golden/mid-year.txt"
 const after_the_end: [u8] = embed "../test/golden/after-the-end.txt"
@@ -11,6 +13,17 @@ with scenarios
 
 fn with_tool(scene: fn()) {
   scenarios.run(main, autostart: false, files: [("charity", example.utf8_lossy())], scene)
+}
+
+test "the README's first journal gives the whole statement that's shown there" {
+  (page, journal) = (readme.utf8_lossy(), first.utf8_lossy())
+  arguments = "examples/first.journal --on 2026-05-01"
+  expect page.contains("```\n{journal}```") and page.contains("tmp/main {arguments}\n")
+  scenarios.run(main, autostart: false, files: [("examples/first.journal", journal)], () => {
+    ended = run_command(arguments)
+    expect ended == CommandResult { stdout: ended.stdout }
+    expect page.contains("It prints this statement:\n\n```\n{ended.stdout}```")
+  })
 }
 
 test "the example's standing, on a given day and today" {
