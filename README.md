@@ -53,13 +53,13 @@ Of the 7,500 that she still holds, she may spend 3,500. The other 4,000 is locke
 accepts the report. [examples/charity.journal](examples/charity.journal) is a longer journal, with
 two grants and their matching gifts.
 
-The rest of this page explains the figures and the entries, [what the program can't
-do](#what-it-cant-do), and [what's proved and what's only tested](#whats-proved-and-whats-tested).
-[NOTES.md](NOTES.md) has the rules that must always hold, and the finer points.
-
 The command reads a journal, or standard input, and changes no file. Without `--on` it uses today's
 local date. It exits with 1 for a mistake in the journal, giving one line's number and no figures,
 with 2 for a wrong option or input that it can't read, and with 3 if output was lost.
+
+The rest of this page explains the figures and the entries, [what the program can't
+do](#what-it-cant-do), and [what's proved and what's only tested](#whats-proved-and-whats-tested).
+[NOTES.md](NOTES.md) has the rules that must always hold, and the finer points.
 
 ## The figures
 A statement gives these figures for each grant.
