@@ -78,7 +78,7 @@ test "a charge that breaks several rules is refused for the first of them" {
   expect charge(edit book, "novels", 350) fails :exceeds_uncharged(50)
 }
 
-test "a charge of the most that fits stops at the expense, the purpose's limit or the award" {
+test "max stops at the expense, the purpose's limit or the award" {
   (cost, tutoring, fits) =
     each<(Amount, Amount, Money)>((300, 1, 300), (500, 1, 440), (500, 650, 350))
   var book = book_of(budget_terms(books: 400, tutoring: 600, leeway: 10))
@@ -91,7 +91,7 @@ test "a charge of the most that fits stops at the expense, the purpose's limit o
   expect book.grants["reading"].spent == fits
 }
 
-test "if nothing fits, the refusal says what's in the way" {
+test "if max finds that nothing fits, the refusal says what's in the way" {
   var book = book_of(budget_terms(books: 400, tutoring: 600, leeway: 10))
   record(edit book, "2025-12-31", :expense("early", 500, "books"))
   spend(edit book, "2026-02-01", 440)

@@ -38,7 +38,7 @@ test "a correction needs a known expense, and a purpose that it doesn't have" {
   expect reclassify(edit book, "invoice", "tutoring") fails :already_classified("tutoring")
 }
 
-test "later charges go by the new purpose, and by the expense's own date" {
+test "charges after a correction go by the new purpose, and by the expense's own date" {
   var book = plain_book()
   record(edit book, "2026-02-01", :expense("novels", 5, "rent"))
   record(edit book, "2026-02-01", :expense("gala", 7, "books"))

@@ -15,6 +15,10 @@ fn waiting_book() -> Book {
   book
 }
 
+fn match_terms() -> Terms {
+  terms_of([Installment { amount: 500, matching: Match { target: 500 } }])
+}
+
 test "a requested extension changes nothing until it's approved" {
   var book = waiting_book()
   expect book.pending_extensions("reading") == [(:spending, day("2027-03-31"))]
@@ -58,7 +62,7 @@ test "the funder may approve another date than the one requested" {
   expect standing_on(book, "2026-12-10").period.last == day("2027-01-31")
 }
 
-test "a request has to be for a later date, and replaces the one before" {
+test "a request for an extension has to be for a later date, and replaces the one before" {
   var book = waiting_book()
   expect request(edit book, :spending, "2026-12-31") fails :not_later(_)
   expect request(edit book, :gifts, "2027-06-30") fails :no_match_required
@@ -74,10 +78,6 @@ test "going back to the first date doesn't make a bare approval clear, and one w
   record(edit book, "2026-12-10", :approve_extension("reading", :spending, day("2027-01-31")))
   expect standing_on(book, "2026-12-10").period.last == day("2027-01-31")
   expect record(edit book, "2026-12-10", bare) fails :extension_not_requested
-}
-
-fn match_terms() -> Terms {
-  terms_of([Installment { amount: 500, matching: Match { target: 500 } }])
 }
 
 test "more time to spend isn't more time to raise the match" {

@@ -13,7 +13,15 @@ fn deny(edit book: Book, from: Text, to: Text) {
   record(edit book, "2026-03-01", :deny_rebudget("reading", from, to))
 }
 
-test "a request reserves nothing, and changes no standing" {
+fn approve(edit book: Book, from: Text, to: Text, amount: Amount?) {
+  record(edit book, "2026-03-01", :approve_rebudget("reading", from, to, amount))
+}
+
+fn budgets(book: Book) -> List<Text> {
+  standing_on(book, "2026-03-01").by_purpose.map(row => "{row.purpose} {row.budget}")
+}
+
+test "a requested rebudget reserves nothing, and changes no standing" {
   var book = budgeted_book()
   before = standing_on(book, "2026-03-01")
   request(edit book, "books", "tutoring", 400)
@@ -24,7 +32,7 @@ test "a request reserves nothing, and changes no standing" {
   expect book.pending_rebudgets("reading").size == 2 and book.pending_rebudgets("library") == []
 }
 
-test "a request needs a budget to move, and a limit that would still cover what's spent" {
+test "a rebudget needs a budget to move, and a limit that would still cover what's spent" {
   var book = budgeted_book()
   expect request(edit book, "books", "books", 1) fails :same_purpose
   expect request(edit book, "books", "travel", 400.01) fails :exceeds_budget("books", 400)
@@ -36,7 +44,7 @@ test "a request needs a budget to move, and a limit that would still cover what'
   expect request(edit plain, "books", "tutoring", 1) fails :no_budget
 }
 
-test "requests are listed oldest first, and a replacement counts as new" {
+test "pending rebudgets are listed oldest first, and a replacement counts as new" {
   var book = budgeted_book()
   for to in ["a", "b", "c", "d", "e"] { request(edit book, "books", to, 1) }
   deny(edit book, "books", "a")
@@ -53,21 +61,13 @@ test "a denial needs a request for just that move, and ends it" {
   expect deny(edit book, "books", "tutoring") fails :rebudget_not_requested
 }
 
-test "a termination drops its own grant's requests, and rules out new ones" {
+test "a termination drops its own grant's pending rebudgets, and rules out new ones" {
   var book = budgeted_book()
   request(edit book, "books", "tutoring", 1)
   record(edit book, "2026-03-01", :request_rebudget("library", "books", "tutoring", 1))
   record(edit book, "2026-03-01", :terminate("reading"))
   expect book.pending_rebudgets("reading") == [] and book.pending_rebudgets("library").size == 1
   expect request(edit book, "books", "tutoring", 1) fails :terminated(_)
-}
-
-fn approve(edit book: Book, from: Text, to: Text, amount: Amount?) {
-  record(edit book, "2026-03-01", :approve_rebudget("reading", from, to, amount))
-}
-
-fn budgets(book: Book) -> List<Text> {
-  standing_on(book, "2026-03-01").by_purpose.map(row => "{row.purpose} {row.budget}")
 }
 
 test "a funder may approve more than was requested, but only once, and only what there is" {
