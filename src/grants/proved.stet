@@ -295,7 +295,8 @@ pub fn approvals_can_come_in_either_order(
     == standing_after(book, gifts, spending, grant, today)
 }
 
-// Returns none if the book refuses either entry, or the day.
+// The standing after two approvals of one day, one for each deadline. Returns none if the book
+// refuses either entry, or the day.
 fn standing_after(
   take book: Book,
   first: Entry,
@@ -303,8 +304,22 @@ fn standing_after(
   grant: Text,
   today: Date,
 ) -> Standing? {
+  proved require first.date == second.date
+    and first.event is :approve_extension(name, deadline, _)
+    and second.event is :approve_extension(same_name, other, _)
+    and name == grant
+    and same_name == grant
+    and deadline != other
+
+  // Neither approval has any bearing on whether the other is accepted.
+  claim (result is not none)
+    == ((old book).latest <= first.date <= today
+      and is_allowed(old book, first.event)
+      and is_allowed(old book, second.event))
+
   {
     book.record(first)
+    prove is_allowed(book, second.event) == is_allowed(old book, second.event)
     book.record(second)
     book.standing(grant, today)
   } catch _ {
