@@ -1,4 +1,4 @@
-// The change that each kind of entry makes to a book. Only Book.record calls these.
+// The change that each kind of entry makes to a book. Book.record picks the one for its event.
 //
 // The claims here only help to prove those of Book.record. Each change claims, for its own event,
 // when it's accepted and what it does. A few also claim one of the owner's rules.
