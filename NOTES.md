@@ -64,8 +64,9 @@ Donations, reports and installments:
   later one short, since ending a grant shouldn't earn anything.
 - A match can't be taken back. A reversed donation stops counting, which can lock an installment
   again, and it can't be matched afterward.
-- Donations beyond a match's target are accepted, and are used up. A grant with no match, or a waived
-  one, takes none. After a waiver, a pending request for `gifts` can be denied, but not approved.
+- Donations beyond a match's target are accepted, and are used up. A grant with no match, or a
+  waived one, takes none. After a waiver, a pending request for `gifts` can be denied, but not
+  approved.
 - Installments unlock independently, apart from taking donations in order. The next installment is
   the first that's locked and hasn't lapsed. A canceled one lists no reports as blockers.
 - A report is accepted or rejected only after it's submitted. A rejected one can be submitted again,
